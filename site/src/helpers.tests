@@ -1,4 +1,6 @@
+import ./cave { Cave, Knob }
 import ./geometry { Point, Segment, side }
+import ./line { Line }
 import ./rock { Outline }
 
 pub fn point(x: Int, y: Int) -> Point { Point { x, y } }
@@ -34,4 +36,16 @@ pub fn way_among(pillars: [Point], path: [Segment]) -> List<(Point, Bool)> {
   }
 
   word
+}
+
+// A hall of 20 by 10 meters, with these slots and pillars in it.
+pub fn hall_with(slots: [Outline], pillars: [Outline], knobs: [Knob] = []) -> Cave {
+  shores = [room(0, 0, 2000, 1000)] + pillars
+  Cave(shores, [room(0, 0, 2000, 1000)] + slots, point(200, 500), point(1800, 500), knobs)
+}
+
+pub fn straight_line(cave: Cave) -> Line {
+  var line = Line(cave.rock, cave.entrance)
+  expect line.pay_out(cave.chamber)
+  line
 }

@@ -1,0 +1,41 @@
+// A cave, seen from above. It has three kinds of ground: rock, which stops everything; slots, whose
+// roof is too low for a diver but not for a line; and open water.
+import ./geometry { Point, Segment, keep_distance }
+import ./rock { Outline, Rock, edges_of }
+
+// The diver is a disc, and her reach is measured from its middle. Both are in centimeters.
+pub const diver_radius = 45
+pub const reach = 125
+
+// The line is tied `at` the knob, by a diver who has swum to its `perch`.
+pub data Knob { at: Point, perch: Point }
+
+// `shores` go round the rock, and `ledges` round the open water. The slots lie between the two.
+pub type Cave {
+  pub readonly shores: List<Outline>,
+  pub readonly ledges: List<Outline>,
+  pub readonly rock: Rock,
+  pub readonly barriers: List<Segment>,
+  pub readonly entrance: Point,
+  pub readonly chamber: Point,
+  pub readonly knobs: List<Knob>,
+}
+
+pub fn Cave.new(
+  take shores: List<Outline>,
+  take ledges: List<Outline>,
+  entrance: Point,
+  chamber: Point,
+  take knobs: List<Knob>,
+) -> Cave {
+  rock = Rock(shores)
+  barriers = ledges.flat_map(ledge => edges_of(ledge)) + rock.walls
+  Cave { shores, ledges, rock, barriers, entrance, chamber, knobs }
+}
+
+// Whether a diver in open water can swim straight between two points.
+pub fn Cave.fits(self, from: Point, to: Point) -> Bool { fits_among(@barriers, from, to) }
+
+pub fn fits_among(barriers: [Segment], from: Point, to: Point) -> Bool {
+  barriers.all(barrier => keep_distance(Segment { from, to }, barrier, diver_radius))
+}
