@@ -1,7 +1,9 @@
 import ./cave { Cave, Knob }
 import ./geometry { Point, Segment, side }
 import ./line { Line }
+import ./rig { Rig }
 import ./rock { Outline }
+import ./steer { steer }
 
 pub fn point(x: Int, y: Int) -> Point { Point { x, y } }
 
@@ -48,4 +50,23 @@ pub fn straight_line(cave: Cave) -> Line {
   var line = Line(cave.rock, cave.entrance)
   expect line.pay_out(cave.chamber)
   line
+}
+
+// A slot hangs from the north wall across the direct way. Knob 0 is on the south wall opposite it,
+// knobs 1 and 2 are on either side of that, and knob 3 is far off in the north.
+pub const trap_hall = hall_with([block(800, 0, 1200, 700)], [], knobs: [
+  Knob { at: point(1000, 980), perch: point(1000, 900) },
+  Knob { at: point(1400, 980), perch: point(1400, 900) },
+  Knob { at: point(600, 980), perch: point(600, 900) },
+  Knob { at: point(500, 20), perch: point(500, 100) },
+])
+
+// A finished route round the slot, with two ties to spend.
+pub fn rig_round_the_slot() -> Rig {
+  var rig = Rig(Frozen.of(trap_hall), 2)
+  for target in [point(600, 820), point(1400, 820), trap_hall.chamber] {
+    expect steer(edit rig, target)
+  }
+
+  rig
 }

@@ -1,0 +1,102 @@
+// The player's plan for a dive: the route to swim, and the knobs to tie the line to.
+import ./cave { Cave }
+import ./geometry { Point, distance_squared, is_within }
+
+// How far the diver will leave her route to make a tie, in centimeters.
+const longest_detour = 260
+
+// The diver's air lasts for this many strokes on the way in, which is several times any cave's
+// length.
+pub const most_strokes = 1200
+
+pub type TieRefusal = none_left | too_far
+
+// `ties` has the numbers of the knobs that are tied.
+pub type Rig {
+  pub readonly cave: Frozen<Cave>,
+  pub readonly route: List<Point>,
+  pub readonly starting_ties: Size,
+  pub readonly ties: List<Int>,
+  pub readonly ties_left: Size,
+}
+  // Ties placed and ties left always total the starting number.
+  claim @ties.size + @ties_left == @starting_ties
+  // No tie is wasted on a knob that has one already.
+  claim every knob: Int { @ties.count(tie => tie == knob) <= 1 }
+  // The route starts at the entrance, and the diver fits all along it.
+  claim @route.size > 0 and @route[0] == @cave.entrance
+  claim every i in 1..@route.size { @cave.fits(@route[i - 1], @route[i]) }
+
+pub fn Rig.new(take cave: Frozen<Cave>, starting_ties: Size) -> Rig {
+  claim result.starting_ties == starting_ties and result.ties.is_empty()
+
+  Rig { route: [cave.entrance], cave, starting_ties, ties: [], ties_left: starting_ties }
+}
+
+pub fn Rig.end(self) -> Point { @route[@route.size - 1] }
+
+pub fn Rig.is_complete(self) -> Bool { @end() == @cave.chamber }
+
+pub fn Rig.is_out_of_air(self) -> Bool { @route.size > most_strokes }
+
+// Adds a stroke to the route. Returns false if it can't be swum, or if the route is over.
+pub fn Rig.extend(edit self, to: Point) -> Bool {
+  claim identical(self, Rig { ..old self, route: @route })
+  claim @route == if result { old @route + [to] } else { old @route }
+
+  if @is_complete() or @is_out_of_air() or not @cave.fits(@end(), to) { return false }
+  @route.push(to)
+  true
+}
+
+// Cuts the route off after one of its points, and takes back the ties that it no longer passes.
+pub fn Rig.cut_after(edit self, index: Int) {
+  require 0 <= index < @route.size
+  claim @starting_ties == old @starting_ties and @route == (old @route)[..index + 1]
+
+  @route.truncate(index + 1)
+  for knob in copy @ties {
+    invariant @starting_ties == old @starting_ties and @route == (old @route)[..index + 1]
+
+    if @turning_for(knob) is none { @untie(knob) }
+  }
+}
+
+pub fn Rig.tie(edit self, knob: Int) {
+  claim @starting_ties == old @starting_ties and @route == old @route
+  claim if succeeds { @ties.has(knob) } else { identical(self, old self) }
+  claim every other in old @ties { @ties.has(other) }
+
+  if @ties.has(knob) { return }
+  if @turning_for(knob) is none { fail TieRefusal.too_far }
+  if @ties_left == 0 { fail TieRefusal.none_left }
+  @ties.push(knob)
+  @ties_left -= 1
+}
+
+pub fn Rig.untie(edit self, knob: Int) {
+  claim @starting_ties == old @starting_ties and @route == old @route
+  claim every other: Int { @ties.has(other) == (other != knob and old @ties.has(other)) }
+
+  index = @ties.find(knob) else return
+  _ = @ties.remove(index)
+  @ties_left += 1
+}
+
+// The index of the point where the diver turns off the route for a knob. It's the nearest from
+// which she can swim straight there, and none if the route doesn't come that close.
+pub fn Rig.turning_for(self, knob: Int) -> Int? {
+  perch = (try @cave.knobs.get(knob)).perch
+  var nearest: Int? = none
+  for index, point in @route {
+    if not is_within(point, perch, longest_detour) { continue }
+    if nearest is some(best)
+        and distance_squared(@route[best], perch) <= distance_squared(point, perch) {
+      continue
+    }
+
+    if @cave.fits(point, perch) { nearest = index }
+  }
+
+  nearest
+}

@@ -1,0 +1,31 @@
+import ./helpers { point, trap_hall }
+import ./rig { most_strokes }
+
+fn new_rig() -> Rig { Rig(Frozen.of(trap_hall), 0) }
+
+test "a route stops a diver's half width short of a slot" {
+  var rig = new_rig()
+  expect not steer(edit rig, point(1000, 500))
+  expect 730 < rig.end().x <= 755
+}
+
+test "a route slides round a corner that's only just in the way" {
+  var rig = new_rig()
+  expect steer(edit rig, point(600, 720)) and steer(edit rig, point(1500, 720))
+  expect rig.end().x > 1470
+}
+
+test "a route that passes near the post ends there" {
+  var rig = new_rig()
+  for target in [point(600, 820), point(1880, 820), point(1880, 100)] {
+    _ = steer(edit rig, target)
+  }
+
+  expect rig.end() == point(1800, 500)
+}
+
+test "scribbling ends when the air runs out" {
+  var rig = new_rig()
+  for turn in 0..100 { _ = steer(edit rig, point(200, 100 + turn % 2 * 800)) }
+  expect rig.is_out_of_air() and rig.route.size == most_strokes + 1
+}
