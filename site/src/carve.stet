@@ -1,0 +1,145 @@
+// Turns a rough sketch into a cave with worn, uneven walls.
+import ./cave { Cave, Knob }
+import ./contour { Field }
+import ./geometry { Point, Segment, winding }
+import ./rock { edges_of, outward }
+import ./vector { Vector }
+
+// Every cave fits on a map of this size, in centimeters.
+pub const map_width = 2880.0
+pub const map_height = 1620.0
+
+// A brush stroke through some points, each given as x, y and radius in decimeters.
+pub type Stroke = List<(Int, Int, Int)>
+
+// The corners of an area, in decimeters.
+pub type Patch = List<(Int, Int)>
+
+// The first passage runs from the entrance to the chamber. Each knob moves to the nearest wall.
+pub data Sketch {
+  passages: List<Stroke>,
+  slots: List<Patch>,
+  pillars: List<Stroke> = [],
+  knobs: List<(Int, Int)>,
+}
+
+const spacing = 30.0
+const columns = 97
+const rows = 55
+
+// Open water stops this far short of the rock, so that the two outlines don't cross.
+const rim = 12.0
+
+data Dab { center: Vector, radius: F64 }
+
+pub fn carve(sketch: Sketch) -> Cave {
+  passages = depths_of(sketch.passages.map(curve_of), 1, depth_in_curve)
+  slots = depths_of(sketch.slots.map(border_of), 2, depth_in_border)
+  pillars = depths_of(sketch.pillars.map(curve_of), 3, depth_in_curve)
+  water =
+    List.filled_by(passages.size, i => min(max(passages[i], slots[i]), min(-pillars[i], inset(i))))
+  open = List.filled_by(passages.size, i => min(passages[i], water[i]) - rim)
+
+  shores = Field { columns, rows, spacing, depths: water }.outlines()
+  ledges = Field { columns, rows, spacing, depths: open }.outlines()
+  walls = shores.flat_map(shore => edges_of(shore))
+  knobs = sketch.knobs.map(((x, y)) => knob_near(from_decimeters(x, y), walls))
+  main = sketch.passages[0]
+  Cave(shores, ledges, center_of(main[0]), center_of(main[main.size - 1]), knobs)
+}
+
+fn from_decimeters(x: Int, y: Int) -> Vector { Vector { x: F64(x), y: F64(y) } * 10.0 }
+
+fn center_of(dab: (Int, Int, Int)) -> Point { from_decimeters(dab.0, dab.1).rounded() }
+
+fn position(index: Int) -> Vector {
+  Vector { x: F64(index % columns), y: F64(index / columns) } * spacing
+}
+
+// How far a sample is inside the map's margin, where there's always rock.
+fn inset(index: Int) -> F64 {
+  at = position(index)
+  min(min(at.x, map_width - at.x), min(at.y, map_height - at.y)) - spacing / 2.0
+}
+
+// How far inside the shapes each sample is, with some roughness added.
+fn depths_of<Shape>(shapes: [Shape], seed: Int, depth_in: fn(Shape, Vector) -> F64) -> List<F64> {
+  List.filled_by(columns * rows, i => {
+    var depth = -1000.0
+    for shape in shapes { depth = max(depth, depth_in(shape, position(i))) }
+    depth + 30.0 * noise(position(i) / 190.0, seed) + 17.0 * noise(position(i) / 55.0, seed + 9)
+  })
+}
+
+fn border_of(patch: Patch) -> List<Segment> {
+  edges_of(patch.map(((x, y)) => from_decimeters(x, y).rounded()))
+}
+
+// A patch is grown a little, which rounds its corners.
+fn depth_in_border(border: List<Segment>, at: Vector) -> F64 {
+  var distance = 1000.0
+  for edge in border { distance = min(distance, (foot_on(edge, at) - at).length()) }
+  60.0 + if winding(border, at.rounded()) == 0 { -distance } else { distance }
+}
+
+fn depth_in_curve(curve: List<Dab>, at: Vector) -> F64 {
+  var depth = -1000.0
+  for i in 1..curve.size {
+    dab = blend(curve[i - 1], curve[i], at.share_along(curve[i - 1].center, curve[i].center))
+    depth = max(depth, dab.radius - (at - dab.center).length())
+  }
+
+  depth
+}
+
+fn curve_of(stroke: Stroke) -> List<Dab> {
+  dabs = stroke.map(((x, y, radius)) => Dab {
+    center: from_decimeters(x, y),
+    radius: F64(radius) * 10.0,
+  })
+
+  rounded_off(rounded_off(dabs))
+}
+
+// Cuts each corner off a path, and keeps its ends.
+fn rounded_off(dabs: [Dab]) -> List<Dab> {
+  var path: List<Dab> = [dabs[0]]
+  for i in 1..dabs.size {
+    if i > 1 { path.push(blend(dabs[i - 1], dabs[i], 0.25)) }
+    if i < dabs.size - 1 { path.push(blend(dabs[i - 1], dabs[i], 0.75)) }
+  }
+
+  path + [dabs[dabs.size - 1]]
+}
+
+fn blend(a: Dab, b: Dab, share: F64) -> Dab {
+  Dab { center: a.center.toward(b.center, share), radius: mix(a.radius, b.radius, share) }
+}
+
+fn mix(a: F64, b: F64, share: F64) -> F64 { a + (b - a) * share }
+
+// Bumps from -1 to 1, about one unit apart.
+fn noise(at: Vector, seed: Int) -> F64 {
+  (x, y) = (at.x.floor().to_int_clamped(0, 999), at.y.floor().to_int_clamped(0, 999))
+  north = mix(bump(x, y, seed), bump(x + 1, y, seed), at.x - F64(x))
+  south = mix(bump(x, y + 1, seed), bump(x + 1, y + 1, seed), at.x - F64(x))
+  mix(north, south, at.y - F64(y))
+}
+
+fn bump(x: Int, y: Int, seed: Int) -> F64 {
+  stirred = u32.wrap(x * 7919 + y * 104_729 + seed * 1_299_709) *% 2_654_435_761
+  F64(((stirred ^ (stirred >> 15)) *% 2_246_822_519) >> 16) / 32768.0 - 1.0
+}
+
+fn knob_near(hint: Vector, walls: [Segment]) -> Knob {
+  wall = walls.min_by(it => (foot_on(it, hint) - hint).length()) else panic("a cave has walls")
+  foot = foot_on(wall, hint)
+  Knob {
+    at: (foot + outward(wall) * 24.0).rounded(),
+    perch: (foot + outward(wall) * 90.0).rounded(),
+  }
+}
+
+fn foot_on(wall: Segment, point: Vector) -> Vector {
+  point.nearest_on(Vector.at(wall.from), Vector.at(wall.to))
+}
