@@ -1,0 +1,29 @@
+// The map, and all that lies over it.
+import browser
+import ./carve { map_height, map_width }
+import ./game
+import ./geometry { Point }
+import ./scene
+
+pub view Stage() {
+  <div class="stage">
+    <canvas
+      role="img"
+      aria-label="Map of {game.level.name}"
+      on.mount={await scene.keep_painted(element)}
+    ></canvas>
+    <Pin at={game.rig.cave.entrance}><span class="place">"Entrance"</span></Pin>
+    <Pin at={game.rig.cave.chamber}><span class="place">"Chamber"</span></Pin>
+  </div>
+}
+
+// Puts its children over a place on the map. The style sheet knows which way the map is turned.
+view Pin(at: Point, children: view()) {
+  <div
+    class="pin"
+    style.--east="{100.0 * F64(at.x) / map_width}%"
+    style.--south="{100.0 * F64(at.y) / map_height}%"
+  >
+    children()
+  </div>
+}
