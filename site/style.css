@@ -11,7 +11,7 @@
   --alarm: #ff7a66;
 }
 
-body { background: var(--night); color: var(--chalk) }
+html, body, .game { background: var(--night); color: var(--chalk) }
 
 /* The game fills the window, and the map takes whatever the bars leave. */
 .game {
@@ -71,3 +71,9 @@ body { background: var(--night); color: var(--chalk) }
   font: italic 0.85rem var(--font-heading);
   pointer-events: none;
 }
+
+/* The bar under the map keeps its height whatever it says, so that the map never jumps. */
+
+.game > footer { display: flex; align-items: center; gap: 0.3rem 1.5rem; height: 3.2rem }
+.game [role="status"] { flex: 1; margin: 0; font-size: 1rem; line-height: 1.3 }
+.buttons { display: flex; gap: 0.4rem }

@@ -1,9 +1,17 @@
 // A puzzle in which the player lays a guideline through a flooded cave, and follows it out blind.
+import widgets/shortcuts
+import ./controls { Controls }
 import ./game
+import ./keys
 import ./stage { Stage }
 
 view Page() {
-  <main class="dark game">
+  var listener = shortcuts.Listener()
+
+  <main
+    class="dark game"
+    on.keydown={if @listener.press(event, keys.commands) is some(id) { keys.run(id) }}
+  >
     <header>
       <hgroup>
         <h1>"The Line Leads Out"</h1>
@@ -11,5 +19,6 @@ view Page() {
       </hgroup>
     </header>
     <div class="frame"><Stage/></div>
+    <Controls/>
   </main>
 }

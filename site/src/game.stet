@@ -1,13 +1,113 @@
 // What the page knows, and the things that a player can do to it.
+import extra/undo
 import ./carve { carve }
+import ./geometry { Point, distance_squared, is_within }
 import ./levels { levels }
 import ./rig { Rig }
+import ./steer { steer }
+import ./vector { Vector }
+
+// A press that's this close to the route takes hold of it, in centimeters.
+const grab_distance = 60
+const end_grab_distance = 130
+
+// How far an arrow key takes the route, in centimeters.
+const key_step = 60.0
+
+// Why the last thing that the player tried didn't work.
+pub type Notice = too_tight | route_is_done
+
+// A drag on the map. It's undone as one step, so it remembers the rig from when it began.
+data Drag { pointer: Int, before: Rig }
 
 pub var level_number = 0
 pub var rig = new_rig(0)
+pub var notice: Notice? = none
+var history = undo.History<Rig>.new(max_steps: 200)
+var drag: Drag? = none
 
 pub live level = levels[@level_number]
+pub live has_route = @rig.route.size > 1
+pub live can_undo = @history.can_undo()
 
 fn new_rig(number: Int) -> Rig {
   Rig(Frozen.of(carve(levels[number].sketch)), levels[number].ties)
+}
+
+// A press on the route redraws it from there, and a press anywhere else leads it on.
+pub fn begin_drag(pointer: Int, at: Point) {
+  if @drag is some(other) and other.pointer != pointer { return }
+  end_drag()
+  @drag = Drag { pointer, before: @rig }
+  @notice = none
+  if grabbed_point(@rig, at) is some(index) {
+    @rig.cut_after(index)
+  } else if @rig.is_complete() {
+    @notice = :route_is_done
+  } else {
+    lead_to(at)
+  }
+}
+
+pub fn move_drag(pointer: Int, at: Point) {
+  if @drag?.pointer == pointer and not @rig.is_complete() { lead_to(at) }
+}
+
+pub fn lift(pointer: Int) {
+  if @drag?.pointer == pointer { end_drag() }
+}
+
+fn end_drag() {
+  if @drag.take() is some(ended) { remember(ended.before) }
+}
+
+fn remember(before: Rig) {
+  if (before.route, before.ties) != (@rig.route, @rig.ties) { @history.record(before) }
+}
+
+fn grabbed_point(plan: Rig, at: Point) -> Int? {
+  if not plan.is_complete() and is_within(plan.end(), at, end_grab_distance) { return none }
+  nearest = try plan.route.min_by(point => distance_squared(point, at))
+  if is_within(nearest, at, grab_distance) { plan.route.find(nearest) } else { none }
+}
+
+fn lead_to(target: Point) {
+  @notice = if steer(edit @rig, target) { none } else { :too_tight }
+}
+
+// Readies the game for a change that's one step of Undo, and returns what to remember.
+fn begin_step() -> Rig {
+  end_drag()
+  @notice = none
+  @rig
+}
+
+pub fn nudge(direction: Vector) {
+  before = begin_step()
+  if @rig.is_complete() {
+    @notice = :route_is_done
+    return
+  }
+
+  lead_to((Vector.at(@rig.end()) + direction * key_step).rounded())
+  remember(before)
+}
+
+pub fn back_up() { cut_after(max(@rig.route.size - 5, 0)) }
+
+pub fn clear() {
+  before = begin_step()
+  @rig = Rig(before.cave, before.starting_ties)
+  remember(before)
+}
+
+fn cut_after(index: Int) {
+  before = begin_step()
+  @rig.cut_after(index)
+  remember(before)
+}
+
+pub fn take_back() {
+  _ = begin_step()
+  @history.undo(edit @rig)
 }

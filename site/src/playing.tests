@@ -1,5 +1,5 @@
 // Helpers for the page tests. Places on the map are in decimeters, as they are in levels.stet.
-import test_tabs { BrowserTab, TestColor, css }
+import test_tabs { BrowserTab, TestColor, css, open_tab, role, wait }
 
 pub const map = css("canvas")
 
@@ -20,4 +20,37 @@ pub type Ground = water | slot | rock
 pub fn ground_at(tab: BrowserTab, x: Int, y: Int) -> Ground {
   color = color_at(tab, x, y)
   if color.b > color.r + 40 { :water } else if color.r > color.b + 20 { :slot } else { :rock }
+}
+
+// A way over First Bend's slot, from its entrance to its chamber.
+pub const over_the_bend = [
+  (32, 122), (62, 114), (96, 76), (142, 42), (190, 76), (222, 114), (252, 118),
+]
+
+// Few frames keep the tests quick.
+pub fn open_game() -> BrowserTab {
+  tab = open_tab("/")
+  tab.set_frame_rate(10)
+  wait(200ms)
+  tab
+}
+
+pub fn move_to(tab: BrowserTab, x: Int, y: Int) {
+  (left, top) = pixel_of(tab, x, y)
+  tab.point_at(map, left, top)
+}
+
+pub fn draw(tab: BrowserTab, points: [(Int, Int)]) {
+  move_to(tab, points[0].0, points[0].1)
+  tab.pointer_down()
+  for (x, y) in points[1..] { move_to(tab, x, y) }
+  tab.pointer_up()
+}
+
+pub fn status(tab: BrowserTab) -> Text { tab.texts(css("footer [role=status]")).join(" ") }
+
+// Open water has very little red in it, until the pale band of the route is painted over it.
+pub fn shows_route_at(tab: BrowserTab, x: Int, y: Int) -> Bool {
+  wait(200ms)
+  color_at(tab, x, y).r > 45
 }

@@ -4,17 +4,22 @@ import ./brush { Pen, aim }
 import ./camera { Camera }
 import ./game
 import ./paint_cave { paint_cave }
+import ./paint_plan { paint_plan }
 
 // The cave is slow to paint, so it's painted once, onto a canvas that's kept out of sight.
 data Backdrop { canvas: HTMLCanvasElement, level_number: Int, camera: Camera }
 
 var backdrop: Backdrop? = none
 
+// The view of the whole map, at the canvas's present size.
+pub live overview = @backdrop?.camera else Camera { width: 16.0, height: 9.0 }
+
 pub fn keep_painted(canvas: HTMLCanvasElement) {
   pen = canvas.get_context("2d") else return
+  var now = 0.0
   loop {
-    paint(pen, fit(canvas))
-    _ = await Window.next_frame()
+    paint(pen, fit(canvas), now / 1000.0)
+    now = await Window.next_frame()
   }
 }
 
@@ -31,9 +36,11 @@ fn fit(canvas: HTMLCanvasElement) -> Camera {
   Camera { width: F64(width), height: F64(height) }
 }
 
-fn paint(pen: Pen, camera: Camera) {
+fn paint(pen: Pen, camera: Camera, seconds: F64) {
   pen.reset_transform()
   pen.draw_image(backdrop_for(pen, camera), 0, 0)
+  aim(pen, camera)
+  paint_plan(pen, game.rig, seconds)
 }
 
 fn backdrop_for(pen: Pen, camera: Camera) -> HTMLCanvasElement {

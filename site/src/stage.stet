@@ -1,20 +1,31 @@
 // The map, and all that lies over it.
 import browser
+import ./camera { Camera }
 import ./carve { map_height, map_width }
 import ./game
 import ./geometry { Point }
 import ./scene
+import ./vector { Vector }
 
 pub view Stage() {
   <div class="stage">
     <canvas
       role="img"
       aria-label="Map of {game.level.name}"
+      on.pointerdown={if event.button == 0 { game.begin_drag(event.id, place_of(event)) }}
+      on.pointermove={game.move_drag(event.id, place_of(event))}
+      on.pointerup={game.lift(event.id)}
+      on.pointercancel={game.lift(event.id)}
       on.mount={await scene.keep_painted(element)}
     ></canvas>
     <Pin at={game.rig.cave.entrance}><span class="place">"Entrance"</span></Pin>
     <Pin at={game.rig.cave.chamber}><span class="place">"Chamber"</span></Pin>
   </div>
+}
+
+fn place_of(event: PointerEvent) -> Point {
+  camera = Camera { width: event.width, height: event.height }
+  camera.place_on_map(Vector { x: event.x, y: event.y }).rounded()
 }
 
 // Puts its children over a place on the map. The style sheet knows which way the map is turned.

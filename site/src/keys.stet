@@ -1,0 +1,29 @@
+// Playing by keyboard.
+import widgets/shortcuts { Command }
+import ./game
+import ./scene
+import ./vector { Vector }
+
+pub type Move = up | down | left | right | back_up | undo
+
+pub const commands: List<Command<Move>> = [
+  Command { id: :up, label: "Lead the route up", keys: "up" },
+  Command { id: :down, label: "Lead it down", keys: "down" },
+  Command { id: :left, label: "Lead it left", keys: "left" },
+  Command { id: :right, label: "Lead it right", keys: "right" },
+  Command { id: :back_up, label: "Shorten it", keys: "backspace" },
+  Command { id: :undo, label: "Undo", keys: "mod+z" },
+]
+
+pub fn run(move: Move) {
+  match move {
+    :up => nudge(0.0, -1.0)
+    :down => nudge(0.0, 1.0)
+    :left => nudge(-1.0, 0.0)
+    :right => nudge(1.0, 0.0)
+    :back_up => game.back_up()
+    :undo => game.take_back()
+  }
+}
+
+fn nudge(x: F64, y: F64) { game.nudge(scene.overview.direction_on_map(Vector { x, y })) }

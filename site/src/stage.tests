@@ -1,0 +1,87 @@
+import test_tabs { wait }
+import ./playing { draw, map, move_to, open_game, over_the_bend, pixel_of, shows_route_at, status }
+
+with test_tabs
+
+const not_begun = "Drag from the entrance to draw your route to the chamber."
+const under_way = "Carry the route on to the chamber."
+
+const finished =
+  "Picture the line pulled taut. Press knobs to tie it clear of the slots, and then dive."
+
+test "a drag draws the route where the pointer goes" {
+  tab = open_game()
+  expect status(tab) == not_begun and not shows_route_at(tab, 119, 59)
+  draw(tab, over_the_bend[..4])
+  expect status(tab) == under_way
+  expect shows_route_at(tab, 119, 59) and not shows_route_at(tab, 166, 59)
+  draw(tab, over_the_bend[3..])
+  expect status(tab) == finished and shows_route_at(tab, 166, 59)
+}
+
+test "single clicks draw it too, and moving with the button up draws nothing" {
+  tab = open_game()
+  move_to(tab, 62, 114)
+  expect status(tab) == not_begun
+  for place in over_the_bend[1..] { draw(tab, [place]) }
+  expect status(tab) == finished
+  draw(tab, [(30, 30)])
+  expect status(tab) == "The route is finished. To change it, drag from any point on it."
+}
+
+test "the route can't be drawn into a slot" {
+  tab = open_game()
+  draw(tab, [(32, 122), (142, 120)])
+  expect status(tab) == "A diver can't get through there. Keep to the blue water."
+}
+
+test "a press on the route cuts it there, and Undo brings it back" {
+  tab = open_game()
+  draw(tab, over_the_bend)
+  draw(tab, [(142, 42)])
+  expect status(tab) == under_way
+  expect shows_route_at(tab, 119, 59) and not shows_route_at(tab, 190, 76)
+  tab.click("Undo")
+  expect status(tab) == finished and shows_route_at(tab, 190, 76)
+  tab.click("Clear")
+  expect status(tab) == not_begun and tab.is_disabled("Clear")
+  tab.click("Undo")
+  tab.click("Undo")
+  expect status(tab) == not_begun and tab.is_disabled("Undo")
+}
+
+test "Undo in the middle of a drag takes back that drag, and ends it" {
+  tab = open_game()
+  move_to(tab, 32, 122)
+  tab.pointer_down()
+  move_to(tab, 62, 114)
+  tab.press("ctrl+z")
+  move_to(tab, 96, 76)
+  tab.pointer_up()
+  expect status(tab) == not_begun and tab.is_disabled("Undo")
+}
+
+test "the arrow keys lead the route, and Backspace shortens it" {
+  tab = open_game()
+  for _ in 0..2 { tab.press("right") }
+  expect status(tab) == under_way
+  tab.press("backspace")
+  expect status(tab) == not_begun
+}
+
+test "on a phone the map is turned, and a second finger doesn't take the route away" {
+  tab = open_game()
+  tab.resize(390, 800)
+  wait(200ms)
+  (x, y) = pixel_of(tab, 32, 122)
+  tab.finger_down(map, x, y)
+  tab.finger_down(map, 20.0, 20.0, finger: 2)
+  tab.finger_up(finger: 2)
+  for (east, south) in over_the_bend[1..] {
+    (left, top) = pixel_of(tab, east, south)
+    tab.finger_move(map, left, top)
+  }
+
+  tab.finger_up()
+  expect status(tab) == finished and shows_route_at(tab, 119, 59)
+}
