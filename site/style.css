@@ -72,8 +72,27 @@ html, body, .game { background: var(--night); color: var(--chalk) }
   pointer-events: none;
 }
 
+.knob {
+  width: max(2.1rem, 3.4cqmax);
+  height: max(2.1rem, 3.4cqmax);
+  min-height: 0;
+  padding: 0;
+  border-radius: 50%;
+  background: none;
+  box-shadow: inset 0 0 0 1px rgb(241 234 214 / 0.3);
+  cursor: pointer;
+  transition: box-shadow 0.15s;
+}
+
+.knob:hover { box-shadow: inset 0 0 0 2px var(--line) }
+
 /* The bar under the map keeps its height whatever it says, so that the map never jumps. */
 
 .game > footer { display: flex; align-items: center; gap: 0.3rem 1.5rem; height: 3.2rem }
 .game [role="status"] { flex: 1; margin: 0; font-size: 1rem; line-height: 1.3 }
 .buttons { display: flex; gap: 0.4rem }
+
+.ties { display: grid; gap: 0.2rem; min-width: 7.5rem; color: var(--faint); font-size: 0.8rem; white-space: nowrap }
+.loops { display: flex; gap: 0.3rem }
+.loops span { box-sizing: border-box; width: 1.15rem; height: 1.15rem; border: 0.25rem solid var(--line); border-radius: 50% }
+.loops .spent { border: 1px dashed var(--faint) }

@@ -5,6 +5,7 @@ import ./words
 
 pub view Controls() {
   <footer>
+    <Ties/>
     <p role="status" class.warning={game.notice is not none}>
       {words.while_rigging(game.rig, game.notice)}
     </p>
@@ -17,4 +18,17 @@ pub view Controls() {
       </button>
     </div>
   </footer>
+}
+
+view Ties() {
+  <div class="ties">
+    <span class="loops" aria-hidden="true">
+      for number in 0..game.rig.starting_ties {
+        <span class.spent={number >= game.rig.ties_left}></span>
+      }
+    </span>
+    <span class="tally">
+      "{game.rig.ties_left.with_noun("tie", "ties")} left, {game.rig.ties.size} placed"
+    </span>
+  </div>
 }

@@ -3,7 +3,7 @@ import extra/undo
 import ./carve { carve }
 import ./geometry { Point, distance_squared, is_within }
 import ./levels { levels }
-import ./rig { Rig }
+import ./rig { Rig, TieRefusal }
 import ./steer { steer }
 import ./vector { Vector }
 
@@ -15,7 +15,7 @@ const end_grab_distance = 130
 const key_step = 60.0
 
 // Why the last thing that the player tried didn't work.
-pub type Notice = too_tight | route_is_done
+pub type Notice = too_tight | route_is_done | cannot_tie(TieRefusal)
 
 // A drag on the map. It's undone as one step, so it remembers the rig from when it began.
 data Drag { pointer: Int, before: Rig }
@@ -93,7 +93,11 @@ pub fn nudge(direction: Vector) {
   remember(before)
 }
 
-pub fn back_up() { cut_after(max(@rig.route.size - 5, 0)) }
+pub fn back_up() {
+  before = begin_step()
+  @rig.cut_after(max(@rig.route.size - 5, 0))
+  remember(before)
+}
 
 pub fn clear() {
   before = begin_step()
@@ -101,9 +105,14 @@ pub fn clear() {
   remember(before)
 }
 
-fn cut_after(index: Int) {
+pub fn toggle_tie(knob: Int) {
   before = begin_step()
-  @rig.cut_after(index)
+  if @rig.ties.has(knob) {
+    @rig.untie(knob)
+  } else {
+    @rig.tie(knob) catch refusal { @notice = :cannot_tie(refusal) }
+  }
+
   remember(before)
 }
 

@@ -54,3 +54,7 @@ pub fn shows_route_at(tab: BrowserTab, x: Int, y: Int) -> Bool {
   wait(200ms)
   color_at(tab, x, y).r > 45
 }
+
+pub fn tally(tab: BrowserTab) -> Text { tab.texts(css(".tally")).join(" ") }
+
+pub fn is_yellow(color: TestColor) -> Bool { color.r > 200 and color.g > 160 and color.b < 120 }

@@ -20,6 +20,16 @@ pub view Stage() {
     ></canvas>
     <Pin at={game.rig.cave.entrance}><span class="place">"Entrance"</span></Pin>
     <Pin at={game.rig.cave.chamber}><span class="place">"Chamber"</span></Pin>
+    for number, knob in game.rig.cave.knobs key number {
+      <Pin at={knob.at}>
+        <button
+          class="plain knob"
+          aria-label="Knob {number + 1}"
+          aria-pressed={game.rig.ties.has(number)}
+          on.click={game.toggle_tie(number)}
+        ></button>
+      </Pin>
+    }
   </div>
 }
 

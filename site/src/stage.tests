@@ -1,5 +1,7 @@
-import test_tabs { wait }
-import ./playing { draw, map, move_to, open_game, over_the_bend, pixel_of, shows_route_at, status }
+import test_tabs { css, wait }
+import ./playing {
+  draw, map, move_to, open_game, over_the_bend, pixel_of, shows_route_at, status, tally,
+}
 
 with test_tabs
 
@@ -84,4 +86,35 @@ test "on a phone the map is turned, and a second finger doesn't take the route a
 
   tab.finger_up()
   expect status(tab) == finished and shows_route_at(tab, 119, 59)
+}
+
+test "knobs take ties until they run out, and give them back" {
+  tab = open_game()
+  draw(tab, over_the_bend)
+  expect tally(tab) == "2 ties left, 0 placed"
+  tab.click("Knob 3")
+  expect tally(tab) == "1 tie left, 1 placed" and tab.count(css(".loops .spent")) == 1
+  tab.click("Knob 1")
+  tab.click("Knob 2")
+  expect status(tab) == "You have no ties left. Press a tied knob to take its tie back."
+  expect tally(tab) == "0 ties left, 2 placed"
+    and tab.attribute("Knob 2", "aria-pressed") == "false"
+  tab.click("Knob 3")
+  expect tally(tab) == "1 tie left, 1 placed" and tab.attribute("Knob 1", "aria-pressed") == "true"
+  tab.click("Undo")
+  expect tally(tab) == "0 ties left, 2 placed"
+}
+
+test "only a knob near the route can be tied, and cutting the route frees those beyond" {
+  tab = open_game()
+  tab.click("Knob 4")
+  expect status(tab) == "Your route doesn't pass close enough to that knob."
+  expect tally(tab) == "2 ties left, 0 placed"
+  draw(tab, over_the_bend)
+  tab.click("Knob 1")
+  tab.click("Knob 4")
+  draw(tab, [(96, 76)])
+  expect tally(tab) == "1 tie left, 1 placed" and tab.attribute("Knob 1", "aria-pressed") == "true"
+  tab.click("Clear")
+  expect tally(tab) == "2 ties left, 0 placed"
 }

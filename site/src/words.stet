@@ -16,7 +16,11 @@ pub fn while_rigging(rig: Rig, notice: Notice?) -> Text {
   "Picture the line pulled taut. Press knobs to tie it clear of the slots, and then dive."
 }
 
-table about(notice: Notice) -> Str {
-  :too_tight     => "A diver can't get through there. Keep to the blue water."
-  :route_is_done => "The route is finished. To change it, drag from any point on it."
+fn about(notice: Notice) -> Str {
+  match notice {
+    :too_tight => "A diver can't get through there. Keep to the blue water."
+    :route_is_done => "The route is finished. To change it, drag from any point on it."
+    :cannot_tie(:too_far) => "Your route doesn't pass close enough to that knob."
+    :cannot_tie(:none_left) => "You have no ties left. Press a tied knob to take its tie back."
+  }
 }
