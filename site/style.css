@@ -72,6 +72,8 @@ html, body, .game { background: var(--night); color: var(--chalk) }
   pointer-events: none;
 }
 
+.diving .place { visibility: hidden }
+
 .knob {
   width: max(2.1rem, 3.4cqmax);
   height: max(2.1rem, 3.4cqmax);
@@ -96,3 +98,4 @@ html, body, .game { background: var(--night); color: var(--chalk) }
 .loops { display: flex; gap: 0.3rem }
 .loops span { box-sizing: border-box; width: 1.15rem; height: 1.15rem; border: 0.25rem solid var(--line); border-radius: 50% }
 .loops .spent { border: 1px dashed var(--faint) }
+.buttons .main { min-width: 7.5rem }

@@ -1,23 +1,42 @@
 // The bar under the map.
 import icons { Icon }
+import ./diving
 import ./game
 import ./words
+
+live message = if diving.dive is some(dive) {
+  words.while_diving(dive)
+} else {
+  words.while_rigging(game.rig, game.notice, diving.snag)
+}
 
 pub view Controls() {
   <footer>
     <Ties/>
-    <p role="status" class.warning={game.notice is not none}>
-      {words.while_rigging(game.rig, game.notice)}
-    </p>
+    <p role="status" class.warning={game.notice is not none}>{@message}</p>
     <div class="buttons">
       <button class="ghost" disabled={not game.can_undo} on.click={game.take_back()}>
         <Icon name={icons.undo_2}/>"Undo"
       </button>
-      <button class="ghost" disabled={not game.has_route} on.click={game.clear()}>
+      <button class="ghost" disabled={not game.can_clear} on.click={game.clear()}>
         <Icon name={icons.eraser}/>"Clear"
       </button>
+      <MainButton/>
     </div>
   </footer>
+}
+
+// This is one button whose job changes, so that it keeps the focus all through a dive. A double
+// click counts once, or it would start a dive and skip it.
+view MainButton() {
+  <button
+    class="main"
+    class.primary={game.is_rigging}
+    disabled={not game.rig.is_complete()}
+    on.click={if event.click_count < 2 { game.go_on() }}
+  >
+    if game.is_rigging { "Dive" } else if diving.is_under_way { "Skip" } else { "Rig it again" }
+  </button>
 }
 
 view Ties() {

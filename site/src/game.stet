@@ -1,6 +1,7 @@
 // What the page knows, and the things that a player can do to it.
 import extra/undo
 import ./carve { carve }
+import ./diving
 import ./geometry { Point, distance_squared, is_within }
 import ./levels { levels }
 import ./rig { Rig, TieRefusal }
@@ -27,8 +28,9 @@ var history = undo.History<Rig>.new(max_steps: 200)
 var drag: Drag? = none
 
 pub live level = levels[@level_number]
-pub live has_route = @rig.route.size > 1
-pub live can_undo = @history.can_undo()
+pub live is_rigging = diving.dive is none
+pub live can_clear = @is_rigging and (@rig.route.size > 1 or not @rig.ties.is_empty())
+pub live can_undo = @is_rigging and @history.can_undo()
 
 fn new_rig(number: Int) -> Rig {
   Rig(Frozen.of(carve(levels[number].sketch)), levels[number].ties)
@@ -36,6 +38,7 @@ fn new_rig(number: Int) -> Rig {
 
 // A press on the route redraws it from there, and a press anywhere else leads it on.
 pub fn begin_drag(pointer: Int, at: Point) {
+  if not @is_rigging { return }
   if @drag is some(other) and other.pointer != pointer { return }
   end_drag()
   @drag = Drag { pointer, before: @rig }
@@ -119,4 +122,16 @@ pub fn toggle_tie(knob: Int) {
 pub fn take_back() {
   _ = begin_step()
   @history.undo(edit @rig)
+}
+
+// Starts a dive, skips to the end of one, or goes back to rigging after one.
+pub fn go_on() {
+  _ = begin_step()
+  if diving.is_under_way {
+    diving.skip()
+  } else if not @is_rigging {
+    diving.forget()
+  } else if @rig.is_complete() {
+    diving.start(@rig)
+  }
 }

@@ -16,6 +16,7 @@ pub const commands: List<Command<Move>> = [
 ]
 
 pub fn run(move: Move) {
+  if not game.is_rigging { return }
   match move {
     :up => nudge(0.0, -1.0)
     :down => nudge(0.0, 1.0)

@@ -30,7 +30,8 @@ pub const over_the_bend = [
 // Few frames keep the tests quick.
 pub fn open_game() -> BrowserTab {
   tab = open_tab("/")
-  tab.set_frame_rate(10)
+  tab.resize(1000, 680)
+  tab.set_frame_rate(5)
   wait(200ms)
   tab
 }

@@ -2,8 +2,12 @@
 import browser
 import ./brush { Pen, aim }
 import ./camera { Camera }
+import ./dive { Dive }
+import ./diving
 import ./game
 import ./paint_cave { paint_cave }
+import ./paint_diver { in_lamplight, paint_diver }
+import ./paint_line { paint_line, paint_snag, paint_swim_in }
 import ./paint_plan { paint_plan }
 
 // The cave is slow to paint, so it's painted once, onto a canvas that's kept out of sight.
@@ -40,7 +44,22 @@ fn paint(pen: Pen, camera: Camera, seconds: F64) {
   pen.reset_transform()
   pen.draw_image(backdrop_for(pen, camera), 0, 0)
   aim(pen, camera)
+  if diving.dive is some(dive) {
+    paint_dive(pen, dive, seconds)
+  } else {
+    paint_rigging(pen, seconds)
+  }
+}
+
+fn paint_rigging(pen: Pen, seconds: F64) {
+  if diving.snag is some(snag) { paint_snag(pen, snag) }
   paint_plan(pen, game.rig, seconds)
+}
+
+fn paint_dive(pen: Pen, dive: Dive, seconds: F64) {
+  if dive.phase == :swimming_in { return paint_swim_in(pen, dive, seconds) }
+  paint_line(pen, dive.laying)
+  paint_diver(pen, dive.pose, in_lamplight, seconds)
 }
 
 fn backdrop_for(pen: Pen, camera: Camera) -> HTMLCanvasElement {

@@ -2,13 +2,14 @@
 import browser
 import ./camera { Camera }
 import ./carve { map_height, map_width }
+import ./diving
 import ./game
 import ./geometry { Point }
 import ./scene
 import ./vector { Vector }
 
 pub view Stage() {
-  <div class="stage">
+  <div class="stage" class.diving={diving.is_under_way}>
     <canvas
       role="img"
       aria-label="Map of {game.level.name}"
@@ -25,6 +26,7 @@ pub view Stage() {
         <button
           class="plain knob"
           aria-label="Knob {number + 1}"
+          hidden={not game.is_rigging}
           aria-pressed={game.rig.ties.has(number)}
           on.click={game.toggle_tie(number)}
         ></button>

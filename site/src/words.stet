@@ -1,8 +1,9 @@
 // What the page says to the player.
+import ./dive { Dive }
 import ./game { Notice }
 import ./rig { Rig }
 
-pub fn while_rigging(rig: Rig, notice: Notice?) -> Text {
+pub fn while_rigging(rig: Rig, notice: Notice?, snag: Dive?) -> Text {
   if rig.is_out_of_air() and not rig.is_complete() {
     return "That's as far as your air will go. Undo, or clear the route."
   }
@@ -13,6 +14,10 @@ pub fn while_rigging(rig: Rig, notice: Notice?) -> Text {
   }
 
   if not rig.is_complete() { return "Carry the route on to the chamber." }
+  if snag is some(dive) {
+    return "You lost the line at the cross, {meters(dive.meters_from_entrance())} from the entrance. Rig it again."
+  }
+
   "Picture the line pulled taut. Press knobs to tie it clear of the slots, and then dive."
 }
 
@@ -24,3 +29,19 @@ fn about(notice: Notice) -> Str {
     :cannot_tie(:none_left) => "You have no ties left. Press a tied knob to take its tie back."
   }
 }
+
+pub fn while_diving(dive: Dive) -> Text {
+  match dive.phase {
+    :swimming_in => "The way in is clear. The line pulls taut behind you."
+    :silting => "You make the line fast and turn for home. The silt has followed you in."
+    :groping if dive.is_reaching_into_slot() =>
+      "The line runs under a ledge. You follow it at arm's length."
+    :groping if dive.is_at_tie() => "A tie, just where you left it."
+    :groping => "You can't see your own hand. You keep it on the line."
+    :stopped | :clearing if dive.is_out() => "The water turns gray, and then green. Daylight."
+    :stopped | :clearing => "The line goes on into a crack, and you can't."
+    :over => "You followed {meters(dive.meters_of_line())} of line out, by touch alone."
+  }
+}
+
+pub fn meters(length: F64) -> Text { "{length.to_fixed(0)} m" }

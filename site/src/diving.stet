@@ -1,0 +1,47 @@
+// The dive that's under way, and what came of the last one.
+import ./dive { Dive }
+import ./rig { Rig }
+
+// A dive that got out stays here until the player moves on.
+pub var dive: Dive? = none
+
+// The latest dive in this cave, if it snagged. Its line stays on the map, to learn from.
+pub var snag: Dive? = none
+
+pub live is_under_way = @dive is some(current) and current.phase != :over
+
+pub fn start(rig: Rig) {
+  @dive = Dive(rig)
+  @snag = none
+}
+
+pub fn skip() {
+  if edit @dive is some(current) { current.skip() }
+  settle()
+}
+
+pub fn forget() {
+  @dive = none
+  @snag = none
+}
+
+task play {
+  run while @is_under_way
+
+  var last_frame = await Window.next_frame()
+  loop {
+    now = await Window.next_frame()
+
+    // A hidden tab gets no frames, so a long gap counts as a short one.
+    if edit @dive is some(current) { current.advance(min(now - last_frame, 250.0) / 1000.0) }
+    last_frame = now
+    settle()
+  }
+}
+
+// A snag sends the player back to rig the line again.
+fn settle() {
+  if @dive is some(current) and current.phase == :over and not current.is_out() {
+    @snag = @dive.take()
+  }
+}
