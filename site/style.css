@@ -29,7 +29,7 @@ html, body, .game { background: var(--night); color: var(--chalk) }
 .game > header { display: flex; align-items: center; gap: 0.5rem 1rem }
 .game hgroup { display: block; margin-inline-end: auto }
 .game h1 { margin: 0; color: var(--line); font: 600 0.72rem/1.4 var(--font-sans); letter-spacing: 0.2em; text-transform: uppercase }
-.game h2 { margin: 0; font-size: 1.65rem; font-weight: 500; line-height: 1.15; white-space: nowrap }
+.game h2 { margin: 0; font: 400 1.7rem/1.15 var(--font-heading); white-space: nowrap }
 
 /* The map */
 
@@ -73,6 +73,9 @@ html, body, .game { background: var(--night); color: var(--chalk) }
 }
 
 .diving .place { visibility: hidden }
+
+.to-go { position: absolute; inset: 1rem 0 auto; margin: 0; color: var(--faint); font: italic 1.1rem var(--font-heading); text-align: center }
+.to-go b { color: var(--chalk); font-size: 1.9rem; font-weight: 400; font-variant-numeric: tabular-nums }
 
 .knob {
   width: max(2.1rem, 3.4cqmax);

@@ -69,6 +69,15 @@ pub fn fill(pen: Pen, color: Str) {
   pen.fill()
 }
 
+// Covers the whole canvas, wherever the camera is.
+pub fn flood(pen: Pen, color: Str) {
+  pen.save()
+  pen.reset_transform()
+  pen.fill_style = color
+  pen.fill_rect(0, 0, pen.canvas.width, pen.canvas.height)
+  pen.restore()
+}
+
 pub fn dot(pen: Pen, center: Vector, radius: F64, color: Str) {
   trace_circle(pen, center, radius)
   fill(pen, color)

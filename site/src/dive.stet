@@ -1,4 +1,5 @@
 // A dive as it plays out in time: in with the line, and back along it in the dark.
+import math { pi, tau }
 import ./cave { Cave }
 import ./geometry { Point, distance, is_within, winding }
 import ./grope { Outcome, grope }
@@ -63,6 +64,17 @@ pub fn Dive.progress(self) -> F64 {
   if @clock < @phase.seconds { @clock / @phase.seconds } else { 1.0 }
 }
 
+// How much the silt hides, from 0 to 1.
+pub fn Dive.darkness(self) -> F64 {
+  eased = @progress() * @progress() * (3.0 - 2.0 * @progress())
+  match @phase {
+    :swimming_in | :over => 0.0
+    :silting => eased
+    :groping | :stopped => 1.0
+    :clearing => 1.0 - eased
+  }
+}
+
 pub fn Dive.advance(edit self, seconds: F64) {
   @clock += seconds
   match @phase {
@@ -121,11 +133,17 @@ fn Dive.feel_on(edit self) {
 fn Dive.glide(edit self, seconds: F64) {
   (body, hand) = @place()
   share = 1.0 - (-11.0 * seconds).exp()
-  facing = Vector.heading(@pose.heading).toward((hand - @pose.body).with_length(1.0), share * 0.7)
+  ahead = hand - @pose.body
+  turn = if ahead.length() < 8.0 {
+    0.0
+  } else {
+    (ahead.angle() - @pose.heading + pi).floor_mod(tau) - pi
+  }
+
   @pose = Pose {
     body: @pose.body.toward(body, share),
     hand: @pose.hand.toward(hand, share),
-    heading: facing.angle(),
+    heading: @pose.heading + turn * share * 0.7,
   }
 }
 

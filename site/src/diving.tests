@@ -1,4 +1,4 @@
-import test_tabs { BrowserTab, wait }
+import test_tabs { BrowserTab, becomes_true, css, wait }
 import ./playing { color_at, draw, is_yellow, open_game, over_the_bend, status, tally }
 
 with test_tabs
@@ -44,4 +44,37 @@ test "nothing can be changed during a dive" {
   expect tally(tab) == "1 tie left, 1 placed"
     and tab.is_visible("Knob 3")
     and not tab.is_disabled("Dive")
+}
+
+fn is_black(tab: BrowserTab, x: Int, y: Int) -> Bool {
+  color = color_at(tab, x, y)
+  color.r + color.g + color.b < 15
+}
+
+fn meters_to_go(tab: BrowserTab) -> Int {
+  tab.texts(css(".to-go b"))[0].strip_suffix(" m")?.to_int() else panic("it isn't a length")
+}
+
+test "the way out is black, and counts down to daylight" {
+  set_time_limit(120s)
+  tab = dive_with([3])
+  expect becomes_true(20s, () => tab.is_visible(css(".to-go")))
+  expect 28 <= meters_to_go(tab) <= 29
+  expect becomes_true(20s, () => status(tab) == "A tie, just where you left it.")
+  expect 14 <= meters_to_go(tab) <= 16
+  expect is_black(tab, 20, 20) and is_black(tab, 32, 122) and is_black(tab, 270, 80)
+  expect becomes_true(20s, () => tab.is_visible("Rig it again"))
+
+  // The line is shown again, and runs from the knob at (141.6, 27.4) to the chamber at (252, 118).
+  wait(400ms)
+  expect is_yellow(color_at(tab, 186, 64)) and not is_yellow(color_at(tab, 142, 120))
+}
+
+test "a snag that's watched to the end sends the player back by itself" {
+  set_time_limit(120s)
+  tab = dive_with([])
+  expect becomes_true(30s, () => status(tab) == "The line goes on into a crack, and you can't.")
+  expect meters_to_go(tab) == 17
+  expect becomes_true(5s, () => tab.is_visible("Dive"))
+  expect status(tab) == "You lost the line at the cross, 17 m from the entrance. Rig it again."
 }

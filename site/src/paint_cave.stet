@@ -2,7 +2,7 @@
 import browser
 import math { tau }
 import random
-import ./brush { Pen, dot, fill, glow, stroke, trace_between, trace_circle, trace_outlines }
+import ./brush { Pen, dot, fill, flood, glow, stroke, trace_between, trace_circle, trace_outlines }
 import ./carve { map_height, map_width }
 import ./cave { Cave, Knob }
 import ./vector { Vector }
@@ -28,9 +28,11 @@ pub fn paint_cave(pen: Pen, cave: Cave) {
   paint_post(pen, Vector.at(cave.chamber))
 }
 
+// The rock goes on past the edges of the map.
+pub fn paint_bedrock(pen: Pen) { flood(pen, "#0d0f12") }
+
 fn paint_rock(pen: Pen, cave: Cave, edit rng: random.Rng) {
-  pen.fill_style = "#0d0f12"
-  pen.fill_rect(-50, -50, map_width + 100.0, map_height + 100.0)
+  paint_bedrock(pen)
 
   // Bands that follow the walls look like beds of limestone.
   trace_outlines(pen, cave.shores)

@@ -1,14 +1,19 @@
 // Keeps the canvas showing the game.
 import browser
+import math { pi }
 import ./brush { Pen, aim }
 import ./camera { Camera }
 import ./dive { Dive }
 import ./diving
 import ./game
-import ./paint_cave { paint_cave }
+import ./paint_cave { paint_bedrock, paint_cave }
+import ./paint_dark { paint_dark }
 import ./paint_diver { in_lamplight, paint_diver }
 import ./paint_line { paint_line, paint_snag, paint_swim_in }
 import ./paint_plan { paint_plan }
+import ./vector { Vector }
+
+const closest_zoom = 2.2
 
 // The cave is slow to paint, so it's painted once, onto a canvas that's kept out of sight.
 data Backdrop { canvas: HTMLCanvasElement, level_number: Int, camera: Camera }
@@ -40,15 +45,33 @@ fn fit(canvas: HTMLCanvasElement) -> Camera {
   Camera { width: F64(width), height: F64(height) }
 }
 
-fn paint(pen: Pen, camera: Camera, seconds: F64) {
-  pen.reset_transform()
-  pen.draw_image(backdrop_for(pen, camera), 0, 0)
+fn paint(pen: Pen, whole_map: Camera, seconds: F64) {
+  darkness = diving.dive.map(dive => dive.darkness()) else 0.0
+  camera = diving.dive.map(dive => closing_in(whole_map, dive.pose.body, darkness)) else whole_map
   aim(pen, camera)
-  if diving.dive is some(dive) {
-    paint_dive(pen, dive, seconds)
-  } else {
-    paint_rigging(pen, seconds)
+  if darkness < 1.0 {
+    paint_backdrop(pen, whole_map)
+    if diving.dive is some(dive) {
+      paint_lit_dive(pen, dive, seconds)
+    } else {
+      paint_rigging(pen, seconds)
+    }
   }
+
+  if darkness > 0.0 and diving.dive is some(dive) {
+    pen.global_alpha = darkness
+    paint_dark(pen, dive, seconds)
+    pen.global_alpha = 1.0
+  }
+}
+
+// The camera closes in on the diver as it gets dark.
+fn closing_in(camera: Camera, diver: Vector, darkness: F64) -> Camera {
+  if Window.matches_media("(prefers-reduced-motion: reduce)") { return camera }
+
+  // Moving the focus in step with the view's width keeps the map's edges out of sight for longest.
+  width = 1.0 - darkness * (1.0 - 1.0 / closest_zoom)
+  Camera { ..camera, focus: camera.focus.toward(diver, darkness), zoom: 1.0 / width }
 }
 
 fn paint_rigging(pen: Pen, seconds: F64) {
@@ -56,10 +79,26 @@ fn paint_rigging(pen: Pen, seconds: F64) {
   paint_plan(pen, game.rig, seconds)
 }
 
-fn paint_dive(pen: Pen, dive: Dive, seconds: F64) {
-  if dive.phase == :swimming_in { return paint_swim_in(pen, dive, seconds) }
-  paint_line(pen, dive.laying)
-  paint_diver(pen, dive.pose, in_lamplight, seconds)
+fn paint_lit_dive(pen: Pen, dive: Dive, seconds: F64) {
+  if dive.phase is :swimming_in | :silting {
+    paint_swim_in(pen, dive, seconds)
+  } else if dive.is_out() {
+    paint_line(pen, dive.laying)
+    paint_diver(pen, dive.pose, in_lamplight, seconds * 0.3)
+  } else {
+    paint_snag(pen, dive)
+  }
+}
+
+// The backdrop is in the pixels of the view of the whole map, so this undoes that view's transform.
+fn paint_backdrop(pen: Pen, whole_map: Camera) {
+  paint_bedrock(pen)
+  pen.save()
+  pen.translate(whole_map.focus.x, whole_map.focus.y)
+  pen.scale(1.0 / whole_map.scale(), 1.0 / whole_map.scale())
+  if whole_map.is_turned() { pen.rotate(-pi / 2.0) }
+  pen.draw_image(backdrop_for(pen, whole_map), -whole_map.width / 2.0, -whole_map.height / 2.0)
+  pen.restore()
 }
 
 fn backdrop_for(pen: Pen, camera: Camera) -> HTMLCanvasElement {

@@ -7,6 +7,7 @@ import ./game
 import ./geometry { Point }
 import ./scene
 import ./vector { Vector }
+import ./words
 
 pub view Stage() {
   <div class="stage" class.diving={diving.is_under_way}>
@@ -21,6 +22,9 @@ pub view Stage() {
     ></canvas>
     <Pin at={game.rig.cave.entrance}><span class="place">"Entrance"</span></Pin>
     <Pin at={game.rig.cave.chamber}><span class="place">"Chamber"</span></Pin>
+    if diving.dive is some(dive) and dive.phase is :groping | :stopped {
+      <p class="to-go"><b>{words.meters(dive.meters_from_entrance())}</b>" to daylight"</p>
+    }
     for number, knob in game.rig.cave.knobs key number {
       <Pin at={knob.at}>
         <button
