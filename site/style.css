@@ -27,9 +27,29 @@ html, body, .game { background: var(--night); color: var(--chalk) }
 }
 
 .game > header { display: flex; align-items: center; gap: 0.5rem 1rem }
-.game hgroup { display: block; margin-inline-end: auto }
+.game hgroup { display: block; flex: none }
 .game h1 { margin: 0; color: var(--line); font: 600 0.72rem/1.4 var(--font-sans); letter-spacing: 0.2em; text-transform: uppercase }
 .game h2 { margin: 0; font: 400 1.7rem/1.15 var(--font-heading); white-space: nowrap }
+.advice { flex: 1; margin: 0; padding-inline-start: 1rem; border-inline-start: 1px solid #2a3136; color: var(--faint); font: italic 1.02rem/1.25 var(--font-heading) }
+
+.caves { display: flex; gap: 0.35rem }
+
+.caves button {
+  display: grid;
+  place-items: center;
+  width: 2rem;
+  height: 2rem;
+  min-height: 0;
+  padding: 0;
+  border: 1px solid #394248;
+  border-radius: 50%;
+  color: var(--faint);
+  font-size: 0.85rem;
+}
+
+.caves .standing-out { border: 2px solid var(--line); color: var(--line) }
+.caves .standing-at_par { border-color: var(--line); background: var(--line); color: var(--night); font-weight: 700 }
+.caves [aria-current="true"] { box-shadow: 0 0 0 2px var(--night), 0 0 0 3.5px var(--chalk) }
 
 /* The map */
 
@@ -90,6 +110,30 @@ html, body, .game { background: var(--night); color: var(--chalk) }
 }
 
 .knob:hover { box-shadow: inset 0 0 0 2px var(--line) }
+
+.result {
+  position: absolute;
+  inset: auto 0 1rem;
+  display: flex;
+  flex-wrap: wrap;
+  align-items: center;
+  justify-content: center;
+  gap: 0.6rem 2rem;
+  box-sizing: border-box;
+  width: fit-content;
+  max-width: calc(100% - 1.5rem);
+  margin-inline: auto;
+  padding: 0.8rem 1.3rem;
+  border: 1px solid rgb(255 211 77 / 0.45);
+  border-radius: 0.8rem;
+  background: rgb(7 9 11 / 0.86);
+  animation: rise 0.5s ease-out;
+}
+
+.result h3 { margin: 0; color: var(--line); font: 400 1.6rem/1.2 var(--font-heading) }
+.result p { margin: 0 }
+
+@keyframes rise { from { opacity: 0; translate: 0 1rem } }
 
 /* The bar under the map keeps its height whatever it says, so that the map never jumps. */
 

@@ -3,6 +3,7 @@ import widgets/shortcuts
 import ./controls { Controls }
 import ./game
 import ./keys
+import ./picker { Picker }
 import ./stage { Stage }
 
 view Page() {
@@ -17,6 +18,8 @@ view Page() {
         <h1>"The Line Leads Out"</h1>
         <h2>{game.level.name}</h2>
       </hgroup>
+      <p class="advice">{game.level.advice}</p>
+      <Picker/>
     </header>
     <div class="frame"><Stage/></div>
     <Controls/>

@@ -1,5 +1,5 @@
 import test_tabs { css, open_tab, wait }
-import ./playing { ground_at }
+import ./playing { draw, ground_at, open_game, over_the_bend, status, tally }
 
 with test_tabs
 
@@ -10,4 +10,18 @@ test "the map shows the first cave's water, slot and rock" {
   expect ground_at(tab, 142, 40) == :water
   expect ground_at(tab, 142, 105) == :slot
   expect ground_at(tab, 30, 30) == :rock
+}
+
+test "another cave starts afresh, even in the middle of a dive" {
+  tab = open_game()
+  draw(tab, over_the_bend)
+  tab.click("Knob 3")
+  tab.click("First Bend")
+  tab.click("Dive")
+  tab.click("The Meander")
+  wait(400ms)
+  expect tab.texts(css("h2")) == ["The Meander"] and tally(tab) == "3 ties left, 0 placed"
+  expect status(tab) == "Drag from the entrance to draw your route to the chamber."
+  expect tab.is_disabled("Undo") and tab.count(css(".knob")) == 8
+  expect ground_at(tab, 206, 100) == :water and ground_at(tab, 110, 40) == :rock
 }

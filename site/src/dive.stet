@@ -94,7 +94,8 @@ pub fn Dive.skip(edit self) {
   if @phase == :swimming_in { @turn_back() }
   @holds_done = @holds().size - 1
   @begin(:over)
-  @glide(10.0)
+  (body, hand) = @place()
+  @pose = Pose { body, hand, heading: (hand - body).angle() }
 }
 
 fn Dive.begin(edit self, phase: Phase) {

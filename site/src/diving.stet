@@ -1,5 +1,7 @@
 // The dive that's under way, and what came of the last one.
 import ./dive { Dive }
+import ./game
+import ./records
 import ./rig { Rig }
 
 // A dive that got out stays here until the player moves on.
@@ -39,9 +41,13 @@ task play {
   }
 }
 
-// A snag sends the player back to rig the line again.
+// A dive that got out goes in the logbook, and a snag sends the player back to rig the line again.
 fn settle() {
-  if @dive is some(current) and current.phase == :over and not current.is_out() {
+  current = @dive else return
+  if current.phase != :over { return }
+  if current.is_out() {
+    records.record(game.level, current.laying.ties.size)
+  } else {
     @snag = @dive.take()
   }
 }

@@ -4,6 +4,7 @@ import ./carve { carve }
 import ./diving
 import ./geometry { Point, distance_squared, is_within }
 import ./levels { levels }
+import ./records
 import ./rig { Rig, TieRefusal }
 import ./steer { steer }
 import ./vector { Vector }
@@ -21,8 +22,8 @@ pub type Notice = too_tight | route_is_done | cannot_tie(TieRefusal)
 // A drag on the map. It's undone as one step, so it remembers the rig from when it began.
 data Drag { pointer: Int, before: Rig }
 
-pub var level_number = 0
-pub var rig = new_rig(0)
+pub var level_number = records.first_not_done()
+pub var rig = new_rig(@level_number)
 pub var notice: Notice? = none
 var history = undo.History<Rig>.new(max_steps: 200)
 var drag: Drag? = none
@@ -134,4 +135,14 @@ pub fn go_on() {
   } else if @rig.is_complete() {
     diving.start(@rig)
   }
+}
+
+// Choosing the cave that's already open keeps the plan, in case it was pressed by mistake.
+pub fn enter(number: Int) {
+  if number == @level_number { return }
+  _ = begin_step()
+  diving.forget()
+  @history.clear()
+  @level_number = number
+  @rig = new_rig(number)
 }

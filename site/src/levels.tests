@@ -1,15 +1,43 @@
+import random
 import ./carve { carve }
 import ./cave { Cave, reach }
-import ./geometry { Point, Segment, are_apart, is_within, keep_distance, winding }
+import ./geometry { Point, Segment, are_apart, is_within, keep_distance, side, winding }
 import ./grope { grope }
-import ./helpers { point }
+import ./helpers { point, way_among }
 import ./laying { Laying }
 import ./rig { Rig }
 import ./rock { edges_of }
 import ./steer { steer }
 
 // A route that makes par in each cave, in decimeters.
-const routes: List<List<(Int, Int)>> = [[(62, 114), (96, 76), (142, 42), (190, 76), (222, 114)]]
+const routes: List<List<(Int, Int)>> = [
+  [(62, 114), (96, 76), (142, 42), (190, 76), (222, 114)],
+  [
+    (60, 38), (76, 78), (100, 124), (132, 90), (148, 44), (176, 28), (202, 66), (212, 122),
+    (236, 132),
+  ],
+  [
+    (44, 100), (48, 52), (62, 32), (92, 24), (122, 34), (134, 62), (152, 106), (196, 132),
+    (236, 98),
+  ],
+  [(42, 70), (46, 104), (72, 132), (116, 124), (160, 138), (200, 122), (246, 138), (264, 104)],
+  [
+    (90, 28), (170, 28), (220, 26), (240, 48), (212, 68), (140, 67), (76, 72), (44, 90), (54, 114),
+    (110, 110), (170, 116), (210, 132),
+  ],
+  [
+    (48, 72), (72, 34), (100, 44), (106, 104), (136, 132), (164, 98), (172, 44), (204, 30),
+    (222, 80), (238, 122),
+  ],
+  [
+    (90, 20), (190, 20), (250, 38), (264, 74), (256, 112), (212, 140), (110, 144), (50, 128),
+    (40, 84), (90, 58), (170, 58), (214, 70), (214, 98), (170, 105),
+  ],
+  [
+    (22, 70), (46, 26), (92, 36), (122, 24), (150, 30), (172, 40), (176, 84), (212, 88), (242, 124),
+    (266, 98),
+  ],
+]
 
 fn is_inside(edges: [Segment], at: Point) -> Bool { winding(edges, at) != 0 }
 
@@ -76,4 +104,49 @@ test "each cave can be done in par, and by that route in no fewer" {
   rig = rig_along(carve(level.sketch), routes[number])
   expect level.par <= level.ties and not solutions(rig, level.par).is_empty()
   for fewer in 0..level.par { expect solutions(rig, fewer).is_empty() }
+}
+
+test "the advice holds: the Colonnade needs its pillars, and the short one of Two Ways is too dear" {
+  set_time_limit(120s)
+  (level, route) = each(
+    (
+      colonnade,
+      [(44, 100), (66, 72), (90, 56), (120, 72), (152, 106), (196, 132), (236, 98)].list(),
+    ),
+    (two_ways, [(58, 54), (84, 28), (116, 60), (150, 28), (184, 62), (218, 32)].list()),
+  )
+  rig = rig_along(carve(level.sketch), route)
+  for ties in 0..=level.ties { expect solutions(rig, ties).is_empty() }
+}
+
+// Scribbles all over a cave, and ties whichever knobs it can.
+fn scribble(cave: Cave, seed: Int) -> Rig {
+  var rig = Rig(Frozen.of(cave), 4), rng = random.new(seed)
+  for _ in 0..60 { _ = steer(edit rig, point(rng.below(2880), rng.below(1620))) }
+  for _ in 0..4 {
+    rig.tie(rng.below(cave.knobs.size)) catch _ { continue }
+  }
+
+  rig
+}
+
+test "a scribbled route's line is taut, meets every tie, and weaves as the diver did" {
+  set_time_limit(120s)
+  cave = carve(levels[each(0..levels.size)].sketch)
+  corners = cave.rock.walls.map(wall => wall.from)
+  for seed in 0..8 {
+    rig = scribble(cave, seed)
+    var laying = Laying(rig)
+    laying.finish()
+    legs = laying.line.legs
+    expect way_among(corners, legs) == way_among(corners, laying.line.slack)
+    for knob in rig.ties { expect legs.any(leg => leg.to == cave.knobs[knob].at) }
+    for i in 1..legs.size {
+      if laying.ties.has(legs[i].from) { continue }
+      peg = cave.rock.pegs.first_where(it => it.at == legs[i].from)
+        else panic("it bends in open water")
+      expect side(legs[i - 1].from, peg.at, legs[i].to) * side(legs[i - 1].from, peg.at, peg.corner)
+        > 0
+    }
+  }
 }

@@ -5,6 +5,7 @@ import ./carve { map_height, map_width }
 import ./diving
 import ./game
 import ./geometry { Point }
+import ./result { Result }
 import ./scene
 import ./vector { Vector }
 import ./words
@@ -25,6 +26,7 @@ pub view Stage() {
     if diving.dive is some(dive) and dive.phase is :groping | :stopped {
       <p class="to-go"><b>{words.meters(dive.meters_from_entrance())}</b>" to daylight"</p>
     }
+    if diving.dive is some(dive) and dive.phase == :over { <Result ties={dive.laying.ties.size}/> }
     for number, knob in game.rig.cave.knobs key number {
       <Pin at={knob.at}>
         <button

@@ -45,3 +45,11 @@ pub fn while_diving(dive: Dive) -> Text {
 }
 
 pub fn meters(length: F64) -> Text { "{length.to_fixed(0)} m" }
+
+pub fn against_par(ties: Int, par: Int) -> Text {
+  used = "You used {ties.with_noun("tie", "ties")}"
+  if ties > par { return "{used}. It can be done with {par}." }
+  if ties == par { "{used}, which is par." } else { "{used}, which beats par!" }
+}
+
+expect against_par(0, 1) == "You used 0 ties, which beats par!"

@@ -1,0 +1,28 @@
+// The row of caves to choose from.
+import ./game
+import ./levels { levels }
+import ./logbook { Standing }
+import ./records
+
+table described(standing: Standing) -> Str {
+  :not_done => ""
+  :out      => ", done"
+  :at_par   => ", done at par"
+}
+
+pub view Picker() {
+  <nav class="caves" aria-label="Caves">
+    for number, level in levels key number {
+      standing = records.standing_in(level)
+      <button
+        class="plain standing-{standing.name}"
+        title="{level.name}{described(standing)}"
+        aria-label="{level.name}{described(standing)}"
+        aria-current={number == game.level_number}
+        on.click={game.enter(number)}
+      >
+        "{number + 1}"
+      </button>
+    }
+  </nav>
+}

@@ -1,0 +1,18 @@
+// Keeps the logbook in the browser.
+import storage
+import ./levels { Level, levels }
+import ./logbook { Logbook, Standing }
+
+live saved = storage.slot("logbook", Logbook {})
+
+pub fn standing_in(level: Level) -> Standing { @saved.value.standing(level.name, level.par) }
+
+pub fn record(level: Level, ties: Int) { @saved.change(it => it.record(level.name, ties)) }
+
+// Where a returning player picks up.
+pub fn first_not_done() -> Int {
+  levels.find_where(level => standing_in(level) == :not_done) else 0
+}
+
+pub live done_count = levels.count(level => standing_in(level) != :not_done)
+pub live at_par_count = levels.count(level => standing_in(level) == :at_par)

@@ -1,0 +1,64 @@
+import test_tabs { BrowserTab, css, wait }
+import ./playing { draw, open_game, over_the_bend }
+
+with test_tabs
+
+fn finish_with(tab: BrowserTab, knobs: [Int]) {
+  for knob in knobs { tab.click("Knob {knob}") }
+  tab.click("Dive")
+  tab.click("Skip")
+}
+
+fn verdict(tab: BrowserTab) -> List<Text> { tab.texts(css(".result p")) }
+
+test "the logbook keeps the best dive, and a reload picks up at the next cave" {
+  set_time_limit(120s)
+  tab = open_game()
+  draw(tab, over_the_bend)
+  finish_with(tab, [])
+  expect verdict(tab).is_empty() and tab.is_visible(css(".caves [aria-label='First Bend']"))
+
+  finish_with(tab, [1, 3])
+  expect verdict(tab) == ["You used 2 ties. It can be done with 1."]
+    and tab.is_visible("First Bend, done")
+  tab.click("Rig it again")
+  finish_with(tab, [1])
+  expect verdict(tab) == ["You used 1 tie, which is par."]
+  tab.click("Rig it again")
+  finish_with(tab, [5])
+  tab.reload()
+  expect tab.is_visible("First Bend, done at par") and tab.texts(css("h2")) == ["The Meander"]
+}
+
+test "Next cave goes on to the next" {
+  tab = open_game()
+  draw(tab, over_the_bend)
+  finish_with(tab, [3])
+  tab.click("Next cave")
+  expect tab.texts(css("h2")) == ["The Meander"] and verdict(tab).is_empty()
+}
+
+test "the last cave ends with a count of those done at par" {
+  set_time_limit(120s)
+  tab = open_game()
+  tab.store(
+    :local,
+    "logbook",
+    `{"fewest_ties": {"First Bend": 1, "The Meander": 3, "The Colonnade": 1, `
+      + `"Two Ways": 3, "The Hairpins": 4, "The Bedding Plane": 4, "The Ammonite": 5}}`,
+  )
+  tab.click("The Last Sump")
+  draw(tab, [(22, 136), (22, 70), (46, 26), (92, 36), (122, 24), (150, 30), (172, 40), (176, 84)])
+  draw(tab, [(212, 88), (242, 124), (266, 98), (260, 30)])
+  finish_with(tab, [2, 10])
+  expect verdict(tab)
+    == ["You used 2 ties, which is par.", "You're out of all 8 caves, 3 of them at par."]
+  expect not tab.is_visible("Next cave")
+}
+
+test "a logbook that can't be read is no obstacle" {
+  tab = open_game()
+  tab.store(:local, "logbook", "[not a logbook")
+  tab.reload()
+  expect tab.texts(css("h2")) == ["First Bend"]
+}
