@@ -29,7 +29,7 @@ html, body, .game { background: var(--night); color: var(--chalk) }
 .game > header { display: flex; align-items: center; gap: 0.5rem 1rem }
 .game hgroup { display: block; flex: none }
 .game h1 { margin: 0; color: var(--line); font: 600 0.72rem/1.4 var(--font-sans); letter-spacing: 0.2em; text-transform: uppercase }
-.game h2 { margin: 0; font: 400 1.7rem/1.15 var(--font-heading); white-space: nowrap }
+.game hgroup h2 { margin: 0; font: 400 1.7rem/1.15 var(--font-heading); white-space: nowrap }
 .advice { flex: 1; margin: 0; padding-inline-start: 1rem; border-inline-start: 1px solid #2a3136; color: var(--faint); font: italic 1.02rem/1.25 var(--font-heading) }
 
 .caves { display: flex; gap: 0.35rem }
@@ -92,6 +92,7 @@ html, body, .game { background: var(--night); color: var(--chalk) }
   pointer-events: none;
 }
 
+.sign { width: max-content; max-width: 27cqw; translate: none; border-radius: 0.6rem; font-size: 0.95rem; line-height: 1.25; text-align: center }
 .diving .place { visibility: hidden }
 
 .to-go { position: absolute; inset: 1rem 0 auto; margin: 0; color: var(--faint); font: italic 1.1rem var(--font-heading); text-align: center }
@@ -109,7 +110,7 @@ html, body, .game { background: var(--night); color: var(--chalk) }
   transition: box-shadow 0.15s;
 }
 
-.knob:hover { box-shadow: inset 0 0 0 2px var(--line) }
+.knob:hover, .knob[aria-pressed="true"] { box-shadow: inset 0 0 0 2px var(--line) }
 
 .result {
   position: absolute;
@@ -142,7 +143,62 @@ html, body, .game { background: var(--night); color: var(--chalk) }
 .buttons { display: flex; gap: 0.4rem }
 
 .ties { display: grid; gap: 0.2rem; min-width: 7.5rem; color: var(--faint); font-size: 0.8rem; white-space: nowrap }
+.ties > div { display: flex; align-items: center; gap: 0.6rem }
 .loops { display: flex; gap: 0.3rem }
 .loops span { box-sizing: border-box; width: 1.15rem; height: 1.15rem; border: 0.25rem solid var(--line); border-radius: 50% }
 .loops .spent { border: 1px dashed var(--faint) }
 .buttons .main { min-width: 7.5rem }
+
+/* How to play */
+
+.tools { display: flex }
+.help { width: min(34rem, 100vw - 2rem) }
+.help h2 { font: 400 1.7rem var(--font-heading); outline: none }
+.help ol { display: grid; gap: 0.4rem; padding-inline-start: 1.3rem }
+.help b { color: var(--line) }
+.help footer { display: flex; align-items: center; justify-content: space-between; gap: 1rem }
+.help small { flex: 1; color: var(--faint) }
+
+.legend { display: grid; grid-template-columns: repeat(auto-fit, minmax(14rem, 1fr)); gap: 0.5rem; margin: 1.2rem 0; padding: 0 }
+.legend li { display: flex; align-items: center; gap: 0.6rem; margin: 0 }
+.legend li::before { content: ""; flex: none; width: 1.6rem; height: 1.6rem; border-radius: 0.35rem; background: var(--swatch) }
+.legend .water { --swatch: #0d5d73 }
+.legend .rock { --swatch: radial-gradient(#2f3335 55%, #8d8574 62%) }
+.legend .slot { --swatch: repeating-linear-gradient(-45deg, #43201a 0 5px, #7a3626 5px 7px) }
+.legend .fringe { --swatch: #7d7050 }
+
+/* Small screens */
+
+@media (width < 62rem) {
+  .game > header { flex-wrap: wrap }
+  .game hgroup { flex: 1 }
+  .advice { order: 1; flex-basis: 100%; padding: 0; border: 0; font-size: 0.95rem }
+}
+
+@media (width < 40rem) {
+  .game { gap: 0.4rem; padding: 0.5rem 0.7rem }
+  .game > header { gap: 0.4rem }
+  .game hgroup h2 { font-size: 1.35rem }
+  .caves { order: 1; flex-basis: 100%; justify-content: space-between; gap: 0 }
+  .advice { height: 2.5em }
+  .game > footer { flex-wrap: wrap; justify-content: space-between; gap: 0.2rem 0; height: auto }
+  .game [role="status"] { order: -1; flex-basis: 100%; height: 2.6em; font-size: 0.9rem }
+  .buttons .main { min-width: 6.5rem }
+  .buttons .ghost span { position: absolute; clip-path: inset(50%) }
+}
+
+/* On a phone that's held sideways, the bars stand beside the map. */
+@media (height < 30rem) and (width >= 40rem) {
+  .game { grid-template: auto 1fr / 13.5rem minmax(0, 1fr); min-height: 0; padding: 0.5rem }
+  .frame { grid-area: 1 / 2 / 3 }
+  .game > header { gap: 0.4rem 0 }
+  .game h1 { letter-spacing: 0.04em; font-size: 0.6rem }
+  .game hgroup h2 { font-size: 1rem }
+  .caves { order: 1; gap: 0.2rem }
+  .caves button { width: 1.5rem; height: 1.5rem }
+  .advice { font-size: 0.85rem }
+  .game > footer { flex-direction: column; align-items: stretch; height: auto }
+  .game [role="status"] { font-size: 0.85rem }
+  .buttons .main { flex: 1; min-width: 0 }
+  .buttons .ghost span { position: absolute; clip-path: inset(50%) }
+}

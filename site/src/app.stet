@@ -2,6 +2,7 @@
 import widgets/shortcuts
 import ./controls { Controls }
 import ./game
+import ./help { HelpButton }
 import ./keys
 import ./picker { Picker }
 import ./stage { Stage }
@@ -20,6 +21,7 @@ view Page() {
       </hgroup>
       <p class="advice">{game.level.advice}</p>
       <Picker/>
+      <div class="tools"><HelpButton/></div>
     </header>
     <div class="frame"><Stage/></div>
     <Controls/>

@@ -22,6 +22,27 @@ test "another cave starts afresh, even in the middle of a dive" {
   wait(400ms)
   expect tab.texts(css("h2")) == ["The Meander"] and tally(tab) == "3 ties left, 0 placed"
   expect status(tab) == "Drag from the entrance to draw your route to the chamber."
+  expect tab.texts(css(".par")) == ["Par 2"]
   expect tab.is_disabled("Undo") and tab.count(css(".knob")) == 8
   expect ground_at(tab, 206, 100) == :water and ground_at(tab, 110, 40) == :rock
+}
+
+test "the help opens and closes, and keys pressed in it don't move the route" {
+  tab = open_game()
+  tab.click("How to play")
+  tab.press("right")
+  expect tab.is_visible("Open water, where you swim") and tab.is_visible("Got it")
+  tab.click("Got it")
+  expect not tab.is_visible("Got it") and tab.is_disabled("Clear")
+}
+
+test "the whole game fits on a phone, either way up" {
+  (width, height) = each((360, 640), (740, 360))
+  tab = open_game()
+  tab.resize(width, height)
+  expect not tab.overflows_horizontally(css("html"))
+  for part in [css("canvas"), css(".caves"), css(".main")] {
+    box = tab.bounding_box(part)
+    expect box.x + box.width <= F64(width) and box.y + box.height <= F64(height)
+  }
 }

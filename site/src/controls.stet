@@ -16,10 +16,10 @@ pub view Controls() {
     <p role="status" class.warning={game.notice is not none}>{@message}</p>
     <div class="buttons">
       <button class="ghost" disabled={not game.can_undo} on.click={game.take_back()}>
-        <Icon name={icons.undo_2}/>"Undo"
+        <Icon name={icons.undo_2}/><span>"Undo"</span>
       </button>
       <button class="ghost" disabled={not game.can_clear} on.click={game.clear()}>
-        <Icon name={icons.eraser}/>"Clear"
+        <Icon name={icons.eraser}/><span>"Clear"</span>
       </button>
       <MainButton/>
     </div>
@@ -41,11 +41,14 @@ view MainButton() {
 
 view Ties() {
   <div class="ties">
-    <span class="loops" aria-hidden="true">
-      for number in 0..game.rig.starting_ties {
-        <span class.spent={number >= game.rig.ties_left}></span>
-      }
-    </span>
+    <div>
+      <span class="loops" aria-hidden="true">
+        for number in 0..game.rig.starting_ties {
+          <span class.spent={number >= game.rig.ties_left}></span>
+        }
+      </span>
+      <span class="par" title="The fewest ties that are known to work">"Par {game.level.par}"</span>
+    </div>
     <span class="tally">
       "{game.rig.ties_left.with_noun("tie", "ties")} left, {game.rig.ties.size} placed"
     </span>

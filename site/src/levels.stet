@@ -1,8 +1,12 @@
 // The caves that can be dived, from the easiest to the hardest.
 import ./carve { Sketch }
+import ./geometry { Point }
+
+// Words on the map, which name things for a newcomer.
+pub data Sign { at: Point, text: Text }
 
 // `par` is the fewest ties that are known to get the diver out.
-pub data Level { name: Text, advice: Text, ties: Size, par: Size, sketch: Sketch }
+pub data Level { name: Text, advice: Text, ties: Size, par: Size, sketch: Sketch, signs: List<Sign> = [] }
 
 pub const levels: List<Level> = [
   first_bend,
@@ -31,6 +35,10 @@ const first_bend = Level {
     slots: [[(70, 116), (142, 48), (214, 114), (176, 132), (138, 126), (104, 134)]],
     knobs: [(60, 132), (104, 46), (142, 26), (200, 64), (220, 128)],
   },
+  signs: [
+    Sign { at: Point { x: 1420, y: 1040 }, text: "A slot: the line fits, you don't" },
+    Sign { at: Point { x: 1600, y: 170 }, text: "Knob" },
+  ],
 }
 
 const meander = Level {
