@@ -152,6 +152,7 @@ html, body, .game { background: var(--night); color: var(--chalk) }
 /* How to play */
 
 .tools { display: flex }
+.tools [aria-pressed="true"]:not(:hover) { background: none }
 .help { width: min(34rem, 100vw - 2rem) }
 .help h2 { font: 400 1.7rem var(--font-heading); outline: none }
 .help ol { display: grid; gap: 0.4rem; padding-inline-start: 1.3rem }

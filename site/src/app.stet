@@ -5,6 +5,7 @@ import ./game
 import ./help { HelpButton }
 import ./keys
 import ./picker { Picker }
+import ./sound { SoundButton }
 import ./stage { Stage }
 
 view Page() {
@@ -21,7 +22,7 @@ view Page() {
       </hgroup>
       <p class="advice">{game.level.advice}</p>
       <Picker/>
-      <div class="tools"><HelpButton/></div>
+      <div class="tools"><SoundButton/><HelpButton/></div>
     </header>
     <div class="frame"><Stage/></div>
     <Controls/>

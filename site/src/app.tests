@@ -46,3 +46,11 @@ test "the whole game fits on a phone, either way up" {
     expect box.x + box.width <= F64(width) and box.y + box.height <= F64(height)
   }
 }
+
+test "sound that's turned off stays off" {
+  tab = open_game()
+  expect tab.attribute("Sound", "aria-pressed") == "true"
+  tab.click("Sound")
+  tab.reload()
+  expect tab.attribute("Sound", "aria-pressed") == "false"
+}
