@@ -54,3 +54,10 @@ test "sound that's turned off stays off" {
   tab.reload()
   expect tab.attribute("Sound", "aria-pressed") == "false"
 }
+
+test "pressing things at random breaks nothing" {
+  set_time_limit(120s)
+  tab = open_game()
+  draw(tab, over_the_bend)
+  tab.run_random_steps(60)
+}

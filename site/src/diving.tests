@@ -37,7 +37,7 @@ test "a snag goes back to rigging, and shows where the line lay" {
 test "nothing can be changed during a dive" {
   tab = dive_with([3])
   expect tab.is_disabled("Undo") and tab.is_disabled("Clear") and not tab.is_visible("Knob 3")
-  draw(tab, [(96, 76)])
+  draw(tab, [(96, 76), (106, 76)])
   for key in ["backspace", "ctrl+z"] { tab.press(key) }
   tab.click("Skip")
   tab.click("Rig it again")

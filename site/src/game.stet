@@ -20,7 +20,8 @@ const key_step = 60.0
 pub type Notice = too_tight | route_is_done | cannot_tie(TieRefusal)
 
 // A drag on the map. It's undone as one step, so it remembers the rig from when it began.
-data Drag { pointer: Int, before: Rig }
+// `grabbed` is the point of the route that was pressed, until the route has been cut there.
+data Drag { pointer: Int, before: Rig, pressed_at: Point, grabbed: Int? }
 
 pub var level_number = records.first_not_done()
 pub var rig = new_rig(@level_number)
@@ -37,24 +38,27 @@ fn new_rig(number: Int) -> Rig {
   Rig(Frozen.of(carve(levels[number].sketch)), levels[number].ties)
 }
 
-// A press on the route redraws it from there, and a press anywhere else leads it on.
+// A drag from a point on the route redraws it from there, and a press anywhere else leads it on.
 pub fn begin_drag(pointer: Int, at: Point) {
   if not @is_rigging { return }
   if @drag is some(other) and other.pointer != pointer { return }
-  end_drag()
-  @drag = Drag { pointer, before: @rig }
-  @notice = none
-  if grabbed_point(@rig, at) is some(index) {
-    @rig.cut_after(index)
-  } else if @rig.is_complete() {
-    @notice = :route_is_done
-  } else {
-    lead_to(at)
-  }
+  before = begin_step()
+  grabbed = grabbed_point(before, at)
+  @drag = Drag { pointer, before, pressed_at: at, grabbed }
+  if @rig.is_complete() { @notice = :route_is_done } else if grabbed is none { lead_to(at) }
 }
 
 pub fn move_drag(pointer: Int, at: Point) {
-  if @drag?.pointer == pointer and not @rig.is_complete() { lead_to(at) }
+  if edit @drag is some(current) and current.pointer == pointer {
+    if current.grabbed is some(index) {
+      // A press that just misses a knob mustn't cut the route, so the pointer has to move first.
+      if is_within(current.pressed_at, at, grab_distance) { return }
+      current.grabbed = none
+      @rig.cut_after(index)
+    }
+
+    if not @rig.is_complete() { lead_to(at) }
+  }
 }
 
 pub fn lift(pointer: Int) {

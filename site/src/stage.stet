@@ -23,7 +23,9 @@ pub view Stage() {
     ></canvas>
     <Pin at={game.rig.cave.entrance}><span class="place">"Entrance"</span></Pin>
     <Pin at={game.rig.cave.chamber}><span class="place">"Chamber"</span></Pin>
-    for i, sign in game.level.signs key i { <Pin at={sign.at}><span class="place sign">{sign.text}</span></Pin> }
+    for i, sign in game.level.signs key i {
+      <Pin at={sign.at}><span class="place sign">{sign.text}</span></Pin>
+    }
     if diving.dive is some(dive) and dive.phase is :groping | :stopped {
       <p class="to-go"><b>{words.meters(dive.meters_from_entrance())}</b>" to daylight"</p>
     }

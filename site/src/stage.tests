@@ -37,10 +37,12 @@ test "the route can't be drawn into a slot" {
   expect status(tab) == "A diver can't get through there. Keep to the blue water."
 }
 
-test "a press on the route cuts it there, and Undo brings it back" {
+test "a drag from the route cuts it there, a mere press doesn't, and Undo brings it back" {
   tab = open_game()
   draw(tab, over_the_bend)
-  draw(tab, [(142, 42)])
+  draw(tab, [(142, 42), (144, 42)])
+  expect not tab.is_disabled("Dive")
+  draw(tab, [(142, 42), (154, 42)])
   expect status(tab) == under_way
   expect shows_route_at(tab, 119, 59) and not shows_route_at(tab, 190, 76)
   tab.click("Undo")
@@ -113,8 +115,16 @@ test "only a knob near the route can be tied, and cutting the route frees those 
   draw(tab, over_the_bend)
   tab.click("Knob 1")
   tab.click("Knob 4")
-  draw(tab, [(96, 76)])
+  draw(tab, [(96, 76), (106, 76)])
   expect tally(tab) == "1 tie left, 1 placed" and tab.attribute("Knob 1", "aria-pressed") == "true"
   tab.click("Clear")
   expect tally(tab) == "2 ties left, 0 placed"
+}
+
+test "a scribble runs out of air, and can be undone" {
+  tab = open_game()
+  draw(tab, List.filled_by(40, i => if i % 2 == 0 { (62, 114) } else { (142, 42) }))
+  expect status(tab) == "That's as far as your air will go. Undo, or clear the route."
+  tab.click("Undo")
+  expect status(tab) == not_begun
 }
