@@ -7,7 +7,12 @@ import ./keys
 pub view HelpButton() {
   var is_open = false
 
-  <button class="ghost icon" aria-label="How to play" title="How to play" on.click={@is_open = true}>
+  <button
+    class="ghost icon"
+    aria-label="How to play"
+    title="How to play"
+    on.click={@is_open = true}
+  >
     <Icon name={icons.circle_help}/>
   </button>
   if @is_open { <Help on.close={@is_open = false}/> }
@@ -16,7 +21,9 @@ pub view HelpButton() {
 view Help(on.close) {
   <dialog.Dialog class="help" aria-label="How to play" on.close={on.close()}>
     <h2 tabindex="-1" autofocus>"How to play"</h2>
-    <p>"The way in is clear, but the way out will be black with silt. Lay a line that you can follow blind."</p>
+    <p>
+      "The way in is clear, but the way out will be black with silt. Lay a line that you can follow blind."
+    </p>
     <ol>
       <li><b>"Draw a route"</b>" to the chamber. Drag from any point on it to redraw."</li>
       <li><b>"Press knobs"</b>" beside it to tie the line there. Between ties it pulls taut."</li>

@@ -6,7 +6,14 @@ import ./geometry { Point }
 pub data Sign { at: Point, text: Text }
 
 // `par` is the fewest ties that are known to get the diver out.
-pub data Level { name: Text, advice: Text, ties: Size, par: Size, sketch: Sketch, signs: List<Sign> = [] }
+pub data Level {
+  name: Text,
+  advice: Text,
+  ties: Size,
+  par: Size,
+  sketch: Sketch,
+  signs: List<Sign> = [],
+}
 
 pub const levels: List<Level> = [
   first_bend,

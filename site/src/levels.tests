@@ -140,6 +140,9 @@ test "a scribbled route's line is taut, meets every tie, and weaves as the diver
     laying.finish()
     legs = laying.line.legs
     expect way_among(corners, legs) == way_among(corners, laying.line.slack)
+    swum =
+      List.filled_by(rig.route.size - 1, i => Segment { from: rig.route[i], to: rig.route[i + 1] })
+    expect way_among(corners, legs) == way_among(corners, swum)
     for knob in rig.ties { expect legs.any(leg => leg.to == cave.knobs[knob].at) }
     for i in 1..legs.size {
       if laying.ties.has(legs[i].from) { continue }

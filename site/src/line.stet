@@ -31,7 +31,7 @@ spec fn runs_between(legs: [Segment], start: Point, end: Point) -> Bool {
 }
 
 // Whether a move has left the ends, the slack and all up to the latest tie as they were.
-spec fn is_held_alike(before: Line, after: Line) -> Bool {
+pub spec fn is_held_alike(before: Line, after: Line) -> Bool {
   (after.start, after.end, after.tied_legs) == (before.start, before.end, before.tied_legs)
     and after.rock == before.rock
     and after.slack == before.slack
@@ -51,6 +51,7 @@ pub fn Line.pay_out(edit self, to: Point) -> Bool {
   }
 
   claim if not result { identical(self, old self) }
+  claim (@rock, @start, @tied_legs) == old (@rock, @start, @tied_legs)
 
   leg = Segment { from: @end, to }
   if not @rock.is_clear(leg) { return false }
@@ -61,7 +62,11 @@ pub fn Line.pay_out(edit self, to: Point) -> Bool {
 }
 
 // Ties the line where it now ends.
-pub fn Line.tie_off(edit self) { @tied_legs = @legs.size }
+pub fn Line.tie_off(edit self) {
+  claim identical(self, Line { ..old self, tied_legs: @legs.size })
+
+  @tied_legs = @legs.size
+}
 
 // Puts a bend in a leg, unless that would take the line over any rock.
 pub fn Line.bend(edit self, index: Int, corner: Point) -> Bool {

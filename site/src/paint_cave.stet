@@ -7,7 +7,7 @@ import ./carve { map_height, map_width }
 import ./cave { Cave, Knob }
 import ./vector { Vector }
 
-// The pale edge of a slot is this wide. A line that's in it is always in reach from the lip.
+// The pale edge of a slot is this wide. That's a little less than an arm reaches past the lip.
 const fringe = 60.0
 
 pub fn paint_cave(pen: Pen, cave: Cave) {

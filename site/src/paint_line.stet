@@ -36,7 +36,7 @@ pub fn paint_swim_in(pen: Pen, dive: Dive, seconds: F64) {
 
 // Each cloud swells and thickens as the diver leaves it behind.
 fn paint_silt(pen: Pen, laying: Laying, seconds: F64) {
-  for index in 0..max(laying.done - silt_lag, 0) by 5 {
+  for index in 0..max(laying.done - silt_lag, 0) by 6 {
     growth = min(F64(laying.done - silt_lag - index) / 45.0, 1.0)
     drift = Vector.heading(F64(index) * 2.4 + seconds * 0.5) * (60.0 * growth)
     glow(

@@ -50,5 +50,7 @@ pub view SoundButton() {
     title="Sound"
     aria-pressed={@is_wanted.value}
     on.click={@is_wanted.set(not @is_wanted.value)}
-  ><Icon name={if @is_wanted.value { icons.volume_2 } else { icons.volume_x }}/></button>
+  >
+    <Icon name={if @is_wanted.value { icons.volume_2 } else { icons.volume_x }}/>
+  </button>
 }

@@ -6,13 +6,19 @@ pub type Sound = knot | breath | heartbeat | daylight
 
 pub fn make(context: AudioContext, sound: Sound) {
   match sound {
-    :knot => for (delay, pitch) in [(0.0, 520.0), (0.07, 780.0)] { tone(context, delay, pitch, 0.14, 0.12) }
+    :knot => for (delay, pitch) in [(0.0, 520.0), (0.07, 780.0)] {
+      tone(context, delay, pitch, 0.14, 0.12)
+    }
     :breath => {
       hiss(context, 0.0, 1700.0, 1.2, 0.035)
       hiss(context, 1.4, 330.0, 1.6, 0.16)
     }
-    :heartbeat => for delay in [0.0, 0.17, 0.77, 0.94, 1.54, 1.71] { tone(context, delay, 74.0, 0.2, 0.5) }
-    :daylight => for i, pitch in [261.6, 392.0, 523.3, 659.3, 784.0] { tone(context, F64(i) * 0.16, pitch, 2.4, 0.09) }
+    :heartbeat => for delay in [0.0, 0.17, 0.77, 0.94, 1.54, 1.71] {
+      tone(context, delay, 74.0, 0.2, 0.5)
+    }
+    :daylight => for i, pitch in [261.6, 392.0, 523.3, 659.3, 784.0] {
+      tone(context, F64(i) * 0.16, pitch, 2.4, 0.09)
+    }
   }
 }
 

@@ -1,10 +1,13 @@
 // Pulls a line taut. This only proposes moves, and the Line refuses any that would break a rule.
 import ./geometry { Point, distance_squared, side }
-import ./line { Line }
+import ./line { Line, is_held_alike }
 import ./rock { Peg }
 
 // Pulls out every bend since the latest tie, until each that's left is held by a corner of rock.
 pub fn tighten(edit line: Line) {
+  // No pull moves either end, or drags the line off a tie.
+  claim is_held_alike(old line, line)
+
   var index: Int = line.tied_legs
   while index < line.legs.size - 1 {
     // When a bend gives way, the one before it may no longer be held.
@@ -15,6 +18,8 @@ pub fn tighten(edit line: Line) {
 // Pulls on the bend at the end of a leg. The line wraps round each peg that it meets on its way to
 // being straight. Returns false if the bend is held where it is.
 fn pull_bend(edit line: Line, first_index: Int) -> Bool {
+  claim is_held_alike(old line, line)
+
   var index = first_index
   loop {
     (from, bend, to) = (line.legs[index].from, line.legs[index].to, line.legs[index + 1].to)
