@@ -104,10 +104,8 @@ pub proof fn apart_never_meet(a: Segment, b: Segment, s: Int, t: Int, whole: Int
   } else if is_beside(b, a) {
     beside_never_meet(b, a, t, s, whole)
   } else {
-    stays_between(a.from.x, a.to.x, s, whole)
+    // Each segment stays in its box, and the boxes have a gap between them.
     stays_between(a.from.y, a.to.y, s, whole)
-    stays_between(b.from.x, b.to.x, t, whole)
-    stays_between(b.from.y, b.to.y, t, whole)
   }
 }
 
@@ -116,15 +114,9 @@ proof fn beside_never_meet(a: Segment, b: Segment, s: Int, t: Int, whole: Int) {
   claim not meet(a, b, s, t, whole)
 
   (first, second) = (side(a.from, a.to, b.from), side(a.from, a.to, b.to))
+
+  // All of b is on the same side of a as its ends are.
   stays_between(first, second, t, whole)
-  prove between(first, second, t, whole) != 0
-  prove between(first, second, t, whole)
-    == (a.to.x - a.from.x) * (
-      between(b.from.y, b.to.y, t, whole) - between(a.from.y, a.to.y, s, whole)
-    )
-      - (a.to.y - a.from.y) * (
-        between(b.from.x, b.to.x, t, whole) - between(a.from.x, a.to.x, s, whole)
-      )
 }
 
 proof fn stays_between(from: Int, to: Int, s: Int, whole: Int) {

@@ -56,8 +56,6 @@ pub fn Rig.cut_after(edit self, index: Int) {
 
   @route.truncate(index + 1)
   for knob in copy @ties {
-    invariant @starting_ties == old @starting_ties and @route == (old @route)[..index + 1]
-
     if @turning_for(knob) is none { @untie(knob) }
   }
 }

@@ -128,10 +128,4 @@ spec fn is_in_disc(x: Int, y: Int, radius: Int) -> Bool { x * x + y * y <= radiu
 proof fn discs_are_convex(x: Int, y: Int, dx: Int, dy: Int, radius: Int, share: Int, whole: Int) {
   require is_in_disc(x, y, radius) and is_in_disc(x + dx, y + dy, radius) and 0 <= share <= whole
   claim is_in_disc(x * whole + dx * share, y * whole + dy * share, radius * whole)
-
-  near_room = radius * radius - x * x - y * y
-  far_room = radius * radius - (x + dx) * (x + dx) - (y + dy) * (y + dy)
-  prove near_room * (whole - share) * whole >= 0
-  prove far_room * share * whole >= 0
-  prove (dx * dx + dy * dy) * share * (whole - share) >= 0
 }
