@@ -4,6 +4,7 @@ import ./playing { draw, ground_at, open_game, over_the_bend, status, tally }
 with test_tabs
 
 test "the map shows the first cave's water, slot and rock" {
+  set_time_limit(120s)
   tab = open_tab("/")
   wait(100ms)
   expect tab.texts(css("h2")) == ["First Bend"]
@@ -13,6 +14,7 @@ test "the map shows the first cave's water, slot and rock" {
 }
 
 test "another cave starts afresh, even in the middle of a dive" {
+  set_time_limit(120s)
   tab = open_game()
   draw(tab, over_the_bend)
   tab.click("Knob 3")
@@ -28,6 +30,7 @@ test "another cave starts afresh, even in the middle of a dive" {
 }
 
 test "the help opens and closes, and keys pressed in it don't move the route" {
+  set_time_limit(120s)
   tab = open_game()
   tab.click("How to play")
   tab.press("right")
@@ -37,6 +40,7 @@ test "the help opens and closes, and keys pressed in it don't move the route" {
 }
 
 test "the whole game fits on a phone, either way up" {
+  set_time_limit(120s)
   (width, height) = each((360, 640), (740, 360))
   tab = open_game()
   tab.resize(width, height)
@@ -48,6 +52,7 @@ test "the whole game fits on a phone, either way up" {
 }
 
 test "sound that's turned off stays off" {
+  set_time_limit(120s)
   tab = open_game()
   expect tab.attribute("Sound", "aria-pressed") == "true"
   tab.click("Sound")

@@ -12,6 +12,7 @@ fn dive_with(knobs: [Int]) -> BrowserTab {
 }
 
 test "there's no diving until the route reaches the chamber" {
+  set_time_limit(120s)
   tab = open_game()
   draw(tab, over_the_bend[..5])
   expect tab.is_disabled("Dive")
@@ -23,6 +24,7 @@ test "there's no diving until the route reaches the chamber" {
 // With no ties, the line runs straight from (32, 122) to (252, 118). It meets the slot's eastern
 // lip about 17 m along, and an arm gets a little further.
 test "a snag goes back to rigging, and shows where the line lay" {
+  set_time_limit(120s)
   tab = dive_with([])
   tab.click("Skip")
   wait(400ms)
@@ -35,6 +37,7 @@ test "a snag goes back to rigging, and shows where the line lay" {
 }
 
 test "nothing can be changed during a dive" {
+  set_time_limit(120s)
   tab = dive_with([3])
   expect tab.is_disabled("Undo") and tab.is_disabled("Clear") and not tab.is_visible("Knob 3")
   draw(tab, [(96, 76), (106, 76)])

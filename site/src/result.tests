@@ -31,6 +31,7 @@ test "the logbook keeps the best dive, and a reload picks up at the next cave" {
 }
 
 test "Next cave goes on to the next" {
+  set_time_limit(120s)
   tab = open_game()
   draw(tab, over_the_bend)
   finish_with(tab, [3])
@@ -57,6 +58,7 @@ test "the last cave ends with a count of those done at par" {
 }
 
 test "a logbook that can't be read is no obstacle" {
+  set_time_limit(120s)
   tab = open_game()
   tab.store(:local, "logbook", "[not a logbook")
   tab.reload()

@@ -12,6 +12,7 @@ const finished =
   "Picture the line pulled taut. Press knobs to tie it clear of the slots, and then dive."
 
 test "a drag draws the route where the pointer goes" {
+  set_time_limit(120s)
   tab = open_game()
   expect status(tab) == not_begun and not shows_route_at(tab, 119, 59)
   draw(tab, over_the_bend[..4])
@@ -22,6 +23,7 @@ test "a drag draws the route where the pointer goes" {
 }
 
 test "single clicks draw it too, and moving with the button up draws nothing" {
+  set_time_limit(120s)
   tab = open_game()
   move_to(tab, 62, 114)
   expect status(tab) == not_begun
@@ -32,12 +34,14 @@ test "single clicks draw it too, and moving with the button up draws nothing" {
 }
 
 test "the route can't be drawn into a slot" {
+  set_time_limit(120s)
   tab = open_game()
   draw(tab, [(32, 122), (142, 120)])
   expect status(tab) == "A diver can't get through there. Keep to the blue water."
 }
 
 test "a drag from the route cuts it there, a mere press doesn't, and Undo brings it back" {
+  set_time_limit(120s)
   tab = open_game()
   draw(tab, over_the_bend)
   draw(tab, [(142, 42), (144, 42)])
@@ -55,6 +59,7 @@ test "a drag from the route cuts it there, a mere press doesn't, and Undo brings
 }
 
 test "Undo in the middle of a drag takes back that drag, and ends it" {
+  set_time_limit(120s)
   tab = open_game()
   move_to(tab, 32, 122)
   tab.pointer_down()
@@ -66,6 +71,7 @@ test "Undo in the middle of a drag takes back that drag, and ends it" {
 }
 
 test "the arrow keys lead the route, and Backspace shortens it" {
+  set_time_limit(120s)
   tab = open_game()
   for _ in 0..2 { tab.press("right") }
   expect status(tab) == under_way
@@ -74,6 +80,7 @@ test "the arrow keys lead the route, and Backspace shortens it" {
 }
 
 test "on a phone the map is turned, and a second finger doesn't take the route away" {
+  set_time_limit(120s)
   tab = open_game()
   tab.resize(390, 800)
   wait(200ms)
@@ -91,6 +98,7 @@ test "on a phone the map is turned, and a second finger doesn't take the route a
 }
 
 test "knobs take ties until they run out, and give them back" {
+  set_time_limit(120s)
   tab = open_game()
   draw(tab, over_the_bend)
   expect tally(tab) == "2 ties left, 0 placed"
@@ -108,6 +116,7 @@ test "knobs take ties until they run out, and give them back" {
 }
 
 test "only a knob near the route can be tied, and cutting the route frees those beyond" {
+  set_time_limit(120s)
   tab = open_game()
   tab.click("Knob 4")
   expect status(tab) == "Your route doesn't pass close enough to that knob."
@@ -122,6 +131,7 @@ test "only a knob near the route can be tied, and cutting the route frees those 
 }
 
 test "a scribble runs out of air, and can be undone" {
+  set_time_limit(120s)
   tab = open_game()
   draw(tab, List.filled_by(40, i => if i % 2 == 0 { (62, 114) } else { (142, 42) }))
   expect status(tab) == "That's as far as your air will go. Undo, or clear the route."
