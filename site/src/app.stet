@@ -1,5 +1,6 @@
 // A puzzle in which the player lays a guideline through a flooded cave, and follows it out blind.
 import widgets/shortcuts
+import widgets/tooltips
 import ./controls { Controls }
 import ./game
 import ./help { HelpButton }
@@ -26,5 +27,6 @@ view Page() {
     </header>
     <div class="frame"><Stage/></div>
     <Controls/>
+    <tooltips.Tooltips/>
   </main>
 }

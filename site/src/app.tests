@@ -66,3 +66,11 @@ test "pressing things at random breaks nothing" {
   draw(tab, over_the_bend)
   tab.run_random_steps(60)
 }
+
+test "resting on a cave's number shows its name" {
+  set_time_limit(120s)
+  tab = open_game()
+  tab.hover("Two Ways")
+  wait(1s)
+  expect tab.texts(css("[role=tooltip]")) == ["Two Ways"]
+}

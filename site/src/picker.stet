@@ -16,7 +16,7 @@ pub view Picker() {
       standing = records.standing_in(level)
       <button
         class="plain standing-{standing.name}"
-        title="{level.name}{described(standing)}"
+        data-tip="{level.name}{described(standing)}"
         aria-label="{level.name}{described(standing)}"
         aria-current={number == game.level_number}
         on.click={game.enter(number)}

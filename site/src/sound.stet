@@ -47,7 +47,7 @@ pub view SoundButton() {
   <button
     class="ghost icon"
     aria-label="Sound"
-    title="Sound"
+    data-tip="Sound"
     aria-pressed={@is_wanted.value}
     on.click={@is_wanted.set(not @is_wanted.value)}
   >

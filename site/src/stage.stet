@@ -11,7 +11,7 @@ import ./vector { Vector }
 import ./words
 
 pub view Stage() {
-  <div class="stage" class.diving={diving.is_under_way}>
+  <div class="stage" class.diving={not game.is_rigging}>
     <canvas
       role="img"
       aria-label="Map of {game.level.name}"
