@@ -1,5 +1,7 @@
-import test_tabs { BrowserTab, becomes_true, css, wait }
-import ./playing { color_at, draw, is_yellow, open_game, over_the_bend, status, tally }
+import test_tabs { BrowserTab, TestColor, becomes_true, css, wait }
+import ./playing {
+  color_at, draw, is_yellow, map, open_game, over_the_bend, pixel_of, status, tally,
+}
 
 with test_tabs
 
@@ -30,6 +32,10 @@ test "a snag goes back to rigging, and shows where the line lay" {
   wait(400ms)
   expect status(tab) == "You lost the line at the cross, 17 m from the entrance. Rig it again."
   expect color_at(tab, 142, 120).r > 200 and color_at(tab, 142, 116).r < 150
+  expect any x in 197..206 {
+    color_at(tab, x, 119) == TestColor { r: 255, g: 93, b: 71, a: 255 }
+  }
+
   tab.click("Knob 3")
   tab.click("Dive")
   tab.click("Skip")
@@ -80,4 +86,18 @@ test "a snag that's watched to the end sends the player back by itself" {
   expect meters_to_go(tab) == 17
   expect becomes_true(5s, () => tab.is_visible("Dive"))
   expect status(tab) == "You lost the line at the cross, 17 m from the entrance. Rig it again."
+}
+
+// With less motion the camera stays back, so the dark has the same places as the map.
+test "the dark shows the line that she has felt, and none that's ahead of her" {
+  set_time_limit(120s)
+  tab = dive_with([])
+  tab.set_reduced_motion(true)
+  expect becomes_true(30s, () => status(tab) == "The line goes on into a crack, and you can't.")
+
+  // The line is under two pixels wide, and passes between two of the map's whole decimeters.
+  (left, top) = pixel_of(tab, 220, 118)
+  expect any down in 0..4 { tab.color_at(map, left, top + F64(down)).g > 70 }
+  expect color_at(tab, 220, 114).g < 40
+  expect color_at(tab, 142, 120).g < 10
 }

@@ -1,6 +1,7 @@
 import test_tabs { css, wait }
 import ./playing {
-  draw, map, move_to, open_game, over_the_bend, pixel_of, shows_route_at, status, tally,
+  color_at, draw, is_yellow, map, move_to, open_game, over_the_bend, pixel_of, shows_route_at,
+  status, tally,
 }
 
 with test_tabs
@@ -104,6 +105,8 @@ test "knobs take ties until they run out, and give them back" {
   expect tally(tab) == "2 ties left, 0 placed"
   tab.click("Knob 3")
   expect tally(tab) == "1 tie left, 1 placed" and tab.count(css(".loops .spent")) == 1
+  wait(400ms)
+  expect is_yellow(color_at(tab, 142, 27)) and not is_yellow(color_at(tab, 59, 130))
   tab.click("Knob 1")
   tab.click("Knob 2")
   expect status(tab) == "You have no ties left. Press a tied knob to take its tie back."
@@ -137,4 +140,15 @@ test "a scribble runs out of air, and can be undone" {
   expect status(tab) == "That's as far as your air will go. Undo, or clear the route."
   tab.click("Undo")
   expect status(tab) == not_begun
+}
+
+test "on a turned map, the arrow keys go the way that they point on the screen" {
+  set_time_limit(120s)
+  tab = open_game()
+  tab.resize(390, 800)
+  wait(400ms)
+  draw(tab, over_the_bend[..3] + [(124, 50)])
+  expect not shows_route_at(tab, 142, 50)
+  for _ in 0..5 { tab.press("down") }
+  expect shows_route_at(tab, 142, 50)
 }
