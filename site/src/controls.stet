@@ -47,7 +47,9 @@ view Ties() {
           <span class.spent={number >= game.rig.ties_left}></span>
         }
       </span>
-      <span class="par" data-tip="The fewest ties that are known to work">"Par {game.level.par}"</span>
+      <span class="par" data-tip="The fewest ties that are known to work">
+        "Par {game.level.par}"
+      </span>
     </div>
     <span class="tally">
       "{game.rig.ties_left.with_noun("tie", "ties")} left, {game.rig.ties.size} placed"

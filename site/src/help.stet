@@ -27,7 +27,10 @@ view Help(on.close) {
     <ol>
       <li><b>"Draw a route"</b>" to the chamber. Drag from any point on it to redraw."</li>
       <li><b>"Press knobs"</b>" beside it to tie the line there. Between ties it pulls taut."</li>
-      <li><b>"Dive."</b>" You get out only if you can swim all the way with a hand on the line. It may graze a slot, but if it cuts across one, you can't follow."</li>
+      <li>
+        <b>"Dive."</b>
+        " You get out only if you can swim all the way with a hand on the line. It may graze a slot, but if it cuts across one, you can't follow."
+      </li>
     </ol>
     <ul class="legend">
       <li class="water">"Open water, where you swim"</li>
