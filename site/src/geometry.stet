@@ -52,7 +52,7 @@ pub fn keep_distance(a: Segment, b: Segment, room: Centimeters) -> Bool {
     and stays_off(b.to, a, room)
 }
 
-fn stays_off(point: Point, segment: Segment, room: Centimeters) -> Bool {
+pub fn stays_off(point: Point, segment: Segment, room: Centimeters) -> Bool {
   (a, b) = (segment.from, segment.to)
   along = (point.x - a.x) * (b.x - a.x) + (point.y - a.y) * (b.y - a.y)
   if along <= 0 { return distance_squared(point, a) >= room * room }
@@ -85,6 +85,14 @@ pub proof fn shortcut_keeps_side(a: Point, b: Point, c: Point, point: Point) {
     == crossing(Segment { from: a, to: c }, point)
 }
 
+// A path that's moved across a triangle does change its side of each point inside it.
+pub proof fn shortcut_changes_side(a: Point, b: Point, c: Point, point: Point) {
+  require encloses(a, b, c, point)
+  require side(a, b, point) != 0 and side(b, c, point) != 0 and side(c, a, point) != 0
+  claim crossing(Segment { from: a, to: b }, point) + crossing(Segment { from: b, to: c }, point)
+    != crossing(Segment { from: a, to: c }, point)
+}
+
 // Whether the point `s / whole` of the way along a is the point `t / whole` of the way along b.
 spec fn meet(a: Segment, b: Segment, s: Int, t: Int, whole: Int) -> Bool {
   between(a.from.x, a.to.x, s, whole) == between(b.from.x, b.to.x, t, whole)
@@ -92,7 +100,7 @@ spec fn meet(a: Segment, b: Segment, s: Int, t: Int, whole: Int) -> Bool {
 }
 
 // The number that's `s / whole` of the way from one to the other, multiplied by `whole`.
-spec fn between(from: Int, to: Int, s: Int, whole: Int) -> Int { from * (whole - s) + to * s }
+pub spec fn between(from: Int, to: Int, s: Int, whole: Int) -> Int { from * (whole - s) + to * s }
 
 // Segments that are called apart never meet, anywhere along them.
 pub proof fn apart_never_meet(a: Segment, b: Segment, s: Int, t: Int, whole: Int) {
@@ -119,7 +127,7 @@ proof fn beside_never_meet(a: Segment, b: Segment, s: Int, t: Int, whole: Int) {
   stays_between(first, second, t, whole)
 }
 
-proof fn stays_between(from: Int, to: Int, s: Int, whole: Int) {
+pub proof fn stays_between(from: Int, to: Int, s: Int, whole: Int) {
   require 0 <= s <= whole
   claim min(from, to) * whole <= between(from, to, s, whole) <= max(from, to) * whole
 }
