@@ -21,14 +21,33 @@ pub type Rig {
 }
   // Ties placed and ties left always total the starting number.
   claim @ties.size + @ties_left == @starting_ties
+  // Nothing changes that number, or the cave.
+  claim every method {
+    @starting_ties == old @starting_ties and identical(@cave, old @cave)
+  }
   // No tie is wasted on a knob that has one already.
   claim every knob: Int { @ties.count(tie => tie == knob) <= 1 }
   // The route starts at the entrance, and the diver fits all along it.
   claim @route.size > 0 and @route[0] == @cave.entrance
   claim every i in 1..@route.size { @cave.fits(@route[i - 1], @route[i]) }
+  // She can get to every knob that's tied, however the route is redrawn.
+  claim every knob in @ties { passes(@cave, @route, knob) }
+
+pub spec fn passes(cave: Cave, route: [Point], knob: Int) -> Bool {
+  any point in route { is_turning(cave, point, knob) }
+}
+
+// The knob's perch is at most 2.6 m from the point, and she fits all the way there.
+pub spec fn is_turning(cave: Cave, point: Point, knob: Int) -> Bool {
+  0 <= knob < cave.knobs.size
+    and distance_squared(point, cave.knobs[knob].perch) <= 260 * 260
+    and cave.fits(point, cave.knobs[knob].perch)
+}
 
 pub fn Rig.new(take cave: Frozen<Cave>, starting_ties: Size) -> Rig {
-  claim result.starting_ties == starting_ties and result.ties.is_empty()
+  claim result.starting_ties == starting_ties
+    and result.ties.is_empty()
+    and identical(result.cave, cave)
 
   Rig { route: [cave.entrance], cave, starting_ties, ties: [], ties_left: starting_ties }
 }
@@ -53,17 +72,21 @@ pub fn Rig.extend(edit self, to: Point) -> Bool {
 pub fn Rig.cut_after(edit self, index: Int) {
   require 0 <= index < @route.size
   claim @starting_ties == old @starting_ties and @route == (old @route)[..index + 1]
+  claim every knob: Int {
+    @ties.has(knob) == (old @ties.has(knob) and passes(@cave, @route, knob))
+  }
 
   @route.truncate(index + 1)
-  for knob in copy @ties {
-    if @turning_for(knob) is none { @untie(knob) }
-  }
+  @ties = @ties.filter(knob => turning_on(@cave, @route, knob) is not none)
+  @ties_left = @starting_ties - @ties.size
 }
 
 pub fn Rig.tie(edit self, knob: Int) {
   claim @starting_ties == old @starting_ties and @route == old @route
   claim if succeeds { @ties.has(knob) } else { identical(self, old self) }
   claim every other in old @ties { @ties.has(other) }
+  claim every other in @ties { other == knob or old @ties.has(other) }
+  claim succeeds == (old @ties.has(knob) or (old @ties_left > 0 and passes(@cave, @route, knob)))
 
   if @ties.has(knob) { return }
   if @turning_for(knob) is none { fail TieRefusal.too_far }
@@ -83,18 +106,38 @@ pub fn Rig.untie(edit self, knob: Int) {
 
 // The index of the point where the diver turns off the route for a knob. It's the nearest from
 // which she can swim straight there, and none if the route doesn't come that close.
-pub fn Rig.turning_for(self, knob: Int) -> Int? {
-  perch = (try @cave.knobs.get(knob)).perch
+pub fn Rig.turning_for(self, knob: Int) -> Int? { turning_on(@cave, @route, knob) }
+
+fn turning_on(cave: Cave, route: [Point], knob: Int) -> Int? {
+  claim (result is not none) == passes(cave, route, knob)
+  claim if result is some(index) { is_nearest_turning(cave, route, knob, index) }
+
+  perch = (try cave.knobs.get(knob)).perch
   var nearest: Int? = none
-  for index, point in @route {
+  for index, point in route {
+    invariant if nearest is some(best) {
+      is_nearest_turning(cave, route[..index], knob, best)
+    } else {
+      every i in 0..index { not is_turning(cave, route[i], knob) }
+    }
+
     if not is_within(point, perch, longest_detour) { continue }
     if nearest is some(best)
-        and distance_squared(@route[best], perch) <= distance_squared(point, perch) {
+        and distance_squared(route[best], perch) <= distance_squared(point, perch) {
       continue
     }
 
-    if @cave.fits(point, perch) { nearest = index }
+    if cave.fits(point, perch) { nearest = index }
   }
 
   nearest
+}
+
+spec fn is_nearest_turning(cave: Cave, route: [Point], knob: Int, index: Int) -> Bool {
+  0 <= index < route.size and is_turning(cave, route[index], knob) and every other in route {
+    if is_turning(cave, other, knob) {
+      distance_squared(route[index], cave.knobs[knob].perch)
+        <= distance_squared(other, cave.knobs[knob].perch)
+    }
+  }
 }
