@@ -1,7 +1,7 @@
 // A cave, seen from above. It has three kinds of ground: rock, which stops everything; slots, whose
 // roof is too low for a diver but not for a line; and open water.
 import ./geometry { Point, Segment, keep_distance }
-import ./rock { Outline, Rock, edges_of }
+import ./rock { Outline, Rock, edges_of_all, fence_in }
 
 // The diver is a disc, and her reach is measured from its middle. Both are in centimeters.
 pub const diver_radius = 45
@@ -20,6 +20,10 @@ pub type Cave {
   pub readonly chamber: Point,
   pub readonly knobs: List<Knob>,
 }
+  // The rules go by walls and barriers, and the map is drawn from shores and ledges. All rock
+  // that's drawn stops the line, and all rock and slots that are drawn stop the diver.
+  claim fence_in(@rock.walls, @shores)
+  claim fence_in(@barriers, @shores) and fence_in(@barriers, @ledges)
 
 pub fn Cave.new(
   take shores: List<Outline>,
@@ -29,12 +33,17 @@ pub fn Cave.new(
   take knobs: List<Knob>,
 ) -> Cave {
   rock = Rock(shores)
-  barriers = ledges.flat_map(ledge => edges_of(ledge)) + rock.walls
+  barriers = edges_of_all(ledges) + rock.walls
   Cave { shores, ledges, rock, barriers, entrance, chamber, knobs }
 }
 
 // Whether a diver in open water can swim straight between two points.
-pub fn Cave.fits(self, from: Point, to: Point) -> Bool { fits_among(@barriers, from, to) }
+pub fn Cave.fits(self, from: Point, to: Point) -> Bool {
+  // She's 90 cm wide. clearance.stet proves that this keeps every point of her way that clear.
+  claim result == every barrier in @barriers { keep_distance(Segment { from, to }, barrier, 45) }
+
+  fits_among(@barriers, from, to)
+}
 
 pub fn fits_among(barriers: [Segment], from: Point, to: Point) -> Bool {
   barriers.all(barrier => keep_distance(Segment { from, to }, barrier, diver_radius))

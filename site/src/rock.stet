@@ -12,11 +12,21 @@ const peg_offset = 5.0
 
 pub type Rock { pub readonly walls: List<Segment>, pub readonly pegs: List<Peg> }
 
-pub fn Rock.new(outlines: [Outline]) -> Rock {
-  Rock {
-    walls: outlines.flat_map(outline => edges_of(outline)),
-    pegs: outlines.flat_map(outline => pegs_of(outline)),
+// Whether the segments include every edge of every outline, so that nothing can slip in by a gap.
+pub spec fn fence_in(segments: [Segment], outlines: [Outline]) -> Bool {
+  every outline in outlines {
+    every i in 0..outline.size { segments.has(edge_at(outline, i)) }
   }
+}
+
+spec fn edge_at(outline: [Point], i: Int) -> Segment {
+  Segment { from: outline[i], to: outline[if i == outline.size - 1 { 0 } else { i + 1 }] }
+}
+
+pub fn Rock.new(outlines: [Outline]) -> Rock {
+  claim fence_in(result.walls, outlines)
+
+  Rock { walls: edges_of_all(outlines), pegs: outlines.flat_map(outline => pegs_of(outline)) }
 }
 
 pub fn Rock.is_clear(self, leg: Segment) -> Bool { @walls.all(wall => are_apart(leg, wall)) }
@@ -25,7 +35,16 @@ pub fn Rock.has_corner_in(self, a: Point, b: Point, c: Point) -> Bool {
   @walls.any(wall => encloses(a, b, c, wall.from))
 }
 
+pub fn edges_of_all(outlines: [Outline]) -> List<Segment> {
+  claim fence_in(result, outlines)
+
+  outlines.flat_map(outline => edges_of(outline))
+}
+
 pub fn edges_of(outline: [Point]) -> List<Segment> {
+  claim result.size == outline.size
+    and every i in 0..outline.size { result[i] == edge_at(outline, i) }
+
   List.filled_by(outline.size, i => Segment {
     from: outline[i],
     to: outline[(i + 1) % outline.size],
