@@ -2,11 +2,8 @@
 import ./geometry { Point }
 import ./line { Line }
 import ./rig { Rig }
-import ./steer { strokes_between }
+import ./stops { Stop, stops_of }
 import ./tighten { tighten }
-
-// A place that the diver swims to, and the knob that she ties to from there, if any.
-pub data Stop { at: Point, knob: Point? = none }
 
 // The diver has been to the first `done` of the stops.
 pub type Laying {
@@ -43,21 +40,4 @@ pub fn Laying.finish(edit self) {
 fn run_to(edit line: Line, point: Point) {
   if not line.pay_out(point) { panic("a line fits wherever a diver or her arm does") }
   tighten(edit line)
-}
-
-// The route, with a detour to each tied knob and back.
-fn stops_of(rig: Rig) -> List<Stop> {
-  turnings = rig.ties.sorted().map(knob => (rig.turning_for(knob), rig.cave.knobs[knob]))
-  var stops = List<Stop>()
-  for index, point in rig.route {
-    stops.push(Stop { at: point })
-    for (turning, knob) in turnings {
-      if turning != index { continue }
-      stops.extend(strokes_between(point, knob.perch).map(at => Stop { at }))
-      stops[stops.size - 1].knob = knob.at
-      stops.extend(strokes_between(knob.perch, point).map(at => Stop { at }))
-    }
-  }
-
-  stops
 }
