@@ -1,20 +1,52 @@
 // The swim in, on which the diver pays out the line, keeps it taut and makes her ties.
-import ./geometry { Point }
+import ./geometry { Point, Segment, winding }
 import ./line { Line }
 import ./rig { Rig }
-import ./stops { Stop, stops_of }
+import ./stops { Stop, carry_out, knobs_at, route_winding, stops_of, tied_knobs, winding_by }
 import ./tighten { tighten }
 
 // The diver has been to the first `done` of the stops.
 pub type Laying {
+  pub readonly rig: Rig,
   pub readonly stops: List<Stop>,
   pub readonly done: Int,
   pub readonly line: Line,
   pub readonly ties: List<Point>,
 }
+  claim every method { identical(@rig, old @rig) }
+  // The line has followed her to each of those, and is tied at their knobs.
+  claim carry_out(@stops, @rig) and 1 <= @done <= @stops.size
+  claim identical(@line.rock, @rig.cave.rock)
+  claim @line.start == @rig.route[0] and @line.end == @stops[@done - 1].at
+  claim every point: Point {
+    winding(@line.slack, point) == winding_by(@stops[..@done], point)
+  }
+  claim @ties == knobs_at(@stops[..@done]) and is_tied_at(@line, @ties)
+
+// The line lies in the rig's cave, from the entrance to the route's end, and passes every corner of
+// rock on the side that the route does. It has a tie at each chosen knob, and no others.
+pub spec fn is_as_planned(line: Line, ties: [Point], rig: Rig) -> Bool {
+  identical(line.rock, rig.cave.rock)
+    and (line.start, line.end) == (rig.cave.entrance, rig.end())
+    and (every wall in rig.cave.rock.walls {
+      winding(line.legs, wall.from) == route_winding(rig.route, wall.from)
+    })
+    and ties.size == rig.ties.size
+    and is_permutation(ties, tied_knobs(rig))
+    and is_tied_at(line, ties)
+}
+
+// The part of the line that can't move meets every tie, and stops at the latest.
+spec fn is_tied_at(line: Line, ties: [Point]) -> Bool {
+  line.joint(line.tied_legs) == (ties.last() else line.start) and every tie in ties {
+    any i in 0..=line.tied_legs { line.joint(i) == tie }
+  }
+}
 
 pub fn Laying.new(rig: Rig) -> Laying {
-  Laying { stops: stops_of(rig), done: 1, line: Line(rig.cave.rock, rig.route[0]), ties: [] }
+  claim identical(result.rig, rig)
+
+  Laying { rig, stops: stops_of(rig), done: 1, line: Line(rig.cave.rock, rig.route[0]), ties: [] }
 }
 
 pub fn Laying.is_over(self) -> Bool { @done == @stops.size }
@@ -34,10 +66,20 @@ pub fn Laying.swim_on(edit self) {
 }
 
 pub fn Laying.finish(edit self) {
+  // The finished line is the one that the player planned.
+  claim @is_over() and is_as_planned(@line, @ties, @rig)
+
   while not @is_over() { @swim_on() }
+  prove @stops[..@done] == @stops
 }
 
 fn run_to(edit line: Line, point: Point) {
+  claim line.end == point
+    and line.slack == old line.slack + [Segment { from: old line.end, to: point }]
+  claim (line.start, line.tied_legs) == old (line.start, line.tied_legs)
+    and identical(line.rock, old line.rock)
+  claim every i in 0..=line.tied_legs { line.joint(i) == (old line).joint(i) }
+
   if not line.pay_out(point) { panic("a line fits wherever a diver or her arm does") }
   tighten(edit line)
 }

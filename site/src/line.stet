@@ -30,6 +30,11 @@ spec fn runs_between(legs: [Segment], start: Point, end: Point) -> Bool {
     and every i in 1..legs.size { legs[i - 1].to == legs[i].from }
 }
 
+// Where the line has got to after this many legs.
+pub spec fn Line.joint(self, legs: Int) -> Point {
+  if legs == 0 { @start } else { @legs[legs - 1].to }
+}
+
 // Whether a move has left the ends, the slack and all up to the latest tie as they were.
 pub spec fn is_held_alike(before: Line, after: Line) -> Bool {
   (after.start, after.end, after.tied_legs) == (before.start, before.end, before.tied_legs)
