@@ -3,11 +3,11 @@ import math { pi, tau }
 import ./cave { Cave }
 import ./geometry { Point, distance, is_within, winding }
 import ./grope { Outcome, grope }
-import ./laying { Laying }
+import ./laying { Laying, is_as_planned }
 import ./rig { Rig }
 import ./rock { edges_of }
 import ./vector { Vector }
-import ./way_out { Hold }
+import ./way_out { Hold, leads_out }
 
 // The two swims last as long as they take, so they have no length of their own.
 pub table Phase | seconds: F64 {
@@ -41,9 +41,18 @@ pub type Dive {
   pub readonly pose: Pose,
   pause: F64 = 0.0,
 }
+  // A dive keeps to the plan that it began with, whose route reaches the chamber.
+  claim every method { identical(@laying.rig, old @laying.rig) }
+  claim @laying.rig.is_complete() and identical(@cave, @laying.rig.cave)
+  // It's judged on that plan's whole line, and gets out only by a way along that very line.
+  claim if @outcome is not none {
+    @laying.is_over() and is_as_planned(@laying.line, @laying.ties, @laying.rig)
+  }
+  claim if @outcome is some(:out(way)) { leads_out(@cave, @laying.line, way.holds) }
 
 pub fn Dive.new(rig: Rig) -> Dive {
   require rig.is_complete()
+  claim identical(result.laying.rig, rig)
 
   start = Vector.at(rig.route[0])
   heading = (Vector.at(rig.route[1]) - start).angle()

@@ -45,9 +45,5 @@ task play {
 fn settle() {
   current = @dive else return
   if current.phase != :over { return }
-  if current.is_out() {
-    records.record(game.level, current.laying.ties.size)
-  } else {
-    @snag = @dive.take()
-  }
+  if current.is_out() { records.record(game.level, current) } else { @snag = @dive.take() }
 }

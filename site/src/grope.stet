@@ -2,7 +2,7 @@
 import ./cave { Cave, diver_radius, fits_among, reach }
 import ./geometry { Point, Segment, are_apart, distance_squared, have_gap }
 import ./line { Line }
-import ./way_out { Hold, WayOut, first_hold, reaches }
+import ./way_out { Hold, WayOut, first_hold, leads_out, reaches }
 
 // A snag has the holds that get the diver as far as she can go.
 pub type Outcome = out(WayOut) | snagged(List<Hold>)
@@ -28,6 +28,7 @@ fn is_cheaper(a: Trial, b: Trial) -> Bool { a.cost < b.cost }
 
 pub fn grope(cave: Cave, line: Line) -> Outcome {
   require not line.legs.is_empty()
+  claim if result is :out(way) { leads_out(cave, line, way.holds) }
 
   holds = furthest_way(cave, line, first_hold(line) else panic("a line with legs has a first hold"))
   if WayOut.check(cave, line, holds) is some(way) { :out(way) } else { :snagged(holds) }

@@ -1,13 +1,14 @@
 // Keeps the logbook in the browser.
 import storage
+import ./dive { Dive }
 import ./levels { Level, levels }
 import ./logbook { Logbook, Standing }
 
-live saved = storage.slot("logbook", Logbook {})
+live saved = storage.slot("logbook", Logbook())
 
 pub fn standing_in(level: Level) -> Standing { @saved.value.standing(level.name, level.par) }
 
-pub fn record(level: Level, ties: Int) { @saved.change(it => it.record(level.name, ties)) }
+pub fn record(level: Level, dive: Dive) { @saved.change(it => it.record(level.name, dive)) }
 
 // Where a returning player picks up.
 pub fn first_not_done() -> Int {

@@ -68,7 +68,7 @@ pub fn WayOut.check(cave: Cave, line: Line, holds: [Hold]) -> WayOut? {
   // It accepts just the ways that lead out: there's an unbroken passage from the end of the line,
   // as wide as a diver throughout, along which she feels each part of the line in turn.
   claim (result is not none) == leads_out(cave, line, holds)
-  claim if result is some(way) { way.holds == holds }
+  claim if result is some(way) { identical(way.holds[..], holds) }
 
   // Every part of every leg is within arm's reach of that passage.
   claim if result is some(way) {
