@@ -23,6 +23,8 @@ pub data Sketch {
   knobs: List<(Int, Int)>,
 }
 
+pub fn Sketch.entrance(self) -> Point { center_of(@passages[0][0]) }
+
 const spacing = 30.0
 const columns = 97
 const rows = 55
@@ -45,7 +47,7 @@ pub fn carve(sketch: Sketch) -> Cave {
   walls = shores.flat_map(shore => edges_of(shore))
   knobs = sketch.knobs.map(((x, y)) => knob_near(from_decimeters(x, y), walls))
   main = sketch.passages[0]
-  Cave(shores, ledges, center_of(main[0]), center_of(main[main.size - 1]), knobs)
+  Cave(shores, ledges, sketch.entrance(), center_of(main[main.size - 1]), knobs)
 }
 
 fn from_decimeters(x: Int, y: Int) -> Vector { Vector { x: F64(x), y: F64(y) } * 10.0 }

@@ -1,4 +1,4 @@
-import test_tabs { BrowserTab, css, wait }
+import test_tabs { BrowserTab, becomes_true, css, wait }
 import ./playing { draw, open_game, over_the_bend }
 
 with test_tabs
@@ -63,4 +63,28 @@ test "a logbook that can't be read is no obstacle" {
   tab.store(:local, "logbook", "[not a logbook")
   tab.reload()
   expect tab.texts(css("h2")) == ["First Bend"]
+}
+
+test "a dive that's left for another cave is logged in neither" {
+  set_time_limit(120s)
+  tab = open_game()
+  draw(tab, over_the_bend)
+  tab.click("Knob 3")
+  tab.click("Dive")
+  expect becomes_true(20s, () => tab.is_visible(css(".to-go")))
+  tab.click("The Meander")
+  wait(20s)
+  expect tab.count(css(".caves .standing-not_done")) == 8
+}
+
+test "a dive that's watched to the end is logged in its own cave, and not before" {
+  set_time_limit(120s)
+  tab = open_game()
+  draw(tab, over_the_bend)
+  tab.click("Knob 3")
+  tab.click("Dive")
+  expect becomes_true(20s, () => tab.is_visible(css(".to-go")))
+  expect tab.count(css(".caves .standing-not_done")) == 8
+  expect becomes_true(30s, () => tab.is_visible("First Bend, done at par"))
+  expect tab.count(css(".caves .standing-not_done")) == 7
 }
