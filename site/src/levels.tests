@@ -8,6 +8,7 @@ import ./laying { Laying }
 import ./rig { Rig }
 import ./rock { edges_of }
 import ./steer { steer }
+import ./survey { Survey, generous_survey }
 
 // A route that makes par in each cave, in decimeters.
 const routes: List<List<(Int, Int)>> = [
@@ -152,4 +153,38 @@ test "a scribbled route's line is taut, meets every tie, and weaves as the diver
         > 0
     }
   }
+}
+
+// Ties each knob that it can, or leaves it, as a coin falls.
+fn tied_at_random(rig: Rig, seed: Int) -> Rig {
+  var tied = copy rig, rng = random.new(seed)
+  for knob in 0..rig.cave.knobs.size {
+    if rng.below(2) == 0 { continue }
+    tied.tie(knob) catch _ { continue }
+  }
+
+  tied
+}
+
+test "she gets out when a survey finds 16 cm of arm to spare, and never when it finds no way" {
+  set_time_limit(120s)
+  number = each(0..levels.size)
+  cave = carve(levels[number].sketch)
+  (generous, strict) = (generous_survey(cave), Survey(cave, 45.0, 125.0 - 16.0))
+  rig = rig_along(cave, routes[number])
+  var roomy = 0, blocked = 0
+  for seed in 0..30 {
+    var laying = Laying(if seed < 24 { tied_at_random(rig, seed) } else { scribble(cave, seed) })
+    laying.finish()
+    is_out = grope(cave, laying.line) is :out(_)
+    if strict.can_follow(laying.line.legs) {
+      roomy += 1
+      expect is_out
+    } else if not generous.can_follow(laying.line.legs) {
+      blocked += 1
+      expect not is_out
+    }
+  }
+
+  expect roomy > 0 and blocked > 0
 }
