@@ -40,6 +40,12 @@ pub fn way_among(pillars: [Point], path: [Segment]) -> List<(Point, Bool)> {
   word
 }
 
+// Whether a corner of rock is inside the bend that a line makes at a peg, so that it holds the line.
+pub fn is_held_by(corner: Point, from: Point, peg: Point, to: Point) -> Bool {
+  turn = side(from, peg, to)
+  turn * side(from, peg, corner) > 0 and turn * side(peg, to, corner) > 0
+}
+
 // A hall of 20 by 10 meters, with these slots and pillars in it.
 pub fn hall_with(slots: [Outline], pillars: [Outline], knobs: [Knob] = []) -> Cave {
   shores = [room(0, 0, 2000, 1000)] + pillars

@@ -133,7 +133,7 @@ const hairpins = Level {
   sketch: Sketch {
     passages: [
       [
-        (28, 32, 19), (90, 26, 13), (170, 30, 13), (224, 18, 14), (248, 50, 15), (214, 72, 13),
+        (28, 32, 19), (90, 26, 13), (170, 30, 13), (222, 15, 13), (248, 50, 15), (214, 72, 13),
         (140, 66, 13), (74, 70, 13), (36, 84, 14), (48, 120, 15), (110, 108, 13), (170, 114, 13),
         (210, 136, 13), (254, 126, 24),
       ],
@@ -184,7 +184,7 @@ const bedding_plane = Level {
       [(66, 100, 7), (72, 92, 7)],
     ],
     knobs: [
-      (74, 28), (114, 54), (100, 110), (136, 140), (174, 94), (164, 38), (212, 28), (218, 88),
+      (74, 28), (114, 54), (100, 110), (136, 140), (174, 94), (164, 38), (220, 34), (218, 88),
     ],
   },
 }

@@ -1,10 +1,11 @@
 import random
 import ./carve { carve }
 import ./cave { Cave, reach }
-import ./geometry { Point, Segment, are_apart, is_within, keep_distance, side, winding }
+import ./geometry { Point, Segment, are_apart, is_within, keep_distance, winding }
 import ./grope { grope }
-import ./helpers { point, way_among }
+import ./helpers { is_held_by, point, way_among }
 import ./laying { Laying }
+import ./line { Line }
 import ./rig { Rig }
 import ./rock { edges_of }
 import ./steer { steer }
@@ -76,19 +77,24 @@ fn rig_along(cave: Cave, route: [(Int, Int)]) -> Rig {
   rig
 }
 
-fn gets_out(rig: Rig) -> Bool {
+fn line_of(rig: Rig) -> Line {
   var laying = Laying(rig)
   laying.finish()
-  grope(rig.cave, laying.line) is :out(_)
+  laying.line
 }
 
+fn gets_out(rig: Rig) -> Bool { grope(rig.cave, line_of(rig)) is :out(_) }
+
+// The search's grid may cost her this much of her reach.
+fn strict_survey(cave: Cave) -> Survey { Survey(cave, 45.0, 125.0 - 16.0) }
+
 // Each way to get out by tying this many more knobs.
-fn solutions(rig: Rig, more: Int, first_knob: Int = 0) -> List<List<Int>> {
+fn solutions(rig: Rig, more: Int, first_knob: Int = 0) -> List<Rig> {
   if more == 0 {
-    return if gets_out(rig) { [rig.ties] } else { [] }
+    return if gets_out(rig) { [rig] } else { [] }
   }
 
-  var found = List<List<Int>>()
+  var found = List<Rig>()
   for knob in first_knob..rig.cave.knobs.size {
     var tied = copy rig
     tied.tie(knob) catch _ { continue }
@@ -98,12 +104,14 @@ fn solutions(rig: Rig, more: Int, first_knob: Int = 0) -> List<List<Int>> {
   found
 }
 
-test "each cave can be done in par, and by that route in no fewer" {
+test "each cave can be done in par with room to spare, and by that route in no fewer" {
   set_time_limit(120s)
   number = each(0..levels.size)
   level = levels[number]
   rig = rig_along(carve(level.sketch), routes[number])
-  expect level.par <= level.ties and not solutions(rig, level.par).is_empty()
+  strict = strict_survey(rig.cave)
+  expect level.par <= level.ties
+  expect solutions(rig, level.par).any(tied => strict.can_follow(line_of(tied).legs))
   for fewer in 0..level.par { expect solutions(rig, fewer).is_empty() }
 }
 
@@ -149,8 +157,7 @@ test "a scribbled route's line is taut, meets every tie, and weaves as the diver
       if laying.ties.has(legs[i].from) { continue }
       peg = cave.rock.pegs.first_where(it => it.at == legs[i].from)
         else panic("it bends in open water")
-      expect side(legs[i - 1].from, peg.at, legs[i].to) * side(legs[i - 1].from, peg.at, peg.corner)
-        > 0
+      expect is_held_by(peg.corner, legs[i - 1].from, peg.at, legs[i].to)
     }
   }
 }
@@ -170,17 +177,16 @@ test "she gets out when a survey finds 16 cm of arm to spare, and never when it 
   set_time_limit(120s)
   number = each(0..levels.size)
   cave = carve(levels[number].sketch)
-  (generous, strict) = (generous_survey(cave), Survey(cave, 45.0, 125.0 - 16.0))
+  (generous, strict) = (generous_survey(cave), strict_survey(cave))
   rig = rig_along(cave, routes[number])
   var roomy = 0, blocked = 0
   for seed in 0..30 {
-    var laying = Laying(if seed < 24 { tied_at_random(rig, seed) } else { scribble(cave, seed) })
-    laying.finish()
-    is_out = grope(cave, laying.line) is :out(_)
-    if strict.can_follow(laying.line.legs) {
+    line = line_of(if seed < 24 { tied_at_random(rig, seed) } else { scribble(cave, seed) })
+    is_out = grope(cave, line) is :out(_)
+    if strict.can_follow(line.legs) {
       roomy += 1
       expect is_out
-    } else if not generous.can_follow(laying.line.legs) {
+    } else if not generous.can_follow(line.legs) {
       blocked += 1
       expect not is_out
     }
