@@ -33,7 +33,7 @@ pub fn Logbook.record(edit self, cave: Str, dive: Dive) {
       and identical(dive.cave, rig.cave))
 
   // Such a dive counts for the ties that it spent, and other caves' records are left alone.
-  claim if dive.is_out() {
+  claim if dive.outcome is some(:out(_)) {
     @fewest_ties.get(cave) == min(placed, (old @fewest_ties).get(cave) else placed)
   }
 
