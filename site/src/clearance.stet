@@ -138,9 +138,7 @@ proof fn nearer_has_room(x: Int, y: Int, room: Int, whole: Int, scale: Int, slid
   require is_far(scale * x, scale * y, room * slid_whole)
   claim is_far(x, y, room * whole)
 
-  mul_monotonic(scale * whole, slid_whole, room)
   squares_grow(room * scale * whole, room * slid_whole)
-  cancels(room * whole * room * whole, x * x + y * y, scale * scale)
 }
 
 proof fn ends_have_room(a: Segment, b: Segment, room: Centimeters, pair: Pair) {
@@ -195,10 +193,11 @@ proof fn beside_has_room(x: Int, y: Int, dx: Int, dy: Int, room: Int, t: Int, wh
 
   (east, south) = (x * whole - dx * t, y * whole - dy * t)
   (length, aside, along) = (dx * dx + dy * dy, dx * y - dy * x, dx * east + dy * south)
+
+  // By Pythagoras, the way to the point is made of a part across the line and a part along it.
   prove (east * east + south * south) * length == aside * aside * whole * whole + along * along
   mul_monotonic(room * room * length, aside * aside, whole * whole)
   squares_grow(0, along)
-  cancels(room * whole * room * whole, east * east + south * south, length)
 }
 
 proof fn boxes_have_room(a: Segment, b: Segment, room: Centimeters, pair: Pair) {
@@ -216,16 +215,9 @@ proof fn boxes_have_room(a: Segment, b: Segment, room: Centimeters, pair: Pair) 
 proof fn one_way_is_far(x: Int, y: Int, room: Int) {
   require room >= 0 and (x.abs() >= room or y.abs() >= room)
   claim is_far(x, y, room)
-
-  squares_grow(room, if x.abs() >= room { x } else { y })
 }
 
 proof fn squares_grow(small: Int, large: Int) {
   require 0 <= small <= large.abs()
   claim small * small <= large * large
-}
-
-proof fn cancels(small: Int, large: Int, factor: Int) {
-  require factor > 0 and small * factor <= large * factor
-  claim small <= large
 }

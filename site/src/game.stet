@@ -34,8 +34,8 @@ pub live is_rigging = diving.dive is none
 pub live can_clear = @is_rigging and (@rig.route.size > 1 or not @rig.ties.is_empty())
 pub live can_undo = @is_rigging and @history.can_undo()
 
-// The plan is for the cave that's open, and a dive is of the plan that the tally shows. So a dive is
-// logged under its own cave's name.
+// The plan is for the cave that's open, and a dive is of the plan that the tally shows. So a dive
+// is logged under its own cave's name.
 tested claim @rig.starting_ties == @level.ties and @rig.cave.entrance == @level.sketch.entrance()
 tested claim if diving.dive is some(dive) { dive.laying.rig == @rig }
 

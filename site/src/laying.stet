@@ -70,7 +70,6 @@ pub fn Laying.finish(edit self) {
   claim @is_over() and is_as_planned(@line, @ties, @rig)
 
   while not @is_over() { @swim_on() }
-  prove @stops[..@done] == @stops
 }
 
 fn run_to(edit line: Line, point: Point) {

@@ -43,9 +43,6 @@ pub fn stops_of(rig: Rig) -> List<Stop> {
   visits = visits_of(rig)
   var stops: List<Stop> = [Stop { at: rig.route[0] }], reached = 0
   for done, visit in visits {
-    invariant 0 <= reached < rig.route.size
-      and every later in visits[done..] { reached <= later.turning }
-    invariant has_swum(stops, rig.route[..=reached])
     invariant knobs_at(stops) == visits[..done].map(it => it.at)
 
     add_route(edit stops, rig.route, reached, visit.turning)
@@ -93,11 +90,7 @@ fn add_route(edit stops: List<Stop>, route: [Point], reached: Int, last: Int) {
   proved require 0 <= reached <= last < route.size and has_swum(stops, route[..=reached])
   claim has_swum(stops, route[..=last]) and knobs_at(stops) == knobs_at(old stops)
 
-  for index in reached + 1..last + 1 {
-    invariant has_swum(stops, route[..index]) and knobs_at(stops) == knobs_at(old stops)
-
-    stops.push(Stop { at: route[index] })
-  }
+  for index in reached + 1..last + 1 { stops.push(Stop { at: route[index] }) }
 }
 
 // She comes back by the very strokes that took her out, so a detour goes round nothing.
@@ -122,9 +115,6 @@ fn add_detour(edit stops: List<Stop>, cave: Cave, knob: Int) {
 
   spec out = stops
   for index in reverse turning..stops.size - 1 {
-    invariant stops.size >= out.size
-      and stops[..out.size] == out
-      and knobs_at(stops) == knobs_at(out)
     invariant stops[stops.size - 1].at == out[index].at
     invariant every point: Point { winding_by(stops, point) == winding_by(out[..=index], point) }
 
