@@ -1,3 +1,4 @@
+import ./geometry { distance }
 import ./grope { grope }
 import ./helpers { point, rig_round_the_slot, trap_hall }
 
@@ -27,13 +28,15 @@ test "ties are made in the order that they're swum past, not the order that they
   expect laying.line.legs.map(leg => leg.to) == laying.ties + [point(1800, 500)]
 }
 
-test "the line is paid out along the route, and a detour comes back the way that it went" {
+test "the line is paid out along the route, and a detour goes straight out and back" {
   laying = laid_with([0])
   route = rig_round_the_slot().route
   paid = [laying.line.start].list() + laying.line.slack.map(leg => leg.to)
   knob = paid.find(point(1000, 980)) else panic("the line gets to the knob")
   strokes = (paid.size - route.size) / 2
   expect paid[knob - 1] == point(1000, 900)
+  way_there = laying.line.slack[knob - strokes..knob - 1].sum(leg => distance(leg.from, leg.to))
+  expect way_there.is_near(distance(paid[knob - strokes], point(1000, 900)), 1.0)
   expect paid[knob - strokes..knob] == paid[knob + 1..=knob + strokes].reversed()
   expect paid[..knob - strokes].list() + paid[knob + strokes..].list() == route
 }
