@@ -40,8 +40,7 @@ pub fn way_among(pillars: [Point], path: [Segment]) -> List<(Point, Bool)> {
   word
 }
 
-// Whether a corner of rock is inside the bend that a line makes at a peg, so that it holds the
-// line.
+// Whether a corner of rock is inside the bend that a line makes at a peg, and so holds it.
 pub fn is_held_by(corner: Point, from: Point, peg: Point, to: Point) -> Bool {
   turn = side(from, peg, to)
   turn * side(from, peg, corner) > 0 and turn * side(peg, to, corner) > 0

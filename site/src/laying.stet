@@ -54,6 +54,9 @@ pub fn Laying.is_over(self) -> Bool { @done == @stops.size }
 pub fn Laying.swim_on(edit self) {
   require not @is_over()
 
+  // The type's claims say where the latest tie is, and this that no other was slipped in before it.
+  claim Line.tie_off.calls.size <= 1
+
   stop = @stops[@done]
   @done += 1
   run_to(edit @line, stop.at)

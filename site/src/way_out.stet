@@ -12,8 +12,7 @@ pub data Hold { body: Point, leg: Int, part: Int }
 // A way from the far end of a line back to its start. The only way to get one is `WayOut.check`.
 pub type WayOut { pub readonly holds: List<Hold> }
 
-// The rule of the return. It spells out README.md's figures, so that no constant can drift from
-// them.
+// The rule of the return. It spells out README.md's figures, so that no constant can drift.
 pub spec fn leads_out(cave: Cave, line: Line, holds: [Hold]) -> Bool {
   opaque
 
