@@ -1,5 +1,5 @@
 import test_tabs { BrowserTab, becomes_true, css, wait }
-import ./playing { draw, open_game, over_the_bend }
+import ./playing { draw, open_game, over_the_bend, status }
 
 with test_tabs
 
@@ -87,4 +87,15 @@ test "a dive that's watched to the end is logged in its own cave, and not before
   expect tab.count(css(".caves .standing-not_done")) == 8
   expect becomes_true(30s, () => tab.is_visible("First Bend, done at par"))
   expect tab.count(css(".caves .standing-not_done")) == 7
+}
+
+test "a dive that has reached daylight is kept, though the player leaves before the silt clears" {
+  set_time_limit(120s)
+  tab = open_game()
+  draw(tab, over_the_bend)
+  tab.click("Knob 3")
+  tab.click("Dive")
+  expect becomes_true(40s, () => status(tab) == "The water turns gray, and then green. Daylight.")
+  if each(false, true) { tab.reload() } else { tab.click("The Meander") }
+  expect tab.is_visible("First Bend, done at par")
 }
