@@ -61,6 +61,9 @@ pub fn Dive.new(rig: Rig) -> Dive {
 
 pub fn Dive.is_out(self) -> Bool { @outcome is some(:out(_)) }
 
+// `is_out` is known as soon as she turns back, and this waits until she has got there.
+pub fn Dive.has_surfaced(self) -> Bool { @is_out() and @phase is :stopped | :clearing | :over }
+
 pub fn Dive.holds(self) -> [Hold] {
   if @outcome is some(outcome) { outcome.holds() } else { [] }
 }

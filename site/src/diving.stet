@@ -17,10 +17,7 @@ pub fn start(rig: Rig) {
   @snag = none
 }
 
-pub fn skip() {
-  if edit @dive is some(current) { current.skip() }
-  settle()
-}
+pub fn skip() { move_on(current => current.skip()) }
 
 pub fn forget() {
   @dive = none
@@ -35,15 +32,17 @@ task play {
     now = await Window.next_frame()
 
     // A hidden tab gets no frames, so a long gap counts as a short one.
-    if edit @dive is some(current) { current.advance(min(now - last_frame, 250.0) / 1000.0) }
+    move_on(current => current.advance(min(now - last_frame, 250.0) / 1000.0))
     last_frame = now
-    settle()
   }
 }
 
-// A dive that got out goes in the logbook, and a snag sends the player back to rig the line again.
-fn settle() {
+// A dive is logged the moment that she's out, since the player may not stay for the silt to clear.
+// A snag sends the player back to rig the line again.
+fn move_on(step: fn(edit Dive)) {
+  had_surfaced = @dive?.has_surfaced() == true
+  if edit @dive is some(moving) { step(edit moving) }
   current = @dive else return
-  if current.phase != :over { return }
-  if current.is_out() { records.record(game.level, current) } else { @snag = @dive.take() }
+  if current.has_surfaced() and not had_surfaced { records.record(game.level, current) }
+  if current.phase == :over and not current.is_out() { @snag = @dive.take() }
 }
