@@ -152,3 +152,18 @@ test "on a turned map, the arrow keys go the way that they point on the screen" 
   for _ in 0..5 { tab.press("down") }
   expect shows_route_at(tab, 142, 50)
 }
+
+test "the route's last meter can be redrawn, by a drag or by the keys" {
+  set_time_limit(120s)
+  tab = open_game()
+  draw(tab, over_the_bend)
+  for x in [246, 252] {
+    draw(tab, [(x, 118), (x - 8, 118), (222, 114)])
+    expect status(tab) == under_way
+    tab.click("Undo")
+  }
+
+  tab.press("backspace")
+  tab.press("left")
+  expect status(tab) == under_way
+}
