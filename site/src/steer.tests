@@ -1,4 +1,4 @@
-import ./helpers { point, trap_hall }
+import ./helpers { point, rig_round_the_slot, trap_hall }
 import ./rig { most_strokes }
 
 fn new_rig() -> Rig { Rig(Frozen.of(trap_hall), 0) }
@@ -28,4 +28,20 @@ test "scribbling ends when the air runs out" {
   var rig = new_rig()
   for turn in 0..100 { _ = steer(edit rig, point(200, 100 + turn % 2 * 800)) }
   expect rig.is_out_of_air() and rig.route.size == most_strokes + 1
+}
+
+test "wherever a route is cut, it can be led away from the post, or back to it" {
+  var rig = rig_round_the_slot()
+  kept = each(0..rig.route.size - 1)
+  rig.cut_after(kept)
+  if each(false, true) {
+    is_in_sight = trap_hall.fits(rig.end(), trap_hall.chamber)
+    _ = steer(edit rig, trap_hall.chamber)
+    expect rig.is_complete() or not is_in_sight
+  } else {
+    away = (Vector.at(rig.end()) - Vector.at(trap_hall.chamber)).angle() + each(-1.2, 0.0, 1.2)
+    target = (Vector.at(rig.end()) + Vector.heading(away) * 60.0).rounded()
+    expect not steer(edit rig, target) or distance(rig.end(), target) < stroke_length
+    expect not rig.is_complete()
+  }
 }
