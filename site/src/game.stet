@@ -81,7 +81,10 @@ fn remember(before: Rig) {
 fn grabbed_point(plan: Rig, at: Point) -> Int? {
   if not plan.is_complete() and is_within(plan.end(), at, end_grab_distance) { return none }
   nearest = try plan.route.min_by(point => distance_squared(point, at))
-  if is_within(nearest, at, grab_distance) { plan.route.find(nearest) } else { none }
+  if not is_within(nearest, at, grab_distance) { return none }
+
+  // A cut at the post would leave the route finished, so it's made a stroke before.
+  min(try plan.route.find(nearest), plan.route.size - 2)
 }
 
 fn lead_to(target: Point) {

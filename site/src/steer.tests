@@ -45,3 +45,13 @@ test "wherever a route is cut, it can be led away from the post, or back to it" 
     expect not rig.is_complete()
   }
 }
+
+test "a slow, shaky drag away from the post doesn't snap back to it" {
+  var rig = rig_round_the_slot()
+  rig.cut_after(rig.route.size - 2)
+  for step in 0..100 {
+    expect steer(edit rig, point(1740 - step * 2 + step % 2 * 5, 530))
+  }
+
+  expect rig.end().x < 1570
+}
