@@ -3,6 +3,9 @@ import test_tabs { BrowserTab, TestColor, css, open_tab, role, wait }
 
 pub const map = css("canvas")
 
+// The map with all that lies over it, which is what a real pointer meets.
+pub const stage = css(".stage")
+
 pub fn pixel_of(tab: BrowserTab, x: Int, y: Int) -> (F64, F64) {
   box = tab.bounding_box(map)
   (east, south) = (F64(x) / 288.0, F64(y) / 162.0)
@@ -38,7 +41,7 @@ pub fn open_game() -> BrowserTab {
 
 pub fn move_to(tab: BrowserTab, x: Int, y: Int) {
   (left, top) = pixel_of(tab, x, y)
-  tab.point_at(map, left, top)
+  tab.point_at(stage, left, top)
 }
 
 pub fn draw(tab: BrowserTab, points: [(Int, Int)]) {

@@ -167,3 +167,11 @@ test "the route's last meter can be redrawn, by a drag or by the keys" {
   tab.press("left")
   expect status(tab) == under_way
 }
+
+test "a route that was left beside a knob can be dragged on" {
+  set_time_limit(120s)
+  tab = open_game()
+  draw(tab, over_the_bend[..3] + [(142, 20)])
+  draw(tab, [(141, 31), (160, 50)] + over_the_bend[4..])
+  expect status(tab) == finished and tally(tab) == "2 ties left, 0 placed"
+}
