@@ -1,7 +1,7 @@
-import test_tabs { css, wait }
+import test_tabs { BrowserTab, css, wait }
 import ./playing {
   color_at, draw, is_yellow, map, move_to, open_game, over_the_bend, pixel_of, shows_route_at,
-  status, tally,
+  stage, status, tally,
 }
 
 with test_tabs
@@ -174,4 +174,33 @@ test "a route that was left beside a knob can be dragged on" {
   draw(tab, over_the_bend[..3] + [(142, 20)])
   draw(tab, [(141, 31), (160, 50)] + over_the_bend[4..])
   expect status(tab) == finished and tally(tab) == "2 ties left, 0 placed"
+}
+
+// A route that brushes every knob in First Bend, with a point at each of them and between them.
+const by_the_knobs = [
+  (32, 122), (58, 125), (82, 92), (108, 51), (125, 42), (142, 31), (170, 48), (196, 68), (208, 98),
+  (222, 122), (252, 118),
+]
+
+fn slide(tab: BrowserTab, by_finger: Bool, from: (Int, Int), to: (Int, Int)) {
+  if not by_finger { return draw(tab, [from, to]) }
+  (start, end) = (pixel_of(tab, from.0, from.1), pixel_of(tab, to.0, to.1))
+  tab.finger_down(stage, start.0, start.1)
+  tab.finger_move(stage, end.0, end.1)
+  tab.finger_up()
+}
+
+test "a drag from any point on the route redraws it, and is one step of Undo that spends no tie" {
+  set_time_limit(120s)
+  is_phone = each(false, true)
+  tab = open_game()
+  if is_phone { tab.resize(360, 640) }
+  wait(200ms)
+  draw(tab, by_the_knobs)
+  for i, from in by_the_knobs {
+    slide(tab, is_phone, from, by_the_knobs[if i == 0 { 1 } else { i - 1 }])
+    expect tab.is_disabled("Dive") and tally(tab) == "2 ties left, 0 placed"
+    tab.click("Undo")
+    expect status(tab) == finished
+  }
 }
