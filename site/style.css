@@ -107,6 +107,7 @@ html, body, .game { background: var(--night); color: var(--chalk) }
   background: none;
   box-shadow: inset 0 0 0 1px rgb(241 234 214 / 0.3);
   cursor: pointer;
+  touch-action: none;
   transition: box-shadow 0.15s;
 }
 

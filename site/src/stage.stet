@@ -1,5 +1,6 @@
 // The map, and all that lies over it.
 import browser
+import page
 import ./camera { Camera }
 import ./carve { map_height, map_width }
 import ./diving
@@ -31,22 +32,58 @@ pub view Stage() {
     }
     if diving.dive is some(dive) and dive.phase == :over { <Result ties={dive.laying.ties.size}/> }
     for number, knob in game.rig.cave.knobs key number {
-      <Pin at={knob.at}>
-        <button
-          class="plain knob"
-          aria-label="Knob {number + 1}"
-          hidden={not game.is_rigging}
-          aria-pressed={game.rig.ties.has(number)}
-          on.click={game.toggle_tie(number)}
-        ></button>
-      </Pin>
+      <Pin at={knob.at}><KnobButton number={number}/></Pin>
     }
   </div>
 }
 
-fn place_of(event: PointerEvent) -> Point {
-  camera = Camera { width: event.width, height: event.height }
-  camera.place_on_map(Vector { x: event.x, y: event.y }).rounded()
+// The button can lie over the route. So a press that moves by half its width becomes a drag on the
+// map, from where it began, and ties nothing.
+view KnobButton(number: Int) {
+  var pressed_at: Vector? = none
+  var was_dragged = false
+
+  fn follow(event: PointerEvent) {
+    if @pressed_at is some(start) and (pixel_under(event) - start).length() > event.width / 2.0 {
+      game.begin_drag(event.id, place_at(start))
+      @pressed_at = none
+      @was_dragged = true
+    }
+
+    game.move_drag(event.id, place_of(event))
+  }
+
+  fn let_go(event: PointerEvent) {
+    @pressed_at = none
+    game.lift(event.id)
+  }
+
+  <button
+    class="plain knob"
+    aria-label="Knob {number + 1}"
+    hidden={not game.is_rigging}
+    aria-pressed={game.rig.ties.has(number)}
+    on.pointerdown={
+      if event.button == 0 { @pressed_at = pixel_under(event) }
+      @was_dragged = false
+    }
+    on.pointermove={follow(event)}
+    on.pointerup={let_go(event)}
+    on.pointercancel={let_go(event)}
+    // A key's click has no count, and doesn't come from the drag.
+    on.click={if event.click_count == 0 or not @was_dragged { game.toggle_tie(number) }}
+  ></button>
+}
+
+fn pixel_under(event: PointerEvent) -> Vector { Vector { x: event.client_x, y: event.client_y } }
+
+fn place_of(event: PointerEvent) -> Point { place_at(pixel_under(event)) }
+
+// The place on the map that's under a pixel of the window.
+fn place_at(pixel: Vector) -> Point {
+  box = page.rect(".stage") else panic("the stage is always drawn")
+  camera = Camera { width: box.width, height: box.height }
+  camera.place_on_map(pixel - Vector { x: box.x, y: box.y }).rounded()
 }
 
 // Puts its children over a place on the map. The style sheet knows which way the map is turned.

@@ -204,3 +204,17 @@ test "a drag from any point on the route redraws it, and is one step of Undo tha
     expect status(tab) == finished
   }
 }
+
+test "a shaky press on a knob ties it and leaves the route, as does Enter after a drag from it" {
+  set_time_limit(120s)
+  is_phone = each(false, true)
+  tab = open_game()
+  if is_phone { tab.resize(360, 640) }
+  wait(200ms)
+  draw(tab, by_the_knobs)
+  slide(tab, is_phone, (142, 28), (145, 30))
+  expect status(tab) == finished and tally(tab) == "1 tie left, 1 placed"
+  slide(tab, is_phone, (142, 31), (125, 42))
+  tab.press_in("Knob 3", "enter")
+  expect status(tab) == under_way and tally(tab) == "2 ties left, 0 placed"
+}
