@@ -1,6 +1,7 @@
 import random
 import ./carve { carve }
 import ./cave { Cave, reach }
+import ./dive { Dive }
 import ./geometry { Point, Segment, are_apart, is_within, keep_distance, winding }
 import ./grope { grope }
 import ./helpers { is_held_by, point, way_among }
@@ -193,4 +194,16 @@ test "she gets out when a survey finds 16 cm of arm to spare, and never when it 
   }
 
   expect roomy > 0 and blocked > 0
+}
+
+// At par her line keeps clear of both slots, and is held by solid rock at the first and last bends.
+test "she isn't told of a ledge where the Meander's line bends round solid rock" {
+  set_time_limit(120s)
+  var rig = rig_along(carve(meander.sketch), routes[1])
+  for knob in [2, 5] { rig.tie(knob) }
+  var dive = Dive(rig)
+  while dive.phase != :over {
+    dive.advance(0.03)
+    expect not dive.is_reaching_into_slot()
+  }
 }
