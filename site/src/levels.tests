@@ -1,5 +1,5 @@
 import random
-import ./carve { carve }
+import ./carve { Sketch, carve }
 import ./cave { Cave, reach }
 import ./dive { Dive }
 import ./geometry { Point, Segment, are_apart, is_within, keep_distance, winding }
@@ -206,4 +206,29 @@ test "she isn't told of a ledge where the Meander's line bends round solid rock"
     dive.advance(0.03)
     expect not dive.is_reaching_into_slot()
   }
+}
+
+// A cave's slots are what would be rock if it were carved without them.
+test "she's told of a ledge only in a slot, and always when her hand is half a meter into one" {
+  set_time_limit(120s)
+  number = each(0..levels.size)
+  cave = carve(levels[number].sketch)
+  without_slots = carve(Sketch { ..levels[number].sketch, slots: [] }).rock.walls
+  var deep = 0
+  for seed in 0..8 {
+    var dive = Dive(tied_at_random(rig_along(cave, routes[number]), seed))
+    while dive.phase != :stopped {
+      dive.advance(0.03)
+      if dive.phase != :groping { continue }
+      hand = Segment { from: dive.hand(), to: dive.hand() }
+      if is_inside(without_slots, dive.hand()) {
+        expect not dive.is_reaching_into_slot()
+      } else if without_slots.all(wall => keep_distance(hand, wall, 50)) {
+        deep += 1
+        expect dive.is_reaching_into_slot()
+      }
+    }
+  }
+
+  expect deep > 0
 }
