@@ -1,11 +1,11 @@
 // A dive as it plays out in time: in with the line, and back along it in the dark.
 import math { pi, tau }
 import ./cave { Cave }
-import ./geometry { Point, distance, is_within, winding }
+import ./geometry { Point, Segment, distance, is_within, keep_distance, winding }
 import ./grope { Outcome, grope }
 import ./laying { Laying, is_as_planned }
 import ./rig { Rig }
-import ./rock { edges_of }
+import ./rock { edges_of_all }
 import ./vector { Vector }
 import ./way_out { Hold, leads_out }
 
@@ -25,6 +25,10 @@ const seconds_per_tie = 0.45
 // The way back goes at this pace, unless it would then take longer than `longest_return`.
 const holds_per_second = 32.0
 const longest_return = 15.0
+
+// Open water stops a little short of solid rock, so only a hand that's more than this many
+// centimeters beyond it is in a slot.
+const widest_rim = 25
 
 // Where the diver is drawn. It glides after where the rules have her, which moves in steps.
 pub data Pose { body: Vector, hand: Vector, heading: F64 }
@@ -190,5 +194,7 @@ pub fn Dive.meters_of_line(self) -> F64 {
 pub fn Dive.is_at_tie(self) -> Bool { @laying.ties.any(tie => is_within(tie, @hand(), 170)) }
 
 pub fn Dive.is_reaching_into_slot(self) -> Bool {
-  @cave.ledges.sum(ledge => winding(edges_of(ledge), @hand())) == 0
+  lips = edges_of_all(@cave.ledges)
+  spot = Segment { from: @hand(), to: @hand() }
+  winding(lips, @hand()) == 0 and lips.all(lip => keep_distance(spot, lip, widest_rim))
 }

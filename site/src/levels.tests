@@ -209,21 +209,22 @@ test "she isn't told of a ledge where the Meander's line bends round solid rock"
 }
 
 // A cave's slots are what would be rock if it were carved without them.
-test "she's told of a ledge only in a slot, and always when her hand is half a meter into one" {
+test "she's told of a ledge only in a slot, and always when her hand is 30 cm into one" {
   set_time_limit(120s)
   number = each(0..levels.size)
   cave = carve(levels[number].sketch)
   without_slots = carve(Sketch { ..levels[number].sketch, slots: [] }).rock.walls
+  untied = rig_along(cave, routes[number])
   var deep = 0
-  for seed in 0..8 {
-    var dive = Dive(tied_at_random(rig_along(cave, routes[number]), seed))
+  for rig in List.filled_by(8, seed => tied_at_random(untied, seed)) + [untied] {
+    var dive = Dive(rig)
     while dive.phase != :stopped {
       dive.advance(0.03)
-      if dive.phase != :groping { continue }
+      if dive.hold() is none { continue }
       hand = Segment { from: dive.hand(), to: dive.hand() }
       if is_inside(without_slots, dive.hand()) {
         expect not dive.is_reaching_into_slot()
-      } else if without_slots.all(wall => keep_distance(hand, wall, 50)) {
+      } else if without_slots.all(wall => keep_distance(hand, wall, 30)) {
         deep += 1
         expect dive.is_reaching_into_slot()
       }
