@@ -74,3 +74,10 @@ test "resting on a cave's number shows its name" {
   wait(1s)
   expect tab.texts(css("[role=tooltip]")) == ["Two Ways"]
 }
+
+test "a small phone that's held sideways has a map that's big enough to play on" {
+  set_time_limit(120s)
+  tab = open_game()
+  tab.resize(568, 320)
+  expect tab.bounding_box(css("canvas")).width >= 300.0
+}
