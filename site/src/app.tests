@@ -81,3 +81,32 @@ test "a small phone that's held sideways has a map that's big enough to play on"
   tab.resize(568, 320)
   expect tab.bounding_box(css("canvas")).width >= 300.0
 }
+
+// These are on both sides of each size at which the layout changes.
+const screens = [
+  (320, 568), (360, 640), (544, 320), (568, 320), (639, 360), (640, 360), (639, 479), (639, 480),
+  (740, 300), (740, 479), (740, 480), (768, 1024), (991, 600), (992, 600),
+]
+
+test "on every screen the game fits, the map is big enough, and no knob lies under another" {
+  set_time_limit(120s)
+  tab = open_game()
+  tab.click("The Ammonite")
+  for (width, height) in screens {
+    tab.resize(width, height)
+    for part in [css("canvas"), css(".caves"), css(".main")] {
+      box = tab.bounding_box(part)
+      expect box.x + box.width <= F64(width) and box.y + box.height <= F64(height)
+    }
+
+    // That's a pixel for each decimeter of the cave.
+    map = tab.bounding_box(css("canvas"))
+    expect max(map.width, map.height) >= 288.0
+    knobs = tab.bounding_boxes(css(".knob"))
+    for i, knob in knobs {
+      for other in knobs[..i] {
+        expect max((knob.x - other.x).abs(), (knob.y - other.y).abs()) > knob.width / 2.0
+      }
+    }
+  }
+}
