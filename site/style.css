@@ -177,7 +177,7 @@ html, body, .game { background: var(--night); color: var(--chalk) }
   .advice { order: 1; flex-basis: 100%; padding: 0; border: 0; font-size: 0.95rem }
 }
 
-@media (width < 40rem) {
+@media (width < 34rem) or ((width < 40rem) and (height >= 30rem)) {
   .game { gap: 0.4rem; padding: 0.5rem 0.7rem }
   .game > header { gap: 0.4rem }
   .game hgroup h2 { font-size: 1.35rem }
@@ -190,7 +190,7 @@ html, body, .game { background: var(--night); color: var(--chalk) }
 }
 
 /* On a phone that's held sideways, the bars stand beside the map. */
-@media (height < 30rem) and (width >= 40rem) {
+@media (height < 30rem) and (width >= 34rem) {
   .game { grid-template: auto 1fr / 13.5rem minmax(0, 1fr); min-height: 0; padding: 0.5rem }
   .frame { grid-area: 1 / 2 / 3 }
   .game > header { gap: 0.4rem 0 }
