@@ -110,3 +110,11 @@ test "on every screen the game fits, the map is big enough, and no knob lies und
     }
   }
 }
+
+test "the keyboard can find out what par means" {
+  set_time_limit(120s)
+  tab = open_game()
+  tab.press_in("Knob 5", "tab")
+  wait(1s)
+  expect tab.texts(css("[role=tooltip]")) == ["The fewest ties that are known to work"]
+}
