@@ -118,3 +118,16 @@ test "the keyboard can find out what par means" {
   wait(1s)
   expect tab.texts(css("[role=tooltip]")) == ["The fewest ties that are known to work"]
 }
+
+test "Tab brings up every tooltip on the page" {
+  set_time_limit(120s)
+  tab = open_game()
+  var tips = Set<Text>()
+  for _ in 0..tab.count(css("button, [data-tip]")) {
+    tab.press("tab")
+    wait(400ms)
+    for tip in tab.texts(css("[role=tooltip]")) { tips.add(tip) }
+  }
+
+  expect tips.size == tab.count(css("[data-tip]"))
+}
