@@ -47,7 +47,7 @@ view Ties() {
           <span class.spent={number >= game.rig.ties_left}></span>
         }
       </span>
-      <span class="par" data-tip="The fewest ties that are known to work">
+      <span class="par" tabindex="0" data-tip="The fewest ties that are known to work">
         "Par {game.level.par}"
       </span>
     </div>
