@@ -38,6 +38,12 @@ test "a gap has to be as wide as the diver" {
   expect (outcome is :out(_)) == (gap >= 90)
 }
 
+// That gap is centered on a row of the search's grid. Any other may cost her a stride of its width.
+test "a gap with 16 cm to spare is found, wherever it lies on the grid" {
+  top = 440 + each(0..stride)
+  expect outcome_with([block(900, 0, 1100, top), block(900, top + 106, 1100, 1000)]) is :out(_)
+}
+
 test "she can't reach the line through a fin of rock" {
   slot = block(700, 0, 1300, 540)
   expect outcome_with([slot]) is :out(_)

@@ -196,6 +196,25 @@ test "she gets out when a survey finds 16 cm of arm to spare, and never when it 
   expect roomy > 0 and blocked > 0
 }
 
+// The check looks at her arm only at each hold, so it could hop over a very thin pillar.
+test "in no cave does her arm sweep over rock between one hold and the next" {
+  set_time_limit(120s)
+  number = each(0..levels.size)
+  cave = carve(levels[number].sketch)
+  rig = rig_along(cave, routes[number])
+  for seed in 0..8 {
+    line = line_of(tied_at_random(rig, seed))
+    holds = grope(cave, line).holds()
+    for i in 1..holds.size {
+      (before, after) = (holds[i - 1], holds[i])
+      bend = if after.leg == before.leg { after.hand(line) } else { line.legs[before.leg].from }
+      expect not cave.rock.has_corner_in(before.body, before.hand(line), bend)
+      expect not cave.rock.has_corner_in(before.body, bend, after.hand(line))
+      expect not cave.rock.has_corner_in(before.body, after.body, after.hand(line))
+    }
+  }
+}
+
 // At par her line keeps clear of both slots, and is held by solid rock at the first and last bends.
 test "she isn't told of a ledge where the Meander's line bends round solid rock" {
   set_time_limit(120s)
