@@ -31,7 +31,10 @@ pub fn grope(cave: Cave, line: Line) -> Outcome {
   claim if result is :out(way) { leads_out(cave, line, way.holds) }
 
   holds = furthest_way(cave, line, first_hold(line) else panic("a line with legs has a first hold"))
-  if WayOut.check(cave, line, holds) is some(way) { :out(way) } else { :snagged(holds) }
+  if holds[holds.size - 1].slid_on(line) is not none { return :snagged(holds) }
+  :out(
+    WayOut.check(cave, line, holds) else panic("the search takes only steps that pass the check")
+  )
 }
 
 fn furthest_way(cave: Cave, line: Line, first: Hold) -> List<Hold> {
