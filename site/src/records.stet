@@ -8,7 +8,8 @@ import ./logbook { Logbook, Standing }
 
 live saved = storage.slot("logbook", Logbook())
 
-// Whenever she's back at the entrance, the dive is in the logbook. So no way of leaving can lose it.
+// Whenever she's back at the entrance, the dive is in the logbook. So no way of leaving can lose
+// it.
 tested claim if diving.dive is some(dive)
     and dive.outcome is some(:out(way))
     and dive.holds_done == way.holds.size - 1 {
