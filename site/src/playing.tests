@@ -51,6 +51,12 @@ pub fn draw(tab: BrowserTab, points: [(Int, Int)]) {
   tab.pointer_up()
 }
 
+pub const not_begun = "Drag from the entrance to draw your route to the chamber."
+pub const under_way = "Carry the route on to the chamber."
+
+pub const finished =
+  "Picture the line pulled taut. Press knobs to tie it clear of the slots, and then dive."
+
 pub fn status(tab: BrowserTab) -> Text { tab.texts(css("footer [role=status]")).join(" ") }
 
 // Open water has very little red in it, until the pale band of the route is painted over it.

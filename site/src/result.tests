@@ -1,5 +1,5 @@
 import test_tabs { BrowserTab, becomes_true, css, wait }
-import ./playing { draw, open_game, over_the_bend, status }
+import ./playing { draw, not_begun, open_game, over_the_bend, status, tally }
 
 with test_tabs
 
@@ -37,6 +37,17 @@ test "Next cave goes on to the next" {
   finish_with(tab, [3])
   tab.click("Next cave")
   expect tab.texts(css("h2")) == ["The Meander"] and verdict(tab).is_empty()
+}
+
+test "a double click on Next cave draws nothing in the next" {
+  set_time_limit(120s)
+  tab = open_game()
+  draw(tab, over_the_bend)
+  finish_with(tab, [3])
+  tab.double_click("Next cave")
+  expect tab.texts(css("h2")) == ["The Meander"] and tally(tab) == "3 ties left, 0 placed"
+  expect status(tab) == not_begun
+  expect tab.is_disabled("Undo") and tab.is_disabled("Clear")
 }
 
 test "the last cave ends with a count of those done at par" {

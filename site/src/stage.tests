@@ -1,16 +1,10 @@
 import test_tabs { BrowserTab, css, wait }
 import ./playing {
-  color_at, draw, is_yellow, map, move_to, open_game, over_the_bend, pixel_of, shows_route_at,
-  stage, status, tally,
+  color_at, draw, finished, is_yellow, map, move_to, not_begun, open_game, over_the_bend, pixel_of,
+  shows_route_at, stage, status, tally, under_way,
 }
 
 with test_tabs
-
-const not_begun = "Drag from the entrance to draw your route to the chamber."
-const under_way = "Carry the route on to the chamber."
-
-const finished =
-  "Picture the line pulled taut. Press knobs to tie it clear of the slots, and then dive."
 
 test "a drag draws the route where the pointer goes" {
   set_time_limit(120s)
