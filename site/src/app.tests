@@ -1,5 +1,5 @@
-import test_tabs { css, open_tab, wait }
-import ./playing { draw, ground_at, open_game, over_the_bend, status, tally }
+import test_tabs { BrowserTab, css, open_tab, wait }
+import ./playing { draw, ground_at, not_begun, open_game, over_the_bend, status, tally, under_way }
 
 with test_tabs
 
@@ -130,4 +130,76 @@ test "Tab brings up every tooltip on the page" {
   }
 
   expect tips.size == tab.count(css("[data-tip]"))
+}
+
+// Everything that lies over the map, and goes when it's pressed.
+type Cover = next_cave | got_it | outside_the_help
+
+// Brings up a cover, and returns the pixel of the window at which to press it.
+fn bring_up(tab: BrowserTab, cover: Cover) -> (F64, F64) {
+  if cover == :next_cave {
+    draw(tab, over_the_bend)
+    for button in ["Knob 3", "Dive", "Skip"] { tab.click(button) }
+  } else {
+    tab.click("How to play")
+  }
+
+  wait(1s)
+  box = tab.bounding_box(match cover {
+    :next_cave => "Next cave"
+    :got_it => "Got it"
+    :outside_the_help => css("canvas")
+  })
+
+  (box.x + box.width - 50.0, box.y + box.height / 2.0)
+}
+
+fn press_at(tab: BrowserTab, by_finger: Bool, x: F64, y: F64, slip: F64 = 0.0) {
+  if by_finger {
+    tab.finger_down(css("html"), x, y)
+    if slip > 0.0 { tab.finger_move(css("html"), x, y - slip) }
+    tab.finger_up()
+  } else {
+    tab.point_at(css("html"), x, y)
+    tab.pointer_down()
+    if slip > 0.0 { tab.point_at(css("html"), x, y - slip) }
+    tab.pointer_up()
+  }
+}
+
+// On the sideways phone, one of The Meander's knobs lies under Next cave.
+test "a double press that uncovers the map leaves it alone, and a later press there doesn't" {
+  set_time_limit(120s)
+  cover = each(Cover.next_cave, :got_it, :outside_the_help)
+  (width, height, slip) = each((1000, 680, 0.0), (740, 360, 0.0), (740, 360, 30.0))
+  by_finger = each(false, true)
+  tab = open_game()
+  tab.resize(width, height)
+  wait(200ms)
+  (x, y) = bring_up(tab, cover)
+  press_at(tab, by_finger, x, y)
+  expect not tab.is_visible("Next cave") and not tab.is_visible("Got it")
+  wait(200ms)
+  press_at(tab, by_finger, x + if by_finger { 14.0 } else { 2.0 }, y, slip: slip)
+  expect status(tab) == not_begun and tab.is_disabled("Undo") and tab.is_disabled("Clear")
+
+  wait(600ms)
+  press_at(tab, by_finger, x, y)
+  expect status(tab) != not_begun
+}
+
+test "after a single press uncovers the map, one that's later or elsewhere works as usual" {
+  set_time_limit(120s)
+  by_finger = each(false, true)
+  tab = open_game()
+  (x, y) = bring_up(tab, :next_cave)
+  press_at(tab, by_finger, x, y)
+  if each(false, true) {
+    wait(600ms)
+    press_at(tab, by_finger, x, y)
+    expect not tab.is_disabled("Clear")
+  } else {
+    draw(tab, [(26, 34), (60, 38)])
+    expect status(tab) == under_way
+  }
 }
