@@ -142,6 +142,7 @@ fn bring_up(tab: BrowserTab, cover: Cover) -> (F64, F64) {
     for button in ["Knob 3", "Dive", "Skip"] { tab.click(button) }
   } else {
     tab.click("How to play")
+    tab.hover("Got it")
   }
 
   wait(1s)
@@ -155,14 +156,17 @@ fn bring_up(tab: BrowserTab, cover: Cover) -> (F64, F64) {
 }
 
 fn press_at(tab: BrowserTab, by_finger: Bool, x: F64, y: F64, slip: F64 = 0.0) {
+  target = if tab.is_visible("Got it") { css("dialog") } else { css("html") }
+  box = tab.bounding_box(target)
+  (left, top) = (x - box.x, y - box.y)
   if by_finger {
-    tab.finger_down(css("html"), x, y)
-    if slip > 0.0 { tab.finger_move(css("html"), x, y - slip) }
+    tab.finger_down(target, left, top)
+    if slip > 0.0 { tab.finger_move(target, left, top - slip) }
     tab.finger_up()
   } else {
-    tab.point_at(css("html"), x, y)
+    tab.point_at(target, left, top)
     tab.pointer_down()
-    if slip > 0.0 { tab.point_at(css("html"), x, y - slip) }
+    if slip > 0.0 { tab.point_at(target, left, top - slip) }
     tab.pointer_up()
   }
 }
@@ -170,8 +174,14 @@ fn press_at(tab: BrowserTab, by_finger: Bool, x: F64, y: F64, slip: F64 = 0.0) {
 // On the sideways phone, one of The Meander's knobs lies under Next cave.
 test "a double press that uncovers the map leaves it alone, and a later press there doesn't" {
   set_time_limit(120s)
-  cover = each(Cover.next_cave, :got_it, :outside_the_help)
-  (width, height, slip) = each((1000, 680, 0.0), (740, 360, 0.0), (740, 360, 30.0))
+  (cover, width, height, slip) = each(
+    (Cover.next_cave, 1000, 680, 0.0),
+    (Cover.next_cave, 360, 640, 0.0),
+    (Cover.next_cave, 740, 360, 0.0),
+    (Cover.next_cave, 740, 360, 30.0),
+    (Cover.got_it, 1000, 680, 30.0),
+    (Cover.outside_the_help, 1000, 680, 0.0),
+  )
   by_finger = each(false, true)
   tab = open_game()
   tab.resize(width, height)

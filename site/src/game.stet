@@ -70,6 +70,13 @@ pub fn lift(pointer: Int) {
   if @drag?.pointer == pointer { end_drag() }
 }
 
+// Takes back a press on the map that turns out not to have been meant for it.
+pub fn cancel_drag() {
+  canceled = @drag.take() else return
+  @rig = canceled.before
+  @notice = none
+}
+
 fn end_drag() {
   if @drag.take() is some(ended) { remember(ended.before) }
 }

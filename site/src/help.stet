@@ -2,6 +2,7 @@
 import icons { Icon }
 import widgets/dialog
 import widgets/shortcuts
+import ./double_press
 import ./keys
 
 pub view HelpButton() {
@@ -19,7 +20,12 @@ pub view HelpButton() {
 }
 
 view Help(on.close) {
-  <dialog.Dialog class="help" aria-label="How to play" on.close={on.close()}>
+  <dialog.Dialog
+    class="help"
+    aria-label="How to play"
+    on.close={on.close()}
+    on.click={double_press.note_click(event)}
+  >
     <h2 tabindex="-1" autofocus>"How to play"</h2>
     <p>
       "The way in is clear, but the way out will be black with silt. Lay a line that you can follow blind."

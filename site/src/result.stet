@@ -1,5 +1,6 @@
 // The card that greets a diver who has got out.
 import icons { Icon }
+import ./double_press
 import ./game
 import ./levels { levels }
 import ./records
@@ -8,6 +9,11 @@ import ./words
 pub view Result(ties: Int) {
   live is_last = game.level_number == levels.size - 1
   live are_all_done = records.done_count == levels.size
+
+  fn go_to_next(event: PointerEvent) {
+    double_press.note_click(event)
+    game.enter(if @is_last { records.first_not_done() } else { game.level_number + 1 })
+  }
 
   <section class="result" aria-label="Result">
     <div>
@@ -18,12 +24,7 @@ pub view Result(ties: Int) {
       }
     </div>
     if not (@is_last and @are_all_done) {
-      <button
-        class="primary"
-        on.click={game.enter(
-          if @is_last { records.first_not_done() } else { game.level_number + 1 }
-        )}
-      >
+      <button class="primary" on.click={go_to_next(event)}>
         "Next cave"<Icon name={icons.arrow_right}/>
       </button>
     }

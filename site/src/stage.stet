@@ -4,6 +4,7 @@ import page
 import ./camera { Camera }
 import ./carve { map_height, map_width }
 import ./diving
+import ./double_press { pixel_under }
 import ./game
 import ./geometry { Point }
 import ./result { Result }
@@ -16,7 +17,8 @@ pub view Stage() {
     <canvas
       role="img"
       aria-label="Map of {game.level.name}"
-      on.pointerdown={if event.button == 0 { game.begin_drag(event.id, place_of(event)) }}
+      on.pointerdown={if is_press(event) { game.begin_drag(event.id, place_of(event)) }}
+      on.mousedown={if double_press.is_second(event) { game.cancel_drag() }}
       on.pointermove={game.move_drag(event.id, place_of(event))}
       on.pointerup={game.lift(event.id)}
       on.pointercancel={game.lift(event.id)}
@@ -41,13 +43,22 @@ pub view Stage() {
 // map, from where it began, and ties nothing.
 view KnobButton(number: Int) {
   var pressed_at: Vector? = none
-  var was_dragged = false
+  var may_tie = true
+
+  fn press(event: PointerEvent) {
+    @may_tie = is_press(event)
+    if @may_tie { @pressed_at = pixel_under(event) }
+  }
+
+  fn drop_press() {
+    @pressed_at = none
+    @may_tie = false
+  }
 
   fn follow(event: PointerEvent) {
     if @pressed_at is some(start) and (pixel_under(event) - start).length() > event.width / 2.0 {
       game.begin_drag(event.id, place_at(start))
-      @pressed_at = none
-      @was_dragged = true
+      drop_press()
     }
 
     game.move_drag(event.id, place_of(event))
@@ -63,19 +74,17 @@ view KnobButton(number: Int) {
     aria-label="Knob {number + 1}"
     hidden={not game.is_rigging}
     aria-pressed={game.rig.ties.has(number)}
-    on.pointerdown={
-      if event.button == 0 { @pressed_at = pixel_under(event) }
-      @was_dragged = false
-    }
+    on.pointerdown={press(event)}
+    on.mousedown={if double_press.is_second(event) { drop_press() }}
     on.pointermove={follow(event)}
     on.pointerup={let_go(event)}
     on.pointercancel={let_go(event)}
     // A key's click has no count, and doesn't come from the drag.
-    on.click={if event.click_count == 0 or not @was_dragged { game.toggle_tie(number) }}
+    on.click={if event.click_count == 0 or @may_tie { game.toggle_tie(number) }}
   ></button>
 }
 
-fn pixel_under(event: PointerEvent) -> Vector { Vector { x: event.client_x, y: event.client_y } }
+fn is_press(event: PointerEvent) -> Bool { event.button == 0 and not double_press.is_second(event) }
 
 fn place_of(event: PointerEvent) -> Point { place_at(pixel_under(event)) }
 
