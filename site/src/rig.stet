@@ -9,6 +9,10 @@ const longest_detour = 260
 // length.
 pub const most_strokes = 1200
 
+// Air is counted in strokes, so none may be longer than this. They're drawn 24 cm long, and
+// rounding their ends adds less than 2 cm.
+const longest_stroke = 26
+
 pub type TieRefusal = none_left | too_far
 
 // `ties` has the numbers of the knobs that are tied.
@@ -30,6 +34,10 @@ pub type Rig {
   // The route starts at the entrance, and the diver fits all along it.
   claim @route.size > 0 and @route[0] == @cave.entrance
   claim every i in 1..@route.size { @cave.fits(@route[i - 1], @route[i]) }
+  // Her air lasts for all of it, and it doesn't go on past the chamber.
+  claim @route.size - 1 <= 1200 and every i in 1..@route.size {
+    0 < distance_squared(@route[i - 1], @route[i]) <= 26 * 26 and @route[i - 1] != @cave.chamber
+  }
   // She can get to every knob that's tied, however the route is redrawn.
   claim every knob in @ties { passes(@cave, @route, knob) }
 
@@ -63,6 +71,7 @@ pub fn Rig.extend(edit self, to: Point) -> Bool {
   claim identical(self, Rig { ..old self, route: @route })
   claim @route == if result { old @route + [to] } else { old @route }
 
+  if to == @end() or not is_within(@end(), to, longest_stroke) { return false }
   if @is_complete() or @is_out_of_air() or not @cave.fits(@end(), to) { return false }
   @route.push(to)
   true

@@ -1,6 +1,7 @@
 import ./cave { Knob }
 import ./helpers { block, hall_with, point, rig_round_the_slot }
 import ./rock { Outline }
+import ./steer { strokes_between }
 
 test "ties run out, and an untied one can be used again" {
   var rig = rig_round_the_slot()
@@ -32,19 +33,43 @@ test "cutting the route gives back the ties beyond the cut" {
 
 test "a route doesn't go on past the chamber" {
   var rig = rig_round_the_slot()
-  expect rig.is_complete() and not rig.extend(point(1800, 400))
+  expect rig.is_complete() and not rig.extend(point(1800, 480))
+}
+
+fn swim_by(edit rig: Rig, points: [Point]) {
+  for next in points {
+    for stroke in strokes_between(rig.end(), next) { expect rig.extend(stroke) }
+  }
 }
 
 // The route goes by these points, in a hall whose only knob has its perch at (1000, 800).
 fn rig_by(points: [Point], slots: [Outline] = [], pillars: [Outline] = []) -> Rig {
   cave = hall_with(slots, pillars, knobs: [Knob { at: point(1000, 880), perch: point(1000, 800) }])
   var rig = Rig(Frozen.of(cave), 1)
-  for next in points { expect rig.extend(next) }
+  swim_by(edit rig, points)
   rig
 }
 
+fn turns_off_at(rig: Rig) -> Point? { rig.turning_for(0).map(index => rig.route[index]) }
+
+test "a stroke moves her, and by no more than 26 cm" {
+  var rig = rig_by([])
+  expect not rig.extend(point(200, 500)) and not rig.extend(point(227, 500))
+  expect rig.extend(point(226, 500))
+}
+
+test "no stroke that finishes off a route is too long" {
+  start = rig_by([])
+  for x in 90..=310 {
+    for y in 390..=610 {
+      var rig = copy start
+      if point(x, y) != rig.end() { swim_by(edit rig, [point(x, y)]) }
+    }
+  }
+}
+
 test "she leaves the route by 2.6 m to make a tie, and no more" {
-  expect rig_by([point(1000, 540)]).turning_for(0) == 1
+  expect turns_off_at(rig_by([point(1000, 540)])) == point(1000, 540)
   expect rig_by([point(1000, 539)]).turning_for(0) is none
 }
 
@@ -55,11 +80,12 @@ test "she doesn't cross a slot or rock to make a tie, though there's room on bot
   expect rig.tie(0) fails TieRefusal.too_far
 
   // She'll turn off from further away, where the way is clear.
-  expect rig.extend(point(1250, 560)) and rig.extend(point(1250, 800))
+  swim_by(edit rig, [point(1250, 560), point(1250, 800)])
   rig.tie(0)
-  expect rig.turning_for(0) == 3
+  expect turns_off_at(rig) == point(1250, 800)
 }
 
 test "she turns off at the nearest point" {
-  expect rig_by([point(900, 600), point(1000, 620), point(1100, 600)]).turning_for(0) == 2
+  expect turns_off_at(rig_by([point(900, 600), point(1000, 620), point(1100, 600)]))
+    == point(1000, 620)
 }
