@@ -1,10 +1,11 @@
 // Exact plane geometry, on whole centimeters. Nothing here rounds, so no rule depends on luck.
+import json { Json }
 
 // The limit is far outside any cave. It keeps every product below within 2^53, where a browser's
 // arithmetic is fast.
 pub type Centimeters = Int where -3300 <= it <= 3300
 
-pub data Point { x: Centimeters, y: Centimeters }
+pub data Point is Json { x: Centimeters, y: Centimeters }
 pub data Segment { from: Point, to: Point }
 
 pub fn distance_squared(a: Point, b: Point) -> Int {

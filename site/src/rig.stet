@@ -31,15 +31,20 @@ pub type Rig {
   }
   // No tie is wasted on a knob that has one already.
   claim every knob: Int { @ties.count(tie => tie == knob) <= 1 }
-  // The route starts at the entrance, and the diver fits all along it.
-  claim @route.size > 0 and @route[0] == @cave.entrance
-  claim every i in 1..@route.size { @cave.fits(@route[i - 1], @route[i]) }
-  // Her air lasts for all of it, and it doesn't go on past the chamber.
-  claim @route.size - 1 <= 1200 and every i in 1..@route.size {
-    0 < distance_squared(@route[i - 1], @route[i]) <= 26 * 26 and @route[i - 1] != @cave.chamber
-  }
+  // She can swim the route.
+  claim is_route(@cave, @route)
   // She can get to every knob that's tied, however the route is redrawn.
   claim every knob in @ties { passes(@cave, @route, knob) }
+
+// A route starts at the entrance, and the diver fits all along it. Her air lasts for all of it, and
+// it doesn't go on past the chamber.
+pub spec fn is_route(cave: Cave, route: [Point]) -> Bool {
+  0 <= route.size - 1 <= 1200 and route[0] == cave.entrance and every i in 1..route.size {
+    cave.fits(route[i - 1], route[i])
+      and 0 < distance_squared(route[i - 1], route[i]) <= 26 * 26
+      and route[i - 1] != cave.chamber
+  }
+}
 
 pub spec fn passes(cave: Cave, route: [Point], knob: Int) -> Bool {
   any point in route { is_turning(cave, point, knob) }
