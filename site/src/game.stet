@@ -1,8 +1,8 @@
 // What the page knows, and the things that a player can do to it.
 import extra/undo
-import ./carve { carve }
 import ./diving
 import ./geometry { Point, distance_squared, is_within }
+import ./kept_plans
 import ./levels { levels }
 import ./records
 import ./rig { Rig, TieRefusal }
@@ -24,7 +24,7 @@ pub type Notice = too_tight | route_is_done | cannot_tie(TieRefusal)
 data Drag { pointer: Int, before: Rig, pressed_at: Point, grabbed: Int? }
 
 pub var level_number = records.first_not_done()
-pub var rig = new_rig(@level_number)
+pub var rig = kept_plans.open(levels[@level_number])
 pub var notice: Notice? = none
 var history = undo.History<Rig>.new(max_steps: 200)
 var drag: Drag? = none
@@ -38,10 +38,6 @@ pub live can_undo = @is_rigging and @history.can_undo()
 // is logged under its own cave's name.
 tested claim @rig.starting_ties == @level.ties and @rig.cave.entrance == @level.sketch.entrance()
 tested claim if diving.dive is some(dive) { dive.laying.rig == @rig }
-
-fn new_rig(number: Int) -> Rig {
-  Rig(Frozen.of(carve(levels[number].sketch)), levels[number].ties)
-}
 
 // A drag from a point on the route redraws it from there, and a press anywhere else leads it on.
 pub fn begin_drag(pointer: Int, at: Point) {
@@ -81,8 +77,11 @@ fn end_drag() {
   if @drag.take() is some(ended) { remember(ended.before) }
 }
 
+// A plan is stored only when it changes, since another tab may have stored a later one.
 fn remember(before: Rig) {
-  if (before.route, before.ties) != (@rig.route, @rig.ties) { @history.record(before) }
+  if (before.route, before.ties) == (@rig.route, @rig.ties) { return }
+  @history.record(before)
+  kept_plans.keep(@level, @rig)
 }
 
 fn grabbed_point(plan: Rig, at: Point) -> Int? {
@@ -141,7 +140,7 @@ pub fn toggle_tie(knob: Int) {
 
 pub fn take_back() {
   _ = begin_step()
-  @history.undo(edit @rig)
+  if @history.undo(edit @rig) { kept_plans.keep(@level, @rig) }
 }
 
 // Starts a dive, skips to the end of one, or goes back to rigging after one.
@@ -156,12 +155,12 @@ pub fn go_on() {
   }
 }
 
-// Choosing the cave that's already open keeps the plan, in case it was pressed by mistake.
+// Choosing the cave that's already open keeps the dive and Undo, in case it was a slip.
 pub fn enter(number: Int) {
   if number == @level_number { return }
   _ = begin_step()
   diving.forget()
   @history.clear()
   @level_number = number
-  @rig = new_rig(number)
+  @rig = kept_plans.open(@level)
 }

@@ -8,9 +8,7 @@ import ./rig { Rig, is_route, passes }
 pub data Plan { route: List<Point>, ties: List<Int> }
 pub Plan is Json { is_saved = true }
 
-pub fn Plan.from_rig(rig: Rig) -> Plan { Plan { route: rig.route, ties: rig.ties } }
-
-pub fn write_plan(rig: Rig) -> Text { json.encode(Plan.from_rig(rig)) }
+pub fn write_plan(rig: Rig) -> Text { json.encode(Plan { route: rig.route, ties: rig.ties }) }
 
 pub fn read_plan(text: Str, cave: Frozen<Cave>, starting_ties: Size) -> Rig {
   // Whatever was stored, it can't change the cave or the number of ties.
