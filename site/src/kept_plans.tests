@@ -2,7 +2,6 @@ import json
 import test_tabs { BrowserTab, becomes_true, css, wait }
 import ./geometry { Point }
 import ./helpers { point }
-import ./levels { levels }
 import ./plan { Plan }
 import ./playing {
   draw, finished, move_to, not_begun, open_game, over_the_bend, shows_route_at, status, tally,
@@ -222,4 +221,39 @@ test "a plan that couldn't be stored outranks an older one that was, but not a l
   if is_elsewhere { open_game().click("Knob 3") } else { tab.click("Knob 1") }
   for cave in ["The Meander", "First Bend"] { tab.click(cave) }
   expect tally(tab) == if is_elsewhere { "2 ties left, 0 placed" } else { "1 tie left, 1 placed" }
+}
+
+test "every kind of change is stored as it's made, and only in its own cave" {
+  set_time_limit(120s)
+  tab = rig_both_caves()
+  meanders = tab.stored(:local, "plan/The Meander")
+  watcher = open_game()
+  for change in ["Knob 1", "Knob 3", "backspace", "ctrl+z", "drag", "Undo", "Clear", "right"] {
+    before = (status(tab), tally(tab))
+    match change {
+      "drag" => draw(tab, [(96, 76), (106, 76)])
+      "backspace" | "ctrl+z" | "right" => tab.press(change)
+      else => tab.click(change)
+    }
+
+    watcher.reload()
+    expect (status(tab), tally(tab)) != before
+    expect (status(watcher), tally(watcher)) == (status(tab), tally(tab))
+    expect tab.stored(:local, "plan/The Meander") == meanders
+  }
+}
+
+test "a tab that changes nothing stores nothing over another's later plan" {
+  set_time_limit(120s)
+  tab = rig_both_caves()
+  other = open_game()
+  other.click("Knob 1")
+  latest = other.stored(:local, "plan/First Bend")
+  for key in ["right", "ctrl+z"] { tab.press(key) }
+  for place in [(30, 30), (96, 76)] { draw(tab, [place]) }
+  for button in ["First Bend", "Dive", "Skip", "Rig it again"] { tab.click(button) }
+  expect_first_bends_plan(tab)
+  tab.click("The Meander")
+  tab.reload()
+  expect latest is not none and tab.stored(:local, "plan/First Bend") == latest
 }
