@@ -38,10 +38,14 @@ fn Plan.rigged_in(self, cave: Frozen<Cave>, starting_ties: Size) -> Rig? {
   if @route.first() != cave.entrance { return none }
   var rig = Rig(cave, starting_ties)
   for i in 1..@route.size {
+    invariant rig.route == @route[..i]
+
     if not rig.extend(@route[i]) { return none }
   }
 
-  for knob in @ties {
+  for done, knob in @ties {
+    invariant rig.ties == @ties[..done]
+
     if rig.ties.has(knob) { return none }
     rig.tie(knob) catch _ { return none }
   }
