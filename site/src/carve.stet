@@ -25,30 +25,109 @@ pub data Sketch {
 
 pub fn Sketch.entrance(self) -> Point { center_of(@passages[0][0]) }
 
+pub fn Sketch.chamber(self) -> Point { center_of(@passages[0][@passages[0].size - 1]) }
+
+pub fn Sketch.knob_hints(self) -> List<Point> {
+  @knobs.map(((x, y)) => from_decimeters(x, y).rounded())
+}
+
+pub type Ground = water | slot | rock
+
+// How far across a brush is, in meters.
+pub type Width = Int where 1 <= it <= 3
+
+// One press or drag of a player's brush.
+pub data Paint { ground: Ground, width: Width, path: List<Point> }
+
 const spacing = 30.0
 const columns = 97
 const rows = 55
+const neighbors = [-1, 1, -columns, columns]
 
 // Open water stops this far short of the rock, so that the two outlines don't cross.
 const rim = 12.0
 
 data Dab { center: Vector, radius: F64 }
 
+// How far each sample is from being rock, and how far it is inside a passage. Water that's outside
+// every passage is a slot.
+data Depths { water: List<F64>, passages: List<F64>, is_painted: List<Bool> }
+
 pub fn carve(sketch: Sketch) -> Cave {
+  carve_painted(sketch, [], sketch.entrance(), sketch.chamber(), sketch.knob_hints())
+}
+
+// This takes only its ground from the sketch.
+pub fn carve_painted(
+  sketch: Sketch,
+  paints: [Paint],
+  entrance: Point,
+  chamber: Point,
+  knob_hints: [Point],
+) -> Cave {
+  var depths = Depths(sketch)
+  for paint in paints { depths.add(paint) }
+  for i, edit depth in depths.water { depth = min(depth, inset(i)) }
+  open = List.filled_by(columns * rows, i => depths.open_at(i))
+
+  shores = Field { columns, rows, spacing, depths: depths.water }.outlines()
+  ledges = Field { columns, rows, spacing, depths: open }.outlines()
+  walls = shores.flat_map(shore => edges_of(shore))
+  Cave(shores, ledges, entrance, chamber, knob_hints.map(hint => knob_near(Vector.at(hint), walls)))
+}
+
+fn Depths.new(sketch: Sketch) -> Depths {
   passages = depths_of(sketch.passages.map(curve_of), 1, depth_in_curve)
   slots = depths_of(sketch.slots.map(border_of), 2, depth_in_border)
   pillars = depths_of(sketch.pillars.map(curve_of), 3, depth_in_curve)
-  water =
-    List.filled_by(passages.size, i => min(max(passages[i], slots[i]), min(-pillars[i], inset(i))))
-  open = List.filled_by(passages.size, i => min(passages[i], water[i]) - rim)
-
-  shores = Field { columns, rows, spacing, depths: water }.outlines()
-  ledges = Field { columns, rows, spacing, depths: open }.outlines()
-  walls = shores.flat_map(shore => edges_of(shore))
-  knobs = sketch.knobs.map(((x, y)) => knob_near(from_decimeters(x, y), walls))
-  main = sketch.passages[0]
-  Cave(shores, ledges, sketch.entrance(), center_of(main[main.size - 1]), knobs)
+  water = List.filled_by(passages.size, i => min(max(passages[i], slots[i]), -pillars[i]))
+  Depths { water, passages, is_painted: List.filled(passages.size, false) }
 }
+
+fn Depths.add(edit self, paint: Paint) {
+  radius = 50.0 * F64(paint.width)
+
+  // A bigger brush leaves a rougher edge. Only samples near that edge have a say in its shape.
+  roughness = 6.0 + 7.0 * F64(paint.width)
+  extent = radius + roughness + 2.0 * spacing
+  for step, point in paint.path {
+    (from, to) = (Vector.at(paint.path[max(step - 1, 0)]), Vector.at(point))
+    for row in line_at(min(from.y, to.y) - extent, rows)..line_at(max(from.y, to.y) + extent, rows) {
+      first = row * columns + line_at(min(from.x, to.x) - extent, columns)
+      for i in first..row * columns + line_at(max(from.x, to.x) + extent, columns) {
+        gap = (position(i) - position(i).nearest_on(from, to)).length()
+        if gap < extent { @cover(i, paint.ground, radius - gap + roughness * wear_at(position(i))) }
+      }
+    }
+  }
+}
+
+// The first of the grid's rows or columns that's at or past a distance.
+fn line_at(centimeters: F64, lines: Int) -> Int {
+  (centimeters / spacing).ceil().to_int_clamped(0, lines)
+}
+
+// From -1 to 1. It's the same for all paint, so that a brush covers just what it painted before.
+fn wear_at(at: Vector) -> F64 { 0.5 * (noise(at / 130.0, 4) + noise(at / 55.0, 5)) }
+
+// `depth` is how far the sample is inside the paint.
+fn Depths.cover(edit self, i: Int, ground: Ground, depth: F64) {
+  @water[i] = if ground == :rock { min(@water[i], -depth) } else { max(@water[i], depth) }
+  @passages[i] = if ground == :water { max(@passages[i], depth) } else { min(@passages[i], -depth) }
+  @is_painted[i] = true
+}
+
+// An edge that has been painted out leaves shallow depths behind, which mustn't become a rim.
+fn Depths.open_at(self, i: Int) -> F64 {
+  depth = @passage_at(i) - rim
+  if @is_painted[i] and depth > -rim and neighbors.all(step => @passage_at(i + step) > 0.0) {
+    return max(depth, spacing - rim)
+  }
+
+  depth
+}
+
+fn Depths.passage_at(self, i: Int) -> F64 { min(@passages[i], @water[i]) }
 
 fn from_decimeters(x: Int, y: Int) -> Vector { Vector { x: F64(x), y: F64(y) } * 10.0 }
 
@@ -133,8 +212,10 @@ fn bump(x: Int, y: Int, seed: Int) -> F64 {
   F64(((stirred ^ (stirred >> 15)) *% 2_246_822_519) >> 16) / 32768.0 - 1.0
 }
 
+// A map that's been painted all rock has no wall, so there a knob stays where it was put.
 fn knob_near(hint: Vector, walls: [Segment]) -> Knob {
-  wall = walls.min_by(it => (foot_on(it, hint) - hint).length()) else panic("a cave has walls")
+  wall = walls.min_by(it => (foot_on(it, hint) - hint).length())
+    else return Knob { at: hint.rounded(), perch: hint.rounded() }
   foot = foot_on(wall, hint)
   Knob {
     at: (foot + outward(wall) * 24.0).rounded(),
