@@ -83,5 +83,7 @@ fn run_to(edit line: Line, point: Point) {
   claim every i in 0..=line.tied_legs { line.joint(i) == (old line).joint(i) }
 
   if not line.pay_out(point) { panic("a line fits wherever a diver or her arm does") }
-  tighten(edit line)
+
+  // The line was taut until now, so only the bend before its new leg can give way.
+  tighten(edit line, first_leg: line.legs.size - 2)
 }

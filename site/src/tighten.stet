@@ -4,11 +4,12 @@ import ./line { Line, is_held_alike }
 import ./rock { Peg }
 
 // Pulls out every bend since the latest tie, until each that's left is held by a corner of rock.
-pub fn tighten(edit line: Line) {
+// The bends before the end of `first_leg` are taken to be held already.
+pub fn tighten(edit line: Line, first_leg: Int = 0) {
   // No pull moves either end, or drags the line off a tie.
   claim is_held_alike(old line, line)
 
-  var index: Int = line.tied_legs
+  var index: Int = max(first_leg, line.tied_legs)
   while index < line.legs.size - 1 {
     // When a bend gives way, the one before it may no longer be held.
     if pull_bend(edit line, index) { index = max(index - 1, line.tied_legs) } else { index += 1 }
@@ -23,10 +24,19 @@ fn pull_bend(edit line: Line, first_index: Int) -> Bool {
   var index = first_index
   loop {
     (from, bend, to) = (line.legs[index].from, line.legs[index].to, line.legs[index + 1].to)
-    peg = first_peg_met(line.rock.pegs, from, bend, to) else return line.straighten(index)
-    if peg == bend or not line.bend(index, peg) { return false }
-    index += 1
+    if first_peg_met(line.rock.pegs, from, bend, to) is some(peg) {
+      if peg == bend or not line.bend(index, peg) { break }
+      index += 1
+    } else {
+      if line.straighten(index) { return true }
+      break
+    }
   }
+
+  // Jagged rock can stop a pull halfway. Those wraps are taken off again, so that every pull either
+  // shortens the line or leaves it alone. Otherwise two bends could undo each other for ever.
+  for wrap in reverse first_index..index { _ = line.straighten(wrap) }
+  false
 }
 
 // The peg that the line meets first, as it swings about `from` away from `bend` and toward `to`.

@@ -1,3 +1,4 @@
+import random
 import ./geometry { Segment, distance }
 import ./helpers { block, point, room, way_among }
 import ./rock { Rock }
@@ -93,4 +94,25 @@ test "a tightened line bends only on a peg, and only toward its rock" (steps: [(
 
 test "pulling as it's paid out comes to the same as pulling at the end" (steps: [(Stop, Bool)]) {
   expect wander(steps, true).legs == wander(steps, false).legs
+}
+
+// These are so small and jagged that their pegs often lie in rock, or in the wrong order.
+fn rubble(edit rng: random.Rng) -> Rock {
+  Rock(List.filled_by(6, _ => {
+    (x, y) = (rng.below(100), rng.below(100))
+    List.filled_by(4, _ => point(x + rng.below(20), y + rng.below(20)))
+  }))
+}
+
+test "among rubble that has no sound pegs, pulling still ends, and never lengthens the line" {
+  for seed in 0..400 {
+    var rng = random.new(seed)
+    var line = Line(rubble(edit rng), point(-20, -20))
+    for _ in 0..40 {
+      if not line.pay_out(point(rng.below(160) - 20, rng.below(160) - 20)) { continue }
+      before = length(line.legs)
+      tighten(edit line)
+      expect length(line.legs) <= before + 0.001
+    }
+  }
 }
