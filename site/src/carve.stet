@@ -2,7 +2,7 @@
 import ./cave { Cave, Knob }
 import ./contour { Field }
 import ./geometry { Point, Segment, winding }
-import ./rock { edges_of, outward }
+import ./rock { Outline, edges_of, outward }
 import ./vector { Vector }
 
 // Every cave fits on a map of this size, in centimeters.
@@ -47,6 +47,10 @@ const neighbors = [-1, 1, -columns, columns]
 // Open water stops this far short of the rock, so that the two outlines don't cross.
 const rim = 12.0
 
+// The diver's arm sweeps less than this many square centimeters between one hold and the next. It
+// could hop over a smaller pillar, so those are worn away.
+const smallest_pillar = 2000
+
 data Dab { center: Vector, radius: F64 }
 
 // How far each sample is from being rock, and how far it is inside a passage. Water that's outside
@@ -70,10 +74,15 @@ pub fn carve_painted(
   for i, edit depth in depths.water { depth = min(depth, inset(i)) }
   open = List.filled_by(columns * rows, i => depths.open_at(i))
 
-  shores = Field { columns, rows, spacing, depths: depths.water }.outlines()
+  shores = Field { columns, rows, spacing, depths: depths.water }.outlines().filter(it => not is_speck(it))
   ledges = Field { columns, rows, spacing, depths: open }.outlines()
   walls = shores.flat_map(shore => edges_of(shore))
   Cave(shores, ledges, entrance, chamber, knob_hints.map(hint => knob_near(Vector.at(hint), walls)))
+}
+
+// The sum is twice a pillar's area, and is negative for a shore that has its rock outside.
+fn is_speck(shore: Outline) -> Bool {
+  0 <= edges_of(shore).sum(it => it.from.x * it.to.y - it.to.x * it.from.y) < 2 * smallest_pillar
 }
 
 fn Depths.new(sketch: Sketch) -> Depths {

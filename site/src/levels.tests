@@ -13,7 +13,7 @@ import ./steer { steer }
 import ./survey { Survey, generous_survey }
 
 // A route that makes par in each cave, in decimeters.
-const routes: List<List<(Int, Int)>> = [
+pub const routes: List<List<(Int, Int)>> = [
   [(62, 114), (96, 76), (142, 42), (190, 76), (222, 114)],
   [
     (60, 38), (76, 78), (100, 124), (132, 90), (148, 44), (176, 28), (202, 66), (212, 122),
@@ -71,14 +71,14 @@ test "no cave's walls cross, and a line can run from each peg to the next" {
   }
 }
 
-fn rig_along(cave: Cave, route: [(Int, Int)]) -> Rig {
+pub fn rig_along(cave: Cave, route: [(Int, Int)]) -> Rig {
   var rig = Rig(Frozen.of(cave), cave.knobs.size)
   for (x, y) in route { expect steer(edit rig, point(x * 10, y * 10)) }
   expect steer(edit rig, cave.chamber) and rig.is_complete()
   rig
 }
 
-fn line_of(rig: Rig) -> Line {
+pub fn line_of(rig: Rig) -> Line {
   var laying = Laying(rig)
   laying.finish()
   laying.line
@@ -130,7 +130,7 @@ test "the advice holds: the Colonnade needs its pillars, and the short one of Tw
 }
 
 // Scribbles all over a cave, and ties whichever knobs it can.
-fn scribble(cave: Cave, seed: Int) -> Rig {
+pub fn scribble(cave: Cave, seed: Int) -> Rig {
   var rig = Rig(Frozen.of(cave), 4), rng = random.new(seed)
   for _ in 0..60 { _ = steer(edit rig, point(rng.below(2880), rng.below(1620))) }
   for _ in 0..4 {
@@ -143,23 +143,25 @@ fn scribble(cave: Cave, seed: Int) -> Rig {
 test "a scribbled route's line is taut, meets every tie, and weaves as the diver did" {
   set_time_limit(120s)
   cave = carve(levels[each(0..levels.size)].sketch)
+  for seed in 0..8 { expect_a_sound_line(scribble(cave, seed)) }
+}
+
+pub fn expect_a_sound_line(rig: Rig) {
+  cave = rig.cave
   corners = cave.rock.walls.map(wall => wall.from)
-  for seed in 0..8 {
-    rig = scribble(cave, seed)
-    var laying = Laying(rig)
-    laying.finish()
-    legs = laying.line.legs
-    expect way_among(corners, legs) == way_among(corners, laying.line.slack)
-    swum =
-      List.filled_by(rig.route.size - 1, i => Segment { from: rig.route[i], to: rig.route[i + 1] })
-    expect way_among(corners, legs) == way_among(corners, swum)
-    for knob in rig.ties { expect legs.any(leg => leg.to == cave.knobs[knob].at) }
-    for i in 1..legs.size {
-      if laying.ties.has(legs[i].from) { continue }
-      peg = cave.rock.pegs.first_where(it => it.at == legs[i].from)
-        else panic("it bends in open water")
-      expect is_held_by(peg.corner, legs[i - 1].from, peg.at, legs[i].to)
-    }
+  var laying = Laying(rig)
+  laying.finish()
+  legs = laying.line.legs
+  expect way_among(corners, legs) == way_among(corners, laying.line.slack)
+  swum =
+    List.filled_by(rig.route.size - 1, i => Segment { from: rig.route[i], to: rig.route[i + 1] })
+  expect way_among(corners, legs) == way_among(corners, swum)
+  for knob in rig.ties { expect legs.any(leg => leg.to == cave.knobs[knob].at) }
+  for i in 1..legs.size {
+    if laying.ties.has(legs[i].from) { continue }
+    peg = cave.rock.pegs.first_where(it => it.at == legs[i].from)
+      else panic("it bends in open water")
+    expect is_held_by(peg.corner, legs[i - 1].from, peg.at, legs[i].to)
   }
 }
 
@@ -203,15 +205,18 @@ test "in no cave does her arm sweep over rock between one hold and the next" {
   cave = carve(levels[number].sketch)
   rig = rig_along(cave, routes[number])
   for seed in 0..8 {
-    line = line_of(tied_at_random(rig, seed))
-    holds = grope(cave, line).holds()
-    for i in 1..holds.size {
-      (before, after) = (holds[i - 1], holds[i])
-      bend = if after.leg == before.leg { after.hand(line) } else { line.legs[before.leg].from }
-      expect not cave.rock.has_corner_in(before.body, before.hand(line), bend)
-      expect not cave.rock.has_corner_in(before.body, bend, after.hand(line))
-      expect not cave.rock.has_corner_in(before.body, after.body, after.hand(line))
-    }
+    expect_no_sweep_over_rock(cave, line_of(tied_at_random(rig, seed)))
+  }
+}
+
+pub fn expect_no_sweep_over_rock(cave: Cave, line: Line) {
+  holds = grope(cave, line).holds()
+  for i in 1..holds.size {
+    (before, after) = (holds[i - 1], holds[i])
+    bend = if after.leg == before.leg { after.hand(line) } else { line.legs[before.leg].from }
+    expect not cave.rock.has_corner_in(before.body, before.hand(line), bend)
+    expect not cave.rock.has_corner_in(before.body, bend, after.hand(line))
+    expect not cave.rock.has_corner_in(before.body, after.body, after.hand(line))
   }
 }
 
