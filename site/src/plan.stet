@@ -26,7 +26,7 @@ pub proof fn every_plan_comes_back(rig: Rig) {
   claim identical(read_plan(write_plan(rig), rig.cave, rig.starting_ties), rig)
 }
 
-fn Plan.rigged_in(self, cave: Frozen<Cave>, starting_ties: Size) -> Rig? {
+pub fn Plan.rigged_in(self, cave: Frozen<Cave>, starting_ties: Size) -> Rig? {
   claim (result is not none) == suits(self, cave, starting_ties)
   claim if result is some(rig) {
     rig.route == @route
@@ -53,7 +53,7 @@ fn Plan.rigged_in(self, cave: Frozen<Cave>, starting_ties: Size) -> Rig? {
   rig
 }
 
-spec fn suits(plan: Plan, cave: Cave, starting_ties: Size) -> Bool {
+pub spec fn suits(plan: Plan, cave: Cave, starting_ties: Size) -> Bool {
   is_route(cave, plan.route) and plan.ties.size <= starting_ties and every knob in plan.ties {
     passes(cave, plan.route, knob) and plan.ties.count(tie => tie == knob) == 1
   }
