@@ -1,0 +1,161 @@
+import ./carve { Ground, Sketch }
+import ./helpers { point }
+import ./layout { blank, copy_of, daubed, paint, painted }
+import ./levels { levels }
+import ./own_cave { dived, first_bend, plan_over_the_bend, rigged }
+import ./steer { strokes_between }
+
+// What a link holds, with none of its limits.
+data ForgedPaint { ground: Ground, width: Int, path: List<Point> }
+
+data ForgedLayout {
+  base: Sketch,
+  paints: List<ForgedPaint> = [],
+  entrance: Point,
+  chamber: Point,
+  knobs: List<Point>,
+  ties: Int,
+}
+
+data Forged { name: Text, layout: ForgedLayout, east: List<i8>, south: List<i8>, ties: List<Int> }
+Forged is Bytes
+
+// A link to a copy of First Bend with this dive, and whatever is then done to it.
+fn forged(plan: Plan, change: fn(edit Forged)) -> Text {
+  (real, route) = (copy_of(0), plan.route)
+  var link = Forged {
+    name: "First Bend",
+    layout: ForgedLayout {
+      base: real.base,
+      entrance: real.entrance,
+      chamber: real.chamber,
+      knobs: real.knobs,
+      ties: real.ties,
+    },
+    east: List.filled_by(route.size - 1, i => i8(route[i + 1].x - route[i].x)),
+    south: List.filled_by(route.size - 1, i => i8(route[i + 1].y - route[i].y)),
+    ties: plan.ties,
+  }
+
+  change(edit link)
+  sealed(bytes.encode(link))
+}
+
+pub fn link_over_the_bend(knobs: [Int]) -> Text {
+  forged(plan_over_the_bend(knobs), _ => {})
+}
+
+// These sit by Knob 3, where there's room to tie them.
+fn more_knobs(count: Int) -> List<Point> { List.filled_by(count, i => point(1421 + i, 260)) }
+
+// Each is sound but for one thing.
+pub fn bad_links() -> List<Text> {
+  (good, plan) = (link_over_the_bend([2]), plan_over_the_bend([2]))
+  (entrance, chamber) = (plan.route[0], copy_of(0).chamber)
+  [
+    good.first_bytes(good.size / 2),
+    link_over_the_bend([]),
+    forged(Plan { route: straight_route(entrance, chamber), ties: [] }, _ => {}),
+    forged(Plan { ..plan, route: plan.route[..plan.route.size - 1] }, _ => {}),
+    forged(plan, it => it.layout.ties = 0),
+    forged(plan, it => it.layout.entrance = point(300, 150)),
+    forged(plan, it => it.layout.knobs += more_knobs(12)),
+  ]
+}
+
+fn straight_route(from: Point, to: Point) -> List<Point> {
+  var route: List<Point> = [from]
+  route + strokes_between(from, to)
+}
+
+test "a link opens the same cave, with that dive's ties as par and no record" {
+  var own =
+    OwnCave("Émile’s 洞窟", painted(copy_of(0), [paint(:rock, 2, [(1420, 1100), (900, 1200)])]))
+  expect write_link(own) is none
+  own.record(dived(rigged(own, [2, 0])))
+  link = write_link(own) else panic("it has been won")
+  opened = read_link(link) else panic("it was refused")
+  expect (opened.name, opened.layout, opened.cave) == (own.name, own.layout, own.cave)
+  expect opened.par() == 2 and opened.best is none and write_link(opened) == link
+}
+
+// The knobs that make par, by the routes in levels.tests.
+const ties_at_par: List<List<Int>> = [
+  [1],
+  [2, 5],
+  [4],
+  [6, 9],
+  [0, 2, 6],
+  [3, 5, 6],
+  [2, 4, 6, 8],
+  [1, 9],
+]
+
+test "a won copy of any of the eight has a link of at most 2,000 characters" {
+  set_time_limit(120s)
+  number = each(0..levels.size)
+  var own = OwnCave(levels[number].name, copy_of(number))
+  own.record(dived(rigged(own, ties_at_par[number], level: number)))
+  link = write_link(own) else panic("it has been won")
+
+  // That leaves room for the site's address, and for a less tidy hand.
+  expect link.size <= 1600 and read_link(link)?.par() == levels[number].par
+}
+
+test "a link is refused if its cave is unfit or its dive doesn't get out" {
+  expect read_link(link_over_the_bend([2]))?.par() == 1
+  for link in bad_links() { expect read_link(link) is none }
+  for ties in [[2, 2].list(), [2, 5].list(), [2, -1].list(), [0, 2, 4].list()] {
+    expect read_link(link_over_the_bend(ties)) is none
+  }
+
+  // This dive does get out, of a cave that has a knob in its slot.
+  plan = plan_over_the_bend([2])
+  expect read_link(forged(plan, it => it.layout.knobs.push(point(1400, 1320)))) is none
+  expect read_link(forged(plan, it => it.east.push(0))) is none
+  expect read_link(forged(plan, it => it.east.fill(127))) is none
+}
+
+fn dabs(count: Int, width: Int = 1) -> ForgedPaint {
+  ForgedPaint { ground: :rock, width, path: List.filled(count, point(100, 100)) }
+}
+
+test "a link opens at each limit, and not beyond it" {
+  set_time_limit(120s)
+  (plan, over) = (plan_over_the_bend([2]), each(0, 1))
+  links = [
+    forged(plan, it => it.layout.knobs += more_knobs(11 + over)),
+    forged(plan, it => it.layout.knobs.push(point(1420, 261 - over))),
+    forged(plan, it => it.layout.ties = 6 + over),
+    forged(plan, it => it.name = "é".repeat(30 + over)),
+    forged(plan, it => it.name = "a".repeat(1 - over)),
+    forged(plan, it => it.layout.paints = [dabs(1000), dabs(2000 + over)]),
+    forged(plan, it => it.layout.paints = [dabs(1 - over)]),
+    forged(plan, it => it.layout.paints = [dabs(1, width: 3 + over)]),
+    forged(plan, it => it.layout.base.pillars = [List.filled(83 + over, (0, 0, 1))]),
+    forged(plan, it => it.layout.base.pillars = [List.filled(1 - over, (0, 0, 1))]),
+    forged(plan, it => it.layout.base.pillars = [[(288 + over, 0, 1)]]),
+    forged(plan, it => it.layout.base.pillars = [[(0, 0, 50 + over)]]),
+  ]
+
+  for link in links { expect (read_link(link) is none) == (over == 1) }
+}
+
+test "a link that's cut short, or has any one character changed, is refused" {
+  link = link_over_the_bend([2])
+  for at in 0..link.size {
+    expect read_link(link[..at]) is none
+    other = if link[at] == 'A' { "B" } else { "A" }
+    expect read_link(link[..at] + other + link[at + 1..]) is none
+  }
+}
+
+test "no bytes behind a good checksum can crash it" {
+  set_time_limit(120s)
+  content = unsealed(link_over_the_bend([2])) else panic("it's sound")
+  for at in 0..content.size {
+    var changed = copy content
+    changed[at] = changed[at] ^ (u8(1) << (at % 8))
+    if read_link(sealed(changed)) is some(own) { expect own.fault is none and own.par() == 1 }
+  }
+}
