@@ -27,9 +27,10 @@ html, body, .game { background: var(--night); color: var(--chalk) }
 }
 
 .game > header { display: flex; align-items: center; gap: 0.5rem 1rem }
-.game hgroup { display: block; flex: none }
-.game h1 { margin: 0; color: var(--line); font: 600 0.72rem/1.4 var(--font-sans); letter-spacing: 0.2em; text-transform: uppercase }
-.game hgroup h2 { margin: 0; font: 400 1.7rem/1.15 var(--font-heading); white-space: nowrap }
+.game hgroup { display: block; flex: 0 1 auto; min-width: 0 }
+.name { display: flex; align-items: center; gap: 0.6rem }
+.game h1 { margin: 0; color: var(--line); font: 600 0.72rem/1.4 var(--font-sans); letter-spacing: 0.2em; text-transform: uppercase; white-space: nowrap }
+.game hgroup h2 { margin: 0; font: 400 1.7rem/1.15 var(--font-heading); white-space: nowrap; overflow: hidden; text-overflow: ellipsis }
 .advice { flex: 1; margin: 0; padding-inline-start: 1rem; border-inline-start: 1px solid #2a3136; color: var(--faint); font: italic 1.02rem/1.25 var(--font-heading) }
 
 .caves { display: flex; gap: 0.35rem }
@@ -150,6 +151,20 @@ html, body, .game { background: var(--night); color: var(--chalk) }
 .loops .spent { border: 1px dashed var(--faint) }
 .buttons .main { min-width: 7.5rem }
 
+/* My caves */
+
+.my-caves[aria-current="true"] { color: var(--line) }
+.sheet { width: min(30rem, 100vw - 2rem) }
+.sheet h2 { font: 400 1.7rem var(--font-heading); outline: none }
+.entries { margin: 0.8rem 0; outline: none }
+.entries li { display: flex; align-items: center; gap: 0.6rem }
+.entries .open { display: grid; flex: 1; justify-content: stretch; gap: 0; min-width: 0; text-align: start }
+.entries b { overflow: hidden; font: 400 1.15rem var(--font-heading); text-overflow: ellipsis; white-space: nowrap }
+.entries [aria-current="true"] b { color: var(--line) }
+.entries small { color: var(--faint) }
+.done { flex: none; padding: 0 0.5rem; border: 1px solid var(--line); border-radius: 1rem; color: var(--line); font-size: 0.75rem; font-weight: 700 }
+.done.at-par { background: var(--line); color: var(--night) }
+
 /* How to play */
 
 .tools { display: flex }
@@ -186,7 +201,8 @@ html, body, .game { background: var(--night); color: var(--chalk) }
   .game > footer { flex-wrap: wrap; justify-content: space-between; gap: 0.2rem 0; height: auto }
   .game [role="status"] { order: -1; flex-basis: 100%; height: 2.6em; font-size: 0.9rem }
   .buttons .main { min-width: 6.5rem }
-  .buttons .ghost span { position: absolute; clip-path: inset(50%) }
+  .my-caves { padding-inline: 0.5rem }
+  .buttons .ghost span, .my-caves span { position: absolute; clip-path: inset(50%) }
 }
 
 /* On a phone that's held sideways, the bars stand beside the map. */
@@ -202,5 +218,6 @@ html, body, .game { background: var(--night); color: var(--chalk) }
   .game > footer { flex-direction: column; align-items: stretch; height: auto }
   .game [role="status"] { font-size: 0.85rem }
   .buttons .main { flex: 1; min-width: 0 }
-  .buttons .ghost span { position: absolute; clip-path: inset(50%) }
+  .tools button { width: 1.8rem; min-width: 0; padding: 0 }
+  .buttons .ghost span, .my-caves span { position: absolute; clip-path: inset(50%) }
 }

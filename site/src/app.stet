@@ -1,13 +1,16 @@
 // A puzzle in which the player lays a guideline through a flooded cave, and follows it out blind.
+import widgets/dialog
 import widgets/shortcuts
 import widgets/tooltips
 import ./controls { Controls }
 import ./game
 import ./help { HelpButton }
 import ./keys
+import ./my_caves { DoneMark, MyCavesButton }
 import ./picker { Picker }
 import ./sound { SoundButton }
 import ./stage { Stage }
+import ./words
 
 view Page() {
   var listener = shortcuts.Listener()
@@ -19,14 +22,19 @@ view Page() {
     <header>
       <hgroup>
         <h1>"The Line Leads Out"</h1>
-        <h2>{game.level.name}</h2>
+        <div class="name">
+          <h2>{game.name}</h2>
+          <DoneMark best={game.best} par={game.par}/>
+        </div>
       </hgroup>
-      <p class="advice">{game.level.advice}</p>
+      if game.level is some(level) { <p class="advice">{level.advice}</p> }
+      if game.entry is some(entry) { <p class="advice">{words.about_entry(entry)}</p> }
       <Picker/>
-      <div class="tools"><SoundButton/><HelpButton/></div>
+      <div class="tools"><MyCavesButton/><SoundButton/><HelpButton/></div>
     </header>
     <div class="frame"><Stage/></div>
     <Controls/>
+    <dialog.ConfirmDialog/>
     <tooltips.Tooltips/>
   </main>
 }

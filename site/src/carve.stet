@@ -74,7 +74,8 @@ pub fn carve_painted(
   for i, edit depth in depths.water { depth = min(depth, inset(i)) }
   open = List.filled_by(columns * rows, i => depths.open_at(i))
 
-  shores = Field { columns, rows, spacing, depths: depths.water }.outlines().filter(it => not is_speck(it))
+  shores =
+    Field { columns, rows, spacing, depths: depths.water }.outlines().filter(it => not is_speck(it))
   ledges = Field { columns, rows, spacing, depths: open }.outlines()
   walls = shores.flat_map(shore => edges_of(shore))
   Cave(shores, ledges, entrance, chamber, knob_hints.map(hint => knob_near(Vector.at(hint), walls)))
@@ -101,11 +102,16 @@ fn Depths.add(edit self, paint: Paint) {
   extent = radius + roughness + 2.0 * spacing
   for step, point in paint.path {
     (from, to) = (Vector.at(paint.path[max(step - 1, 0)]), Vector.at(point))
-    for row in line_at(min(from.y, to.y) - extent, rows)..line_at(max(from.y, to.y) + extent, rows) {
+    for row in line_at(min(from.y, to.y) - extent, rows)..line_at(
+      max(from.y, to.y) + extent,
+      rows,
+    ) {
       first = row * columns + line_at(min(from.x, to.x) - extent, columns)
       for i in first..row * columns + line_at(max(from.x, to.x) + extent, columns) {
         gap = (position(i) - position(i).nearest_on(from, to)).length()
-        if gap < extent { @cover(i, paint.ground, radius - gap + roughness * wear_at(position(i))) }
+        if gap < extent {
+          @cover(i, paint.ground, radius - gap + roughness * wear_at(position(i)))
+        }
       }
     }
   }

@@ -48,7 +48,7 @@ view Ties() {
         }
       </span>
       <span class="par" tabindex="0" data-tip="The fewest ties that are known to work">
-        "Par {game.level.par}"
+        {words.about_par(game.par)}
       </span>
     </div>
     <span class="tally">

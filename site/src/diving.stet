@@ -1,7 +1,6 @@
 // The dive that's under way, and what came of the last one.
 import ./dive { Dive }
 import ./game
-import ./records
 import ./rig { Rig }
 
 // A dive that got out stays here until the player moves on.
@@ -43,6 +42,6 @@ fn move_on(step: fn(edit Dive)) {
   had_surfaced = @dive?.has_surfaced() == true
   if edit @dive is some(moving) { step(edit moving) }
   current = @dive else return
-  if current.has_surfaced() and not had_surfaced { records.record(game.level, current) }
+  if current.has_surfaced() and not had_surfaced { game.record(current) }
   if current.phase == :over and not current.is_out() { @snag = @dive.take() }
 }

@@ -1,9 +1,14 @@
 // What the page knows, and the things that a player can do to it.
+import page
 import extra/undo
+import ./dive { Dive }
 import ./diving
 import ./geometry { Point, distance_squared, is_within }
+import ./kept_caves { Bookmark, Entry }
 import ./kept_plans
-import ./levels { levels }
+import ./layout { Layout, Name }
+import ./levels { Level, levels }
+import ./own_cave { OwnCave }
 import ./records
 import ./rig { Rig, TieRefusal }
 import ./steer { steer }
@@ -23,20 +28,44 @@ pub type Notice = too_tight | route_is_done | cannot_tie(TieRefusal)
 // `grabbed` is the point of the route that was pressed, until the route has been cut there.
 data Drag { pointer: Int, before: Rig, pressed_at: Point, grabbed: Int? }
 
-pub var level_number = records.first_not_done()
-pub var rig = kept_plans.open(levels[@level_number])
+// The cave that's open is one of the eight, or one of the player's own.
+type Opened = level(Int) | own(Entry)
+
+var opened = where_to_begin()
+pub var rig = kept_plan_for(@opened)
 pub var notice: Notice? = none
 var history = undo.History<Rig>.new(max_steps: 200)
 var drag: Drag? = none
 
-pub live level = levels[@level_number]
+pub live level_number: Int? = if @opened is :level(number) { number } else { none }
+pub live level: Level? = @level_number.map(number => levels[number])
+pub live entry: Entry? = if @opened is :own(own) { own } else { none }
+
+pub live name: Text = match @opened {
+  :level(number) => levels[number].name
+  :own(mine) => mine.own.name
+}
+
+pub live par: Int? = match @opened {
+  :level(number) => levels[number].par
+  :own(mine) => mine.own.par()
+}
+
+// The fewest ties with which the player has got out of their own cave.
+pub live best: Int? = @entry?.own.best?.laying.ties.size
+
 pub live is_rigging = diving.dive is none
 pub live can_clear = @is_rigging and (@rig.route.size > 1 or not @rig.ties.is_empty())
 pub live can_undo = @is_rigging and @history.can_undo()
 
 // The plan is for the cave that's open, and a dive is of the plan that the tally shows. So a dive
 // is logged under its own cave's name.
-tested claim @rig.starting_ties == @level.ties and @rig.cave.entrance == @level.sketch.entrance()
+tested claim match @opened {
+  :level(number) => @rig.starting_ties == levels[number].ties
+    and @rig.cave.entrance == levels[number].sketch.entrance()
+  :own(mine) => @rig.starting_ties == mine.own.layout.ties and @rig.cave == mine.own.cave
+}
+
 tested claim if diving.dive is some(dive) { dive.laying.rig == @rig }
 
 // A drag from a point on the route redraws it from there, and a press anywhere else leads it on.
@@ -81,7 +110,14 @@ fn end_drag() {
 fn remember(before: Rig) {
   if (before.route, before.ties) == (@rig.route, @rig.ties) { return }
   @history.record(before)
-  kept_plans.keep(@level, @rig)
+  keep_plan()
+}
+
+fn keep_plan() {
+  match @opened {
+    :level(number) => kept_plans.keep(levels[number], @rig)
+    :own(mine) => kept_caves.keep_plan(mine, @rig)
+  }
 }
 
 fn grabbed_point(plan: Rig, at: Point) -> Int? {
@@ -140,7 +176,7 @@ pub fn toggle_tie(knob: Int) {
 
 pub fn take_back() {
   _ = begin_step()
-  if @history.undo(edit @rig) { kept_plans.keep(@level, @rig) }
+  if @history.undo(edit @rig) { keep_plan() }
 }
 
 // Starts a dive, skips to the end of one, or goes back to rigging after one.
@@ -157,10 +193,66 @@ pub fn go_on() {
 
 // Choosing the cave that's already open keeps the dive and Undo, in case it was a slip.
 pub fn enter(number: Int) {
-  if number == @level_number { return }
+  if @level_number != number { move_to(:level(number)) }
+}
+
+// Returns false if the entry can't be read.
+pub fn enter_own(id: Str) -> Bool {
+  if @entry?.id != id { move_to(:own(kept_caves.open(id) else return false)) }
+  true
+}
+
+pub fn make(cave_name: Name, cave_layout: Layout) {
+  made = Entry { id: page.uuid(), own: OwnCave(cave_name, cave_layout) }
+  kept_caves.add(made)
+  move_to(:own(made))
+}
+
+pub fn delete(id: Str) {
+  if @entry?.id == id { enter(records.first_not_done()) }
+  kept_caves.delete(id)
+}
+
+// What a copy of the open cave starts from.
+pub fn layout() -> Layout {
+  match @opened {
+    :level(number) => Layout.from(levels[number].sketch, levels[number].ties)
+    :own(mine) => mine.own.layout
+  }
+}
+
+pub fn record(dive: Dive) {
+  match @opened {
+    :level(number) => records.record(levels[number], dive)
+    :own(mine) => {
+      var won = kept_caves.with_stored_record(mine)
+      won.own.record(dive)
+      kept_caves.keep_record(won)
+      @opened = :own(won)
+    }
+  }
+}
+
+fn move_to(take cave: Opened) {
   _ = begin_step()
   diving.forget()
   @history.clear()
-  @level_number = number
-  @rig = kept_plans.open(@level)
+  @rig = kept_plan_for(cave)
+  @opened = cave
+  kept_caves.set_bookmark(@entry.map(mine => Bookmark { id: mine.id, is_editing: false }))
+}
+
+fn where_to_begin() -> Opened {
+  if kept_caves.bookmark() is some(mark) and kept_caves.open(mark.id) is some(mine) {
+    return :own(mine)
+  }
+
+  :level(records.first_not_done())
+}
+
+fn kept_plan_for(cave: Opened) -> Rig {
+  match cave {
+    :level(number) => kept_plans.open(levels[number])
+    :own(mine) => kept_caves.open_plan(mine)
+  }
 }

@@ -1,5 +1,6 @@
 // All that shapes a cave that a player has made. These come back from storage and from links, so
 // their limits are in their types.
+import json { Json }
 import ./carve { Paint, Sketch, Stroke, carve_painted }
 import ./cave { Cave }
 import ./geometry { Point }
@@ -24,7 +25,7 @@ pub type Hints = List<Point> where it.size <= most_knobs and it.all(a => it.coun
 
 // `base` is the ground that it began with. It's kept whole, so that a copy owes nothing to the cave
 // that it came from.
-pub data Layout {
+pub data Layout is Json {
   base: Base,
   paints: Paints,
   entrance: Point,

@@ -8,7 +8,9 @@ import ./rig { Rig, is_route, passes }
 pub data Plan { route: List<Point>, ties: List<Int> }
 pub Plan is Json { is_saved = true }
 
-pub fn write_plan(rig: Rig) -> Text { json.encode(Plan { route: rig.route, ties: rig.ties }) }
+pub fn Plan.of(rig: Rig) -> Plan { Plan { route: rig.route, ties: rig.ties } }
+
+pub fn write_plan(rig: Rig) -> Text { json.encode(Plan.of(rig)) }
 
 pub fn read_plan(text: Str, cave: Frozen<Cave>, starting_ties: Size) -> Rig {
   // Whatever was stored, it can't change the cave or the number of ties.

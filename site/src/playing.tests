@@ -68,3 +68,52 @@ pub fn shows_route_at(tab: BrowserTab, x: Int, y: Int) -> Bool {
 pub fn tally(tab: BrowserTab) -> Text { tab.texts(css(".tally")).join(" ") }
 
 pub fn is_yellow(color: TestColor) -> Bool { color.r > 200 and color.g > 160 and color.b < 120 }
+
+pub fn par(tab: BrowserTab) -> Text { tab.texts(css(".par")).join(" ") }
+
+pub fn is_done(tab: BrowserTab) -> Bool { tab.is_visible(css("header .name .done")) }
+
+// Presses these knobs, and dives to the end.
+pub fn dive_after(tab: BrowserTab, knobs: [Int]) {
+  for knob in knobs { tab.click("Knob {knob}") }
+  for button in ["Dive", "Skip"] { tab.click(button) }
+}
+
+// The wait keeps the next press from counting as the second of a double click.
+pub fn press(tab: BrowserTab, buttons: [Str]) {
+  for button in buttons {
+    tab.click(button)
+    wait(600ms)
+  }
+}
+
+pub const my_caves_button = css(".my-caves")
+
+// Each row of My caves, as it reads.
+pub fn listed(tab: BrowserTab) -> List<Text> {
+  press(tab, [my_caves_button])
+  rows = tab.texts(css(".entries li"))
+  press(tab, ["Close"])
+  rows
+}
+
+// Rows are counted from 1.
+pub fn open_row(tab: BrowserTab, row: Int) {
+  press(tab, [my_caves_button, css(".entries li:nth-child({row}) .open")])
+}
+
+pub fn delete_row(tab: BrowserTab, row: Int) {
+  press(tab, [my_caves_button, css(".entries li:nth-child({row}) .icon"), "Delete", "Close"])
+}
+
+// Copies the open cave, and gets it ready to be rigged.
+pub fn try_a_copy(tab: BrowserTab) { press(tab, [my_caves_button, "Copy this cave"]) }
+
+// This leaves the result on show.
+pub fn won_copy_of_first_bend() -> BrowserTab {
+  tab = open_game()
+  try_a_copy(tab)
+  draw(tab, over_the_bend)
+  dive_after(tab, [3])
+  tab
+}

@@ -8,12 +8,18 @@ import ./logbook { Logbook, Standing }
 
 live saved = storage.slot("logbook", Logbook())
 
-// Whenever she's back at the entrance, the dive is in the logbook. So no way of leaving can lose
-// it.
+// Whenever she's back at the entrance, the dive is in the logbook, or in her own cave's record. So
+// no way of leaving can lose it.
 tested claim if diving.dive is some(dive)
     and dive.outcome is some(:out(way))
     and dive.holds_done == way.holds.size - 1 {
-  @saved.value.fewest_ties.get(game.level.name) is some(best) and best <= dive.laying.ties.size
+  best = if game.level is some(level) {
+    @saved.value.fewest_ties.get(level.name)
+  } else {
+    game.best
+  }
+
+  best is some(ties) and ties <= dive.laying.ties.size
 }
 
 pub fn standing_in(level: Level) -> Standing { @saved.value.standing(level.name, level.par) }

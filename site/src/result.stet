@@ -3,6 +3,7 @@ import icons { Icon }
 import ./double_press
 import ./game
 import ./levels { levels }
+import ./my_caves
 import ./records
 import ./words
 
@@ -10,22 +11,28 @@ pub view Result(ties: Int) {
   live is_last = game.level_number == levels.size - 1
   live are_all_done = records.done_count == levels.size
 
-  fn go_to_next(event: PointerEvent) {
+  fn go_on_from(number: Int, event: PointerEvent) {
     double_press.note_click(event)
-    game.enter(if @is_last { records.first_not_done() } else { game.level_number + 1 })
+    game.enter(if @is_last { records.first_not_done() } else { number + 1 })
   }
 
   <section class="result" aria-label="Result">
     <div>
       <h3>"The line led out"</h3>
-      <p>{words.against_par(ties, game.level.par)}</p>
-      if @are_all_done {
+      if game.par is some(par) { <p>{words.against_par(ties, par)}</p> }
+      if @are_all_done and game.entry is none {
         <p>"You're out of all {levels.size} caves, {records.at_par_count} of them at par."</p>
       }
     </div>
-    if not (@is_last and @are_all_done) {
-      <button class="primary" on.click={go_to_next(event)}>
-        "Next cave"<Icon name={icons.arrow_right}/>
+    if game.level_number is some(number) {
+      if not (@is_last and @are_all_done) {
+        <button class="primary" on.click={go_on_from(number, event)}>
+          "Next cave"<Icon name={icons.arrow_right}/>
+        </button>
+      }
+    } else {
+      <button class="primary" on.click={my_caves.show()}>
+        "My caves"<Icon name={icons.arrow_right}/>
       </button>
     }
   </section>

@@ -3,6 +3,7 @@ import browser
 import math { pi }
 import ./brush { Pen, aim }
 import ./camera { Camera }
+import ./cave { Cave }
 import ./dive { Dive }
 import ./diving
 import ./game
@@ -16,7 +17,7 @@ import ./vector { Vector }
 const closest_zoom = 2.2
 
 // The cave is slow to paint, so it's painted once, onto a canvas that's kept out of sight.
-data Backdrop { canvas: HTMLCanvasElement, level_number: Int, camera: Camera }
+data Backdrop { canvas: HTMLCanvasElement, cave: Frozen<Cave>, camera: Camera }
 
 var backdrop: Backdrop? = none
 
@@ -102,7 +103,7 @@ fn paint_backdrop(pen: Pen, whole_map: Camera) {
 }
 
 fn backdrop_for(pen: Pen, camera: Camera) -> HTMLCanvasElement {
-  if @backdrop is some(kept) and (kept.level_number, kept.camera) == (game.level_number, camera) {
+  if @backdrop is some(kept) and kept.camera == camera and kept.cave == game.rig.cave {
     return kept.canvas
   }
 
@@ -114,6 +115,6 @@ fn backdrop_for(pen: Pen, camera: Camera) -> HTMLCanvasElement {
     paint_cave(hidden_pen, game.rig.cave)
   }
 
-  @backdrop = Backdrop { canvas, level_number: game.level_number, camera }
+  @backdrop = Backdrop { canvas, cave: game.rig.cave, camera }
   canvas
 }

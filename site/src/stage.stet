@@ -16,7 +16,7 @@ pub view Stage() {
   <div class="stage" class.diving={not game.is_rigging}>
     <canvas
       role="img"
-      aria-label="Map of {game.level.name}"
+      aria-label="Map of {game.name}"
       on.pointerdown={if is_press(event) { game.begin_drag(event.id, place_of(event)) }}
       on.mousedown={if double_press.is_second(event) { game.cancel_drag() }}
       on.pointermove={game.move_drag(event.id, place_of(event))}
@@ -26,7 +26,7 @@ pub view Stage() {
     ></canvas>
     <Pin at={game.rig.cave.entrance}><span class="place">"Entrance"</span></Pin>
     <Pin at={game.rig.cave.chamber}><span class="place">"Chamber"</span></Pin>
-    for i, sign in game.level.signs key i {
+    for i, sign in game.level?.signs else [] key i {
       <Pin at={sign.at}><span class="place sign">{sign.text}</span></Pin>
     }
     if diving.dive is some(dive) and dive.phase is :groping | :stopped {

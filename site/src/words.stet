@@ -1,6 +1,7 @@
 // What the page says to the player.
 import ./dive { Dive }
 import ./game { Notice }
+import ./kept_caves { Entry }
 import ./rig { Rig }
 
 pub fn while_rigging(rig: Rig, notice: Notice?, snag: Dive?) -> Text {
@@ -44,7 +45,22 @@ pub fn while_diving(dive: Dive) -> Text {
   }
 }
 
+pub fn about_entry(entry: Entry) -> Str {
+  if kept_caves.is_unstored(entry) {
+    return "This couldn't be saved, so it lasts until you reload."
+  }
+
+  if entry.own.sent is not none { return "This came by a link. Whoever sent it got out." }
+  if entry.own.best is none {
+    "Get out of it once, and you can share it."
+  } else {
+    "You made this cave."
+  }
+}
+
 pub fn meters(length: F64) -> Text { "{length.to_fixed(0)} m" }
+
+pub fn about_par(ties: Int?) -> Text { ties.map(it => "Par {it}") else "No par yet" }
 
 pub fn against_par(ties: Int, par: Int) -> Text {
   used = "You used {ties.with_noun("tie", "ties")}"

@@ -1,0 +1,26 @@
+// Keeps texts in the browser, each under its own key. One that the browser won't store lasts in
+// this tab.
+
+// A text that the browser wouldn't store. It stands in for the text that was there at the time,
+// until another tab stores a later one.
+data Unstored { text: Text?, in_place_of: Text? }
+
+var unstored = Map<Text, Unstored>()
+
+// Removes the key if `text` is none.
+pub fn set(key: Str, text: Text?) {
+  if Storage.set(:local, key, text) {
+    _ = @unstored.swap_remove(key)
+  } else {
+    @unstored[key] = Unstored { text, in_place_of: Storage.get(:local, key) }
+  }
+}
+
+pub fn get(key: Str) -> Text? {
+  text = Storage.get(:local, key)
+  if @unstored.get(key) is some(held) and held.in_place_of == text { held.text } else { text }
+}
+
+pub fn is_unstored(key: Str) -> Bool { @unstored.has(key) }
+
+pub fn keys() -> Set<Text> { Set.of(Storage.keys(:local) + @unstored.keys()) }

@@ -1,0 +1,136 @@
+// Keeps the player's own caves in the browser. An entry's cave, plan and record each have a key, so
+// that rigging in one tab can't undo an edit in another, and a damaged plan doesn't cost the cave.
+import codec
+import json { Json }
+import sha256
+import ./kept
+import ./layout { Layout, Name }
+import ./own_cave { OwnCave, OwnPlan }
+import ./plan { Plan }
+import ./rig { Rig }
+
+pub data Entry { id: Text, own: OwnCave }
+
+// What the list shows of an entry. `best` is the player's own fewest ties.
+pub data Row { key id: Text, name: Text, is_received: Bool, par: Int?, best: Int?, added: Moment }
+
+data StoredCave { added: Moment, name: Name, layout: Layout, sent: Plan? = none }
+StoredCave is Json { is_saved = true }
+
+// The seal binds a dive to the very layout that it got out of, so the list needn't dive it again.
+data StoredRecord { plan: Plan, seal: Text }
+StoredRecord is Json { is_saved = true }
+
+// Which entry this tab is in.
+pub data Bookmark { id: Text, is_editing: Bool }
+pub Bookmark is Json { is_saved = true }
+
+pub const prefix = "mine/"
+
+type Part = cave | plan | record
+
+fn key_of(id: Str, part: Part) -> Text { "{prefix}{part.name}/{id}" }
+
+// An entry that's there already keeps its plan, its record and its place in the list.
+pub fn add(entry: Entry) {
+  change_cave(entry, stored => stored = StoredCave {
+    ..stored_form(entry.own),
+    added: stored.added,
+  })
+}
+
+pub fn delete(id: Str) {
+  for part in Part.all { kept.set(key_of(id, part), none) }
+}
+
+pub fn open(id: Str) -> Entry? {
+  stored = try stored_cave(id)
+  own = if stored.sent is some(plan) {
+    try OwnCave.received(stored.name, stored.layout, plan)
+  } else {
+    OwnCave(stored.name, stored.layout)
+  }
+
+  with_stored_record(Entry { id, own })
+}
+
+pub fn open_plan(entry: Entry) -> Rig {
+  plan = json.try_decode<OwnPlan>(kept.get(key_of(entry.id, :plan)) else "")
+  entry.own.rig(plan else return entry.own.empty_rig())
+}
+
+// A cave that another tab has deleted stays deleted.
+pub fn keep_plan(entry: Entry, rig: Rig) {
+  if stored_cave(entry.id) is none { return }
+  kept.set(key_of(entry.id, :plan), json.encode(entry.own.plan_of(rig)))
+}
+
+// A dive is stored only if the stored cave is still the one that it got out of.
+pub fn keep_record(entry: Entry) {
+  (layout, best) = (entry.own.layout, entry.own.best else return)
+  if stored_cave(entry.id)?.layout != layout { return }
+  plan = Plan.of(best.laying.rig)
+  kept.set(key_of(entry.id, :record), json.encode(StoredRecord { plan, seal: seal(layout, plan) }))
+}
+
+// Takes up the stored record, if it's better than this tab's and does get out.
+pub fn with_stored_record(take entry: Entry) -> Entry {
+  plan = stored_record(entry.id, entry.own.layout) else return entry
+  if entry.own.best is some(best) and best.laying.ties.size <= plan.ties.size { return entry }
+  var updated = entry
+  if updated.own.win_by(plan) is some(dive) { updated.own.record(dive) }
+  updated
+}
+
+pub fn is_unstored(entry: Entry) -> Bool {
+  Part.all.any(it => kept.is_unstored(key_of(entry.id, it)))
+}
+
+// The newest comes first.
+pub fn rows() -> List<Row> {
+  var found = List<Row>()
+  for key in kept.keys() {
+    id = key.strip_prefix(key_of("", :cave)) else continue
+    stored = stored_cave(id) else continue
+    best: Int? = stored_record(id, stored.layout)?.ties.size
+    par = if stored.sent is some(sent) { some(Int(sent.ties.size)) } else { best }
+    is_received = stored.sent is not none
+    found.push(Row { id, name: stored.name, is_received, par, best, added: stored.added })
+  }
+
+  found.sorted_by(row => (-row.added.ms(), row.id[..]))
+}
+
+pub fn bookmark() -> Bookmark? {
+  json.try_decode<Bookmark>(try Storage.get(:session, "bookmark"))
+}
+
+// If this can't be stored, a reload goes to one of the eight, and not to some earlier entry.
+pub fn set_bookmark(bookmark: Bookmark?) {
+  _ = Storage.set(:session, "bookmark", none)
+  if bookmark is some(place) { _ = Storage.set(:session, "bookmark", json.encode(place)) }
+}
+
+fn change_cave(entry: Entry, change: fn(edit StoredCave)) {
+  var stored = stored_cave(entry.id) else stored_form(entry.own)
+  change(edit stored)
+  kept.set(key_of(entry.id, :cave), json.encode(stored))
+}
+
+fn stored_form(own: OwnCave) -> StoredCave {
+  sent = own.sent.map(dive => Plan.of(dive.laying.rig))
+  StoredCave { added: Clock.now(), name: own.name, layout: own.layout, sent }
+}
+
+fn stored_cave(id: Str) -> StoredCave? {
+  json.try_decode<StoredCave>(try kept.get(key_of(id, :cave)))
+}
+
+fn stored_record(id: Str, layout: Layout) -> Plan? {
+  record = try json.try_decode<StoredRecord>(try kept.get(key_of(id, :record)))
+  if record.seal == seal(layout, record.plan) { record.plan } else { none }
+}
+
+fn seal(layout: Layout, plan: Plan) -> Text {
+  codec.hex(sha256.sha256(json.encode(layout) + json.encode(plan)))
+}
