@@ -165,6 +165,33 @@ html, body, .game { background: var(--night); color: var(--chalk) }
 .done { flex: none; padding: 0 0.5rem; border: 1px solid var(--line); border-radius: 1rem; color: var(--line); font-size: 0.75rem; font-weight: 700 }
 .done.at-par { background: var(--line); color: var(--night) }
 
+/* Making a cave */
+
+.own { display: flex; align-items: center; gap: 0.4rem }
+.own p { flex: 0 1 auto; margin: 0 0.4rem 0 0 }
+.own button { flex: none; font-family: var(--font-sans); font-style: normal }
+
+.editing > header { flex-wrap: wrap }
+.editing hgroup { flex: 1 }
+.editing canvas { cursor: crosshair }
+.rename { width: 22rem; min-width: 0; height: 1.15em; min-height: 0; padding: 0 0.3rem; font: 400 1.7rem/1 var(--font-heading) }
+.toolbar { order: 2; display: flex; flex-basis: 100%; flex-wrap: wrap; justify-content: center; gap: 0.3rem 1rem }
+.toolbar select { width: auto }
+.toolbar [aria-pressed="true"]:enabled { color: var(--line); box-shadow: inset 0 0 0 1px var(--line) }
+.swatch { flex: none; width: 1.1rem; height: 1.1rem; border-radius: 0.25rem; background: var(--swatch) }
+
+.knob.remove { box-shadow: inset 0 0 0 1px var(--chalk) }
+.knob.remove:hover { box-shadow: inset 0 0 0 2px var(--alarm) }
+
+.fault {
+  width: max(2.8rem, 5cqmax);
+  aspect-ratio: 1;
+  border: 3px solid var(--alarm);
+  border-radius: 50%;
+  box-shadow: 0 0 0 2px var(--night), 0 0 1.2rem var(--alarm), inset 0 0 0.8rem var(--alarm);
+  pointer-events: none;
+}
+
 /* How to play */
 
 .tools { display: flex }
@@ -179,9 +206,9 @@ html, body, .game { background: var(--night); color: var(--chalk) }
 .legend { display: grid; grid-template-columns: repeat(auto-fit, minmax(14rem, 1fr)); gap: 0.5rem; margin: 1.2rem 0; padding: 0 }
 .legend li { display: flex; align-items: center; gap: 0.6rem; margin: 0 }
 .legend li::before { content: ""; flex: none; width: 1.6rem; height: 1.6rem; border-radius: 0.35rem; background: var(--swatch) }
-.legend .water { --swatch: #0d5d73 }
-.legend .rock { --swatch: radial-gradient(#2f3335 55%, #8d8574 62%) }
-.legend .slot { --swatch: repeating-linear-gradient(-45deg, #43201a 0 5px, #7a3626 5px 7px) }
+.legend .water, .swatch.water { --swatch: #0d5d73 }
+.legend .rock, .swatch.rock { --swatch: radial-gradient(#2f3335 55%, #8d8574 62%) }
+.legend .slot, .swatch.slot { --swatch: repeating-linear-gradient(-45deg, #43201a 0 5px, #7a3626 5px 7px) }
 .legend .fringe { --swatch: #7d7050 }
 
 /* Small screens */
@@ -202,6 +229,10 @@ html, body, .game { background: var(--night); color: var(--chalk) }
   .game [role="status"] { order: -1; flex-basis: 100%; height: 2.6em; font-size: 0.9rem }
   .buttons .main { min-width: 6.5rem }
   .my-caves { padding-inline: 0.5rem }
+  .rename { font-size: 1.35rem }
+  .toolbar { justify-content: space-between; column-gap: 0 }
+  .toolbar [aria-label="Tool"] { flex-basis: 100% }
+  .toolbar .tool { flex: auto; flex-direction: column; gap: 0; height: auto; padding: 0.15rem 0; font-size: 0.7rem }
   .buttons .ghost span, .my-caves span { position: absolute; clip-path: inset(50%) }
 }
 
@@ -218,6 +249,10 @@ html, body, .game { background: var(--night); color: var(--chalk) }
   .game > footer { flex-direction: column; align-items: stretch; height: auto }
   .game [role="status"] { font-size: 0.85rem }
   .buttons .main { flex: 1; min-width: 0 }
+  .rename { font-size: 1rem }
+  .toolbar { justify-content: space-between; column-gap: 0 }
+  .toolbar [aria-label="Tool"] { flex-basis: 100% }
+  .toolbar button { flex: auto; padding-inline: 0.4rem }
   .tools button { width: 1.8rem; min-width: 0; padding: 0 }
-  .buttons .ghost span, .my-caves span { position: absolute; clip-path: inset(50%) }
+  .buttons .ghost span, .my-caves span, .tool span { position: absolute; clip-path: inset(50%) }
 }

@@ -10,27 +10,33 @@ import ./my_caves { DoneMark, MyCavesButton }
 import ./picker { Picker }
 import ./sound { SoundButton }
 import ./stage { Stage }
-import ./words
+import ./toolbar { NameField, OwnBar, Toolbar }
 
 view Page() {
   var listener = shortcuts.Listener()
 
   <main
     class="dark game"
-    on.keydown={if @listener.press(event, keys.commands) is some(id) { keys.run(id) }}
+    class.editing={game.is_editing}
+    on.keydown={if @listener.press(event, keys.active) is some(id) { keys.run(id) }}
   >
     <header>
       <hgroup>
         <h1>"The Line Leads Out"</h1>
         <div class="name">
-          <h2>{game.name}</h2>
+          if game.is_editing and game.entry is some(entry) {
+            <NameField entry={entry}/>
+          } else {
+            <h2>{game.name}</h2>
+          }
           <DoneMark best={game.best} par={game.par}/>
         </div>
       </hgroup>
       if game.level is some(level) { <p class="advice">{level.advice}</p> }
-      if game.entry is some(entry) { <p class="advice">{words.about_entry(entry)}</p> }
+      if not game.is_editing and game.entry is some(entry) { <OwnBar entry={entry}/> }
       <Picker/>
       <div class="tools"><MyCavesButton/><SoundButton/><HelpButton/></div>
+      if game.is_editing and game.entry is some(entry) { <Toolbar entry={entry}/> }
     </header>
     <div class="frame"><Stage/></div>
     <Controls/>

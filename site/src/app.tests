@@ -1,5 +1,5 @@
 import test_tabs { BrowserTab, css, open_tab, wait }
-import ./playing { draw, ground_at, not_begun, open_game, over_the_bend, status, tally, under_way }
+import ./playing { draw, ground_at, not_begun, open_game, over_the_bend, screens, status, tally, under_way }
 
 with test_tabs
 
@@ -81,12 +81,6 @@ test "a small phone that's held sideways has a map that's big enough to play on"
   tab.resize(568, 320)
   expect tab.bounding_box(css("canvas")).width >= 300.0
 }
-
-// These are on both sides of each size at which the layout changes.
-const screens = [
-  (320, 568), (360, 640), (544, 320), (568, 320), (639, 360), (640, 360), (639, 479), (639, 480),
-  (740, 300), (740, 479), (740, 480), (768, 1024), (991, 600), (992, 600),
-]
 
 test "on every screen the game fits, the map is big enough, and no knob lies under another" {
   set_time_limit(120s)

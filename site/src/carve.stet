@@ -98,7 +98,7 @@ fn Depths.add(edit self, paint: Paint) {
   radius = 50.0 * F64(paint.width)
 
   // A bigger brush leaves a rougher edge. Only samples near that edge have a say in its shape.
-  roughness = 6.0 + 7.0 * F64(paint.width)
+  roughness = 12.0 * F64(paint.width) - 4.0
   extent = radius + roughness + 2.0 * spacing
   for step, point in paint.path {
     (from, to) = (Vector.at(paint.path[max(step - 1, 0)]), Vector.at(point))
@@ -123,7 +123,7 @@ fn line_at(centimeters: F64, lines: Int) -> Int {
 }
 
 // From -1 to 1. It's the same for all paint, so that a brush covers just what it painted before.
-fn wear_at(at: Vector) -> F64 { 0.5 * (noise(at / 130.0, 4) + noise(at / 55.0, 5)) }
+fn wear_at(at: Vector) -> F64 { (noise(at / 150.0, 4) + 0.7 * noise(at / 55.0, 5)).clamp(-1.0, 1.0) }
 
 // `depth` is how far the sample is inside the paint.
 fn Depths.cover(edit self, i: Int, ground: Ground, depth: F64) {

@@ -1,26 +1,37 @@
 // The bar under the map.
 import icons { Icon }
 import ./diving
+import ./editing
 import ./game
 import ./words
 
 live message = if diving.dive is some(dive) {
   words.while_diving(dive)
+} else if game.is_editing and game.entry is some(entry) {
+  words.while_editing(entry.own, game.notice, editing.tool)
 } else {
   words.while_rigging(game.rig, game.notice, diving.snag)
 }
 
+live is_unfit = game.entry?.own.fault is not none
+
 pub view Controls() {
   <footer>
     <Ties/>
-    <p role="status" class.warning={game.notice is not none}>{@message}</p>
+    <p role="status" class.warning={game.notice is not none or @is_unfit}>{@message}</p>
     <div class="buttons">
-      <button class="ghost" disabled={not game.can_undo} on.click={game.take_back()}>
+      <button
+        class="ghost"
+        disabled={not game.can_undo and not (game.is_editing and editing.can_undo)}
+        on.click={if game.is_editing { editing.take_back() } else { game.take_back() }}
+      >
         <Icon name={icons.undo_2}/><span>"Undo"</span>
       </button>
-      <button class="ghost" disabled={not game.can_clear} on.click={game.clear()}>
-        <Icon name={icons.eraser}/><span>"Clear"</span>
-      </button>
+      if not game.is_editing {
+        <button class="ghost" disabled={not game.can_clear} on.click={game.clear()}>
+          <Icon name={icons.eraser}/><span>"Clear"</span>
+        </button>
+      }
       <MainButton/>
     </div>
   </footer>
@@ -31,11 +42,19 @@ pub view Controls() {
 view MainButton() {
   <button
     class="main"
-    class.primary={game.is_rigging}
-    disabled={not game.rig.is_complete()}
+    class.primary={diving.dive is none}
+    disabled={if game.is_editing { @is_unfit } else { not game.rig.is_complete() }}
     on.click={if event.click_count < 2 { game.go_on() }}
   >
-    if game.is_rigging { "Dive" } else if diving.is_under_way { "Skip" } else { "Rig it again" }
+    if game.is_editing {
+      "Try it"
+    } else if game.is_rigging {
+      "Dive"
+    } else if diving.is_under_way {
+      "Skip"
+    } else {
+      "Rig it again"
+    }
   </button>
 }
 

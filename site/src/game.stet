@@ -3,6 +3,7 @@ import page
 import extra/undo
 import ./dive { Dive }
 import ./diving
+import ./editing { Refusal }
 import ./geometry { Point, distance_squared, is_within }
 import ./kept_caves { Bookmark, Entry }
 import ./kept_plans
@@ -22,7 +23,7 @@ const end_grab_distance = 130
 const key_step = 60.0
 
 // Why the last thing that the player tried didn't work.
-pub type Notice = too_tight | route_is_done | cannot_tie(TieRefusal)
+pub type Notice = too_tight | route_is_done | cannot_tie(TieRefusal) | cannot_edit(Refusal)
 
 // A drag on the map. It's undone as one step, so it remembers the rig from when it began.
 // `grabbed` is the point of the route that was pressed, until the route has been cut there.
@@ -33,6 +34,10 @@ type Opened = level(Int) | own(Entry)
 
 var opened = where_to_begin()
 pub var rig = kept_plan_for(@opened)
+
+pub var is_editing =
+  is_unfit(@opened) or (can_edit(@opened) and kept_caves.bookmark()?.is_editing == true)
+
 pub var notice: Notice? = none
 var history = undo.History<Rig>.new(max_steps: 200)
 var drag: Drag? = none
@@ -54,7 +59,7 @@ pub live par: Int? = match @opened {
 // The fewest ties with which the player has got out of their own cave.
 pub live best: Int? = @entry?.own.best?.laying.ties.size
 
-pub live is_rigging = diving.dive is none
+pub live is_rigging = diving.dive is none and not @is_editing
 pub live can_clear = @is_rigging and (@rig.route.size > 1 or not @rig.ties.is_empty())
 pub live can_undo = @is_rigging and @history.can_undo()
 
@@ -67,6 +72,13 @@ tested claim match @opened {
 }
 
 tested claim if diving.dive is some(dive) { dive.laying.rig == @rig }
+
+// An unfit cave is never rigged or dived, and a received one is never edited.
+tested claim if @is_editing {
+  can_edit(@opened) and diving.dive is none
+} else {
+  not is_unfit(@opened)
+}
 
 // A drag from a point on the route redraws it from there, and a press anywhere else leads it on.
 pub fn begin_drag(pointer: Int, at: Point) {
@@ -179,10 +191,12 @@ pub fn take_back() {
   if @history.undo(edit @rig) { keep_plan() }
 }
 
-// Starts a dive, skips to the end of one, or goes back to rigging after one.
+// Tries a cave, starts a dive, skips to the end of one, or goes back to rigging after one.
 pub fn go_on() {
   _ = begin_step()
-  if diving.is_under_way {
+  if @is_editing {
+    set_editing(false)
+  } else if diving.is_under_way {
     diving.skip()
   } else if not @is_rigging {
     diving.forget()
@@ -206,7 +220,41 @@ pub fn make(cave_name: Name, cave_layout: Layout) {
   made = Entry { id: page.uuid(), own: OwnCave(cave_name, cave_layout) }
   kept_caves.add(made)
   move_to(:own(made))
+  set_editing(true)
 }
+
+pub fn set_editing(is_wanted: Bool) {
+  _ = begin_step()
+  diving.forget()
+  editing.cancel_drag()
+  @is_editing = is_unfit(@opened) or (is_wanted and can_edit(@opened))
+  is_editing_now = @is_editing
+  kept_caves.set_bookmark(@entry.map(mine => Bookmark { id: mine.id, is_editing: is_editing_now }))
+}
+
+fn can_edit(cave: Opened) -> Bool { cave is :own(mine) and mine.own.sent is none }
+
+fn is_unfit(cave: Opened) -> Bool { cave is :own(mine) and mine.own.fault is not none }
+
+pub fn rename(cave_name: Name) {
+  if edit @opened is :own(mine) {
+    mine.own.rename(cave_name)
+    kept_caves.keep_name(mine)
+  }
+}
+
+// Puts another version of the open cave in its place. The plan's steps of Undo were in the old one.
+pub fn reshape(take own: OwnCave, take plan: Rig) {
+  reshaped = kept_caves.with_stored_record(Entry { id: @entry?.id else return, own })
+  kept_caves.keep_layout(reshaped)
+  kept_caves.keep_record(reshaped)
+  @history.clear()
+  @opened = :own(reshaped)
+  @rig = plan
+  keep_plan()
+}
+
+pub fn tell(problem: Notice?) { @notice = problem }
 
 pub fn delete(id: Str) {
   if @entry?.id == id { enter(records.first_not_done()) }
@@ -235,11 +283,11 @@ pub fn record(dive: Dive) {
 
 fn move_to(take cave: Opened) {
   _ = begin_step()
-  diving.forget()
+  editing.forget()
   @history.clear()
   @rig = kept_plan_for(cave)
   @opened = cave
-  kept_caves.set_bookmark(@entry.map(mine => Bookmark { id: mine.id, is_editing: false }))
+  set_editing(false)
 }
 
 fn where_to_begin() -> Opened {

@@ -39,6 +39,17 @@ pub fn add(entry: Entry) {
   })
 }
 
+pub fn keep_name(entry: Entry) { change_cave(entry, stored => stored.name = entry.own.name) }
+
+// The old layout's record goes with it, unless the browser is left holding that layout.
+pub fn keep_layout(entry: Entry) {
+  change_cave(entry, stored => stored.layout = entry.own.layout)
+  if stored_record(entry.id, entry.own.layout) is none
+      and not kept.is_unstored(key_of(entry.id, :cave)) {
+    kept.set(key_of(entry.id, :record), none)
+  }
+}
+
 pub fn delete(id: Str) {
   for part in Part.all { kept.set(key_of(id, part), none) }
 }

@@ -1,5 +1,6 @@
 // Playing by keyboard.
 import widgets/shortcuts { Command }
+import ./editing
 import ./game
 import ./scene
 import ./vector { Vector }
@@ -15,7 +16,11 @@ pub const commands: List<Command<Move>> = [
   Command { id: :undo, label: "Undo", keys: "mod+z" },
 ]
 
+// The editor leaves the other keys to its controls.
+pub live active: List<Command<Move>> = commands.filter(it => it.id == :undo or not game.is_editing)
+
 pub fn run(move: Move) {
+  if game.is_editing and move == :undo { return editing.take_back() }
   if not game.is_rigging { return }
   match move {
     :up => nudge(0.0, -1.0)

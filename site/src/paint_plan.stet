@@ -8,11 +8,15 @@ import ./vector { Vector }
 pub const line_color = "#ffd34d"
 
 pub fn paint_plan(pen: Pen, rig: Rig, seconds: F64) {
+  paint_route(pen, rig)
+  if not rig.is_complete() { paint_handle(pen, Vector.at(rig.end()), seconds) }
+}
+
+pub fn paint_route(pen: Pen, rig: Rig) {
   trace_points(pen, rig.route)
   stroke(pen, "rgb(220 250 255 / 0.2)", F64(2 * diver_radius))
   stroke_dashed(pen, "#f2fdff", 9.0, 0.1, 24.0)
   for knob in rig.ties { paint_detour(pen, rig, knob) }
-  if not rig.is_complete() { paint_handle(pen, Vector.at(rig.end()), seconds) }
 }
 
 fn paint_detour(pen: Pen, rig: Rig, knob: Int) {

@@ -30,6 +30,12 @@ pub const over_the_bend = [
   (32, 122), (62, 114), (96, 76), (142, 42), (190, 76), (222, 114), (252, 118),
 ]
 
+// These are on both sides of each size at which the layout changes.
+pub const screens = [
+  (320, 568), (360, 640), (544, 320), (568, 320), (639, 360), (640, 360), (639, 479), (639, 480),
+  (740, 300), (740, 479), (740, 480), (768, 1024), (991, 600), (992, 600),
+]
+
 // Few frames keep the tests quick.
 pub fn open_game() -> BrowserTab {
   tab = open_tab("/")
@@ -107,7 +113,7 @@ pub fn delete_row(tab: BrowserTab, row: Int) {
 }
 
 // Copies the open cave, and gets it ready to be rigged.
-pub fn try_a_copy(tab: BrowserTab) { press(tab, [my_caves_button, "Copy this cave"]) }
+pub fn try_a_copy(tab: BrowserTab) { press(tab, [my_caves_button, "Copy this cave", "Try it"]) }
 
 // This leaves the result on show.
 pub fn won_copy_of_first_bend() -> BrowserTab {

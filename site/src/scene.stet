@@ -6,12 +6,14 @@ import ./camera { Camera }
 import ./cave { Cave }
 import ./dive { Dive }
 import ./diving
+import ./editing
 import ./game
 import ./paint_cave { paint_bedrock, paint_cave }
 import ./paint_dark { paint_dark }
 import ./paint_diver { in_lamplight, paint_diver }
+import ./paint_gesture { paint_gesture }
 import ./paint_line { paint_line, paint_snag, paint_swim_in }
-import ./paint_plan { paint_plan }
+import ./paint_plan { paint_plan, paint_route }
 import ./vector { Vector }
 
 const closest_zoom = 2.2
@@ -54,6 +56,9 @@ fn paint(pen: Pen, whole_map: Camera, seconds: F64) {
     paint_backdrop(pen, whole_map)
     if diving.dive is some(dive) {
       paint_lit_dive(pen, dive, seconds)
+    } else if game.is_editing {
+      paint_route(pen, game.rig)
+      if editing.gesture is some(gesture) { paint_gesture(pen, gesture, editing.width) }
     } else {
       paint_rigging(pen, seconds)
     }

@@ -5,23 +5,25 @@ import ./camera { Camera }
 import ./carve { map_height, map_width }
 import ./diving
 import ./double_press { pixel_under }
+import ./editing
 import ./game
 import ./geometry { Point }
+import ./own_cave { OwnCave }
 import ./result { Result }
 import ./scene
 import ./vector { Vector }
 import ./words
 
 pub view Stage() {
-  <div class="stage" class.diving={not game.is_rigging}>
+  <div class="stage" class.diving={diving.dive is not none}>
     <canvas
       role="img"
       aria-label="Map of {game.name}"
-      on.pointerdown={if is_press(event) { game.begin_drag(event.id, place_of(event)) }}
-      on.mousedown={if double_press.is_second(event) { game.cancel_drag() }}
-      on.pointermove={game.move_drag(event.id, place_of(event))}
-      on.pointerup={game.lift(event.id)}
-      on.pointercancel={game.lift(event.id)}
+      on.pointerdown={if is_press(event) { begin_drag(event.id, place_of(event)) }}
+      on.mousedown={if double_press.is_second(event) { cancel_drag() }}
+      on.pointermove={move_drag(event.id, place_of(event))}
+      on.pointerup={lift(event.id)}
+      on.pointercancel={lift(event.id)}
       on.mount={await scene.keep_painted(element)}
     ></canvas>
     <Pin at={game.rig.cave.entrance}><span class="place">"Entrance"</span></Pin>
@@ -36,7 +38,45 @@ pub view Stage() {
     for number, knob in game.rig.cave.knobs key number {
       <Pin at={knob.at}><KnobButton number={number}/></Pin>
     }
+    if game.is_editing and game.entry is some(entry) { <EditingMarks own={entry.own}/> }
   </div>
+}
+
+fn begin_drag(pointer: Int, at: Point) {
+  if game.is_editing { editing.begin_drag(pointer, at) } else { game.begin_drag(pointer, at) }
+}
+
+fn move_drag(pointer: Int, at: Point) {
+  if game.is_editing { editing.move_drag(pointer, at) } else { game.move_drag(pointer, at) }
+}
+
+fn lift(pointer: Int) {
+  if game.is_editing { editing.lift(pointer) } else { game.lift(pointer) }
+}
+
+fn cancel_drag() {
+  if game.is_editing { editing.cancel_drag() } else { game.cancel_drag() }
+}
+
+// Only the knob tool puts buttons over the knobs, so that a brush can paint right up to them.
+view EditingMarks(own: OwnCave) {
+  if own.fault is some(fault) {
+    <Pin at={fault.at}><span class="fault" role="img" aria-label="The fault is here"></span></Pin>
+  }
+  if editing.tool == :knob {
+    for number, hint in own.layout.knobs key "{hint.x} {hint.y}" {
+      <Pin at={own.cave.knobs[number].at}>
+        <button
+          class="plain knob remove"
+          aria-label="Remove Knob {number + 1}"
+          on.click={
+            double_press.note_click(event)
+            editing.remove_knob(hint)
+          }
+        ></button>
+      </Pin>
+    }
+  }
 }
 
 // The button can lie over the route. So a press that moves by half its width becomes a drag on the

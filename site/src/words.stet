@@ -1,7 +1,11 @@
 // What the page says to the player.
 import ./dive { Dive }
+import ./editing { Tool }
+import ./fitness { Flaw }
 import ./game { Notice }
 import ./kept_caves { Entry }
+import ./layout { most_dabs, most_knobs }
+import ./own_cave { OwnCave }
 import ./rig { Rig }
 
 pub fn while_rigging(rig: Rig, notice: Notice?, snag: Dive?) -> Text {
@@ -22,12 +26,38 @@ pub fn while_rigging(rig: Rig, notice: Notice?, snag: Dive?) -> Text {
   "Picture the line pulled taut. Press knobs to tie it clear of the slots, and then dive."
 }
 
-fn about(notice: Notice) -> Str {
+fn about(notice: Notice) -> Text {
   match notice {
     :too_tight => "A diver can't get through there. Keep to the blue water."
     :route_is_done => "The route is finished. To change it, drag from any point on it."
     :cannot_tie(:too_far) => "Your route doesn't pass close enough to that knob."
     :cannot_tie(:none_left) => "You have no ties left. Press a tied knob to take its tie back."
+    :cannot_edit(:bad_name) => "A cave's name needs 1 to 30 characters."
+    :cannot_edit(:too_many_knobs) =>
+      "A cave can have only {most_knobs} knobs. Press one to remove it."
+    :cannot_edit(:knob_is_there) => "You've put a knob there already."
+    :cannot_edit(:out_of_paint) => "A cave holds {most_dabs.with_commas()} dabs of paint, and this one is full. Undo gives some back."
+  }
+}
+
+pub fn while_editing(own: OwnCave, notice: Notice?, tool: Tool) -> Text {
+  if notice is some(problem) { return about(problem) }
+  if own.fault is some(fault) { return about_flaw(fault.flaw) }
+  match tool {
+    :brush(ground) => "Drag to paint {ground.name}. There's paint left for {own.layout.dabs_left().with_commas()} of {most_dabs.with_commas()} dabs."
+    :knob => "Press by a wall to add a knob, or press a knob to remove it."
+    :entrance => "Press where the entrance should be."
+    :chamber => "Press where the chamber should be."
+  }
+}
+
+fn about_flaw(flaw: Flaw) -> Text {
+  match flaw {
+    :no_room_at_entrance => "The entrance needs room for a diver, in open water."
+    :no_room_at_chamber => "The chamber needs room for a diver, in open water."
+    :ends_too_close => "The chamber has to be at least 5 m from the entrance."
+    :no_room_at_knob(number) => "A diver has no room in open water to tie Knob {number + 1}."
+    :crossed_walls => "Two walls run into each other at the mark. Paint over them."
   }
 }
 

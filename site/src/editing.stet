@@ -1,0 +1,144 @@
+// The changes that a player can make to their own cave.
+import unicode
+import extra/undo
+import ./carve { Ground, Paint, Width, map_height, map_width }
+import ./game
+import ./geometry { Point, is_within }
+import ./kept_caves
+import ./layout { Layout, Name, Ties, most_knobs }
+import ./own_cave { OwnCave }
+import ./rig { Rig }
+
+pub type Tool = brush(Ground) | knob | entrance | chamber
+
+pub type Refusal = bad_name | too_many_knobs | knob_is_there | out_of_paint
+
+// A drag lays a dab each time that it has gone this many centimeters.
+const dab_spacing = 40
+
+// What Undo goes back to. The cave has its par and its done mark in it.
+data Step { own: OwnCave, rig: Rig }
+
+// A press or a drag on the map, which changes nothing until it ends. Only a brush has `dabs`.
+pub data Gesture { pointer: Int, tool: Tool, at: Point, dabs: List<Point> = [] }
+
+pub var tool = Tool.brush(:water)
+pub var width: Width = 2
+pub var gesture: Gesture? = none
+var history = undo.History<Step>.new(max_steps: 200)
+
+pub live can_undo = @history.can_undo()
+pub live dabs_left = game.entry?.own.layout.dabs_left() else 0
+
+pub fn choose(chosen: Tool) {
+  game.tell(none)
+  @tool = chosen
+}
+
+pub fn set_width(chosen: Width) { @width = chosen }
+
+pub fn begin_drag(pointer: Int, at: Point) {
+  if @gesture is some(other) and other.pointer != pointer { return }
+  game.tell(none)
+  @gesture = Gesture { pointer, tool: @tool, at }
+  move_drag(pointer, at)
+}
+
+pub fn move_drag(pointer: Int, at: Point) {
+  if edit @gesture is some(current) and current.pointer == pointer { current.at = at }
+  if @gesture?.pointer == pointer { lay_dab(dab_spacing) }
+}
+
+fn lay_dab(spacing: Int) {
+  left = @dabs_left
+  if edit @gesture is some(current) and current.tool is :brush(_) {
+    if current.dabs.last() is some(last) and is_within(last, current.at, spacing) { return }
+    if current.dabs.size < left { return current.dabs.push(current.at) }
+    game.tell(:cannot_edit(:out_of_paint))
+  }
+}
+
+pub fn lift(pointer: Int) {
+  if @gesture?.pointer != pointer { return }
+  lay_dab(0)
+  ended = @gesture.take() else return
+  (layout, at) = (game.layout(), on_the_map(ended.at))
+  match ended.tool {
+    :brush(ground) => if not ended.dabs.is_empty() {
+      paint = Paint { ground, width: @width, path: ended.dabs }
+      reshape(Layout { ..layout, paints: layout.paints + [paint] })
+    }
+    :knob => add_knob(at)
+    :entrance => reshape(Layout { ..layout, entrance: at })
+    :chamber => reshape(Layout { ..layout, chamber: at })
+  }
+}
+
+pub fn cancel_drag() { @gesture = none }
+
+// A drag can end outside the map, where nothing could be seen.
+fn on_the_map(at: Point) -> Point {
+  (east, south) = (map_width.to_int_clamped(0, 3300), map_height.to_int_clamped(0, 3300))
+  Point { x: at.x.clamp(0, east), y: at.y.clamp(0, south) }
+}
+
+fn add_knob(at: Point) {
+  layout = game.layout()
+  if layout.knobs.size == most_knobs { return game.tell(:cannot_edit(:too_many_knobs)) }
+  if layout.knobs.has(at) { return game.tell(:cannot_edit(:knob_is_there)) }
+  reshape(Layout { ..layout, knobs: layout.knobs + [at] })
+}
+
+pub fn remove_knob(hint: Point) {
+  game.tell(none)
+  reshape(Layout { ..game.layout(), knobs: game.layout().knobs.filter(it => it != hint) })
+}
+
+pub fn set_ties(ties: Ties) {
+  game.tell(none)
+  reshape(Layout { ..game.layout(), ties })
+}
+
+pub fn rename(typed: Str) {
+  game.tell(none)
+  name = Name.of(unicode.trim(typed)) else return game.tell(:cannot_edit(:bad_name))
+  entry = game.entry else return
+  if name == entry.own.name { return }
+  @history.record(Step { own: entry.own, rig: game.rig })
+  game.rename(name)
+}
+
+fn reshape(layout: Layout) {
+  before = kept_caves.with_stored_record(game.entry else return).own
+  after = OwnCave(before.name, layout)
+
+  // Paint that leaves the map as it was mustn't cost the cave its par.
+  if after.cave == before.cave
+      and (layout.ties, layout.knobs) == (before.layout.ties, before.layout.knobs) {
+    return
+  }
+
+  @history.record(Step { own: before, rig: game.rig })
+  game.reshape(after, after.rig(before.plan_of(game.rig)))
+}
+
+pub fn take_back() {
+  game.tell(none)
+  if @gesture.take() is not none { return }
+  own = game.entry?.own else return
+  var step = Step { own, rig: game.rig }
+  if not @history.undo(edit step) { return }
+
+  // To undo a new name keeps the plan and the par, which may have been won since.
+  if step.own.layout == own.layout {
+    game.rename(step.own.name)
+  } else {
+    game.reshape(step.own, step.rig)
+  }
+}
+
+pub fn forget() {
+  @gesture = none
+  @history.clear()
+  @tool = :brush(:water)
+}
