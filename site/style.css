@@ -141,7 +141,7 @@ html, body, .game { background: var(--night); color: var(--chalk) }
 /* The bar under the map keeps its height whatever it says, so that the map never jumps. */
 
 .game > footer { display: flex; align-items: center; gap: 0.3rem 1.5rem; height: 3.2rem }
-.game [role="status"] { flex: 1; margin: 0; font-size: 1rem; line-height: 1.3 }
+.game > footer > [role="status"] { flex: 1; margin: 0; font-size: 1rem; line-height: 1.3 }
 .buttons { display: flex; gap: 0.4rem }
 
 .ties { display: grid; gap: 0.2rem; min-width: 7.5rem; color: var(--faint); font-size: 0.8rem; white-space: nowrap }
@@ -153,9 +153,12 @@ html, body, .game { background: var(--night); color: var(--chalk) }
 
 /* My caves */
 
+.my-caves { flex-direction: column; gap: 0; padding: 0 0.3rem; font-size: 0.68rem; line-height: 1.2 }
 .my-caves[aria-current="true"] { color: var(--line) }
-.sheet { width: min(30rem, 100vw - 2rem) }
+.my-caves svg { width: 1rem; height: 1rem }
+.sheet { width: min(30rem, 100vw - 2rem); font: 400 var(--font-size) / 1.5 var(--font-sans) }
 .sheet h2 { font: 400 1.7rem var(--font-heading); outline: none }
+.sheet > footer { display: flex; align-items: center; justify-content: end; gap: 0.5rem; margin-top: 1rem }
 .entries { margin: 0.8rem 0; outline: none }
 .entries li { display: flex; align-items: center; gap: 0.6rem }
 .entries .open { display: grid; flex: 1; justify-content: stretch; gap: 0; min-width: 0; text-align: start }
@@ -167,9 +170,9 @@ html, body, .game { background: var(--night); color: var(--chalk) }
 
 /* Making a cave */
 
-.own { display: flex; align-items: center; gap: 0.4rem }
-.own p { flex: 0 1 auto; margin: 0 0.4rem 0 0 }
-.own button { flex: none; font-family: var(--font-sans); font-style: normal }
+.own { display: flex; align-items: center; gap: 0.4rem; min-width: min(17rem, 100%) }
+.own > p { flex: 1; max-width: max-content; max-height: 2.5em; min-width: 0; margin: 0 0.4rem 0 0; overflow: hidden }
+.own > button { flex: none; font-family: var(--font-sans); font-style: normal }
 
 .editing > header { flex-wrap: wrap }
 .editing hgroup { flex: 1 }
@@ -226,14 +229,13 @@ html, body, .game { background: var(--night); color: var(--chalk) }
   .caves { order: 1; flex-basis: 100%; justify-content: space-between; gap: 0 }
   .advice { height: 2.5em }
   .game > footer { flex-wrap: wrap; justify-content: space-between; gap: 0.2rem 0; height: auto }
-  .game [role="status"] { order: -1; flex-basis: 100%; height: 2.6em; font-size: 0.9rem }
+  .game > footer > [role="status"] { order: -1; flex-basis: 100%; height: 2.6em; font-size: 0.9rem }
   .buttons .main { min-width: 6.5rem }
-  .my-caves { padding-inline: 0.5rem }
   .rename { font-size: 1.35rem }
   .toolbar { justify-content: space-between; column-gap: 0 }
   .toolbar [aria-label="Tool"] { flex-basis: 100% }
   .toolbar .tool { flex: auto; flex-direction: column; gap: 0; height: auto; padding: 0.15rem 0; font-size: 0.7rem }
-  .buttons .ghost span, .my-caves span { position: absolute; clip-path: inset(50%) }
+  .buttons .ghost span { position: absolute; clip-path: inset(50%) }
 }
 
 /* On a phone that's held sideways, the bars stand beside the map. */
@@ -247,9 +249,11 @@ html, body, .game { background: var(--night); color: var(--chalk) }
   .caves button { width: 1.5rem; height: 1.5rem }
   .advice { font-size: 0.85rem }
   .game > footer { flex-direction: column; align-items: stretch; height: auto }
-  .game [role="status"] { font-size: 0.85rem }
+  .game > footer > [role="status"] { font-size: 0.85rem }
   .buttons .main { flex: 1; min-width: 0 }
   .rename { font-size: 1rem }
+  .own { flex-wrap: wrap; row-gap: 0.2rem }
+  .own > p { flex-basis: 100%; max-width: none; margin: 0 }
   .toolbar { justify-content: space-between; column-gap: 0 }
   .toolbar [aria-label="Tool"] { flex-basis: 100% }
   .toolbar button { flex: auto; padding-inline: 0.4rem }

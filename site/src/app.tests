@@ -1,5 +1,7 @@
 import test_tabs { BrowserTab, css, open_tab, wait }
-import ./playing { draw, ground_at, not_begun, open_game, over_the_bend, screens, status, tally, under_way }
+import ./playing {
+  draw, ground_at, not_begun, open_game, over_the_bend, screens, status, tally, under_way,
+}
 
 with test_tabs
 

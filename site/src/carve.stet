@@ -123,7 +123,9 @@ fn line_at(centimeters: F64, lines: Int) -> Int {
 }
 
 // From -1 to 1. It's the same for all paint, so that a brush covers just what it painted before.
-fn wear_at(at: Vector) -> F64 { (noise(at / 150.0, 4) + 0.7 * noise(at / 55.0, 5)).clamp(-1.0, 1.0) }
+fn wear_at(at: Vector) -> F64 {
+  (noise(at / 150.0, 4) + 0.7 * noise(at / 55.0, 5)).clamp(-1.0, 1.0)
+}
 
 // `depth` is how far the sample is inside the paint.
 fn Depths.cover(edit self, i: Int, ground: Ground, depth: F64) {

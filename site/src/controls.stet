@@ -3,9 +3,13 @@ import icons { Icon }
 import ./diving
 import ./editing
 import ./game
+import ./sharing { ShareButton }
 import ./words
 
-live message = if diving.dive is some(dive) {
+// A link can be opened at any time, even in a dive.
+live message = if game.notice == :bad_link {
+  words.about(:bad_link)
+} else if diving.dive is some(dive) {
   words.while_diving(dive)
 } else if game.is_editing and game.entry is some(entry) {
   words.while_editing(entry.own, game.notice, editing.tool)
@@ -27,7 +31,9 @@ pub view Controls() {
       >
         <Icon name={icons.undo_2}/><span>"Undo"</span>
       </button>
-      if not game.is_editing {
+      if game.is_editing {
+        <ShareButton class="ghost"/>
+      } else {
         <button class="ghost" disabled={not game.can_clear} on.click={game.clear()}>
           <Icon name={icons.eraser}/><span>"Clear"</span>
         </button>

@@ -9,15 +9,15 @@ import ./playing {
 
 with test_tabs
 
-const across_the_blank = [(44, 81), (244, 81)]
+pub const across_the_blank = [(44, 81), (244, 81)]
 
-fn edit_a_won_copy() -> BrowserTab {
+pub fn edit_a_won_copy() -> BrowserTab {
   tab = won_copy_of_first_bend()
   press(tab, ["Edit"])
   tab
 }
 
-fn start(tab: BrowserTab, button: Str) { press(tab, [my_caves_button, button]) }
+pub fn start(tab: BrowserTab, button: Str) { press(tab, [my_caves_button, button]) }
 
 fn rename_to(tab: BrowserTab, name: Str) {
   tab.type("Name", name)
@@ -26,7 +26,7 @@ fn rename_to(tab: BrowserTab, name: Str) {
 
 fn use_tool(tab: BrowserTab, label: Str) { tab.click(css(".tool", text: label)) }
 
-fn paint(tab: BrowserTab, ground: Str, meters: Int, path: [(Int, Int)]) {
+pub fn paint(tab: BrowserTab, ground: Str, meters: Int, path: [(Int, Int)]) {
   use_tool(tab, ground)
   tab.click("{meters} m")
   draw(tab, path)
@@ -35,6 +35,7 @@ fn paint(tab: BrowserTab, ground: Str, meters: Int, path: [(Int, Int)]) {
 
 fn expect_the_win(tab: BrowserTab) {
   expect par(tab) == "Par 1" and is_done(tab) and tally(tab) == "1 tie left, 1 placed"
+  expect tab.is_enabled("Share")
   expect shows_route_at(tab, 119, 59) and is_yellow(color_at(tab, 142, 27))
 }
 
@@ -73,7 +74,7 @@ test "any other edit takes away the par, and one Undo brings it back with the pl
   use_tool(tab, "Knob")
   for change in ["Remove Knob 1", "Remove Knob 3", "0 ties"] {
     if change == "0 ties" { tab.type("Ties", change) } else { press(tab, [change]) }
-    expect par(tab) == "No par yet" and not is_done(tab)
+    expect par(tab) == "No par yet" and not is_done(tab) and tab.is_disabled("Share")
     expect (shows_route_at(tab, 119, 59), tally(tab)[..]) == match change {
       "Remove Knob 1" => (true, "1 tie left, 1 placed")
       "Remove Knob 3" => (false, "2 ties left, 0 placed")
@@ -285,6 +286,7 @@ test "on every screen the editor fits, and its map is big enough" {
         expect box.x + box.width <= F64(across) and box.y + box.height <= F64(down)
       }
 
+      expect not tab.overflows_horizontally(css("html"))
       map = tab.bounding_box(css("canvas"))
       expect max(map.width, map.height) >= 288.0
     }

@@ -23,7 +23,12 @@ const end_grab_distance = 130
 const key_step = 60.0
 
 // Why the last thing that the player tried didn't work.
-pub type Notice = too_tight | route_is_done | cannot_tie(TieRefusal) | cannot_edit(Refusal)
+pub type Notice =
+  | too_tight
+  | route_is_done
+  | cannot_tie(TieRefusal)
+  | cannot_edit(Refusal)
+  | bad_link
 
 // A drag on the map. It's undone as one step, so it remembers the rig from when it began.
 // `grabbed` is the point of the route that was pressed, until the route has been cut there.
@@ -221,6 +226,11 @@ pub fn make(cave_name: Name, cave_layout: Layout) {
   kept_caves.add(made)
   move_to(:own(made))
   set_editing(true)
+}
+
+pub fn receive(sent: Entry) {
+  kept_caves.add(sent)
+  move_to(:own(kept_caves.with_stored_record(sent)))
 }
 
 pub fn set_editing(is_wanted: Bool) {

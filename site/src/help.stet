@@ -38,6 +38,7 @@ view Help(on.close) {
         " You get out only if you can swim all the way with a hand on the line. It may graze a slot, but if it cuts across one, you can't follow."
       </li>
     </ol>
+    <p>"To make a cave of your own, and share it by a link, open "<b>"My caves"</b>"."</p>
     <ul class="legend">
       <li class="water">"Open water, where you swim"</li>
       <li class="rock">"Rock, which holds the line"</li>

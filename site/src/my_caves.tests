@@ -19,10 +19,11 @@ test "a copy has the same map, and its par is the fewest ties that have got her 
   draw(tab, over_the_bend)
   dive_after(tab, [])
   expect status(tab).starts_with("You lost the line") and par(tab) == "No par yet"
-  expect not is_done(tab)
+  expect not is_done(tab) and tab.is_disabled("Share")
 
   dive_after(tab, [1, 3])
   expect status(tab) == "You followed 30 m of line out, by touch alone." and par(tab) == "Par 2"
+  expect tab.is_enabled("Share")
   tab.click("Rig it again")
   dive_after(tab, [1])
   expect status(tab) == "You followed 29 m of line out, by touch alone." and par(tab) == "Par 1"

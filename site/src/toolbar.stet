@@ -6,6 +6,7 @@ import ./editing { Tool }
 import ./game
 import ./kept_caves { Entry }
 import ./layout { Ties, most_ties }
+import ./sharing { ShareButton }
 import ./words
 
 // It stands where one of the eight has its advice.
@@ -23,6 +24,7 @@ pub view OwnBar(entry: Entry) {
         <Icon name={icons.pencil}/>"Edit"
       </button>
     }
+    <ShareButton class="small"/>
   </div>
 }
 

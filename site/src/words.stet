@@ -26,12 +26,13 @@ pub fn while_rigging(rig: Rig, notice: Notice?, snag: Dive?) -> Text {
   "Picture the line pulled taut. Press knobs to tie it clear of the slots, and then dive."
 }
 
-fn about(notice: Notice) -> Text {
+pub fn about(notice: Notice) -> Text {
   match notice {
     :too_tight => "A diver can't get through there. Keep to the blue water."
     :route_is_done => "The route is finished. To change it, drag from any point on it."
     :cannot_tie(:too_far) => "Your route doesn't pass close enough to that knob."
     :cannot_tie(:none_left) => "You have no ties left. Press a tied knob to take its tie back."
+    :bad_link => "That link isn't a cave that can be dived."
     :cannot_edit(:bad_name) => "A cave's name needs 1 to 30 characters."
     :cannot_edit(:too_many_knobs) =>
       "A cave can have only {most_knobs} knobs. Press one to remove it."
@@ -76,16 +77,9 @@ pub fn while_diving(dive: Dive) -> Text {
 }
 
 pub fn about_entry(entry: Entry) -> Str {
-  if kept_caves.is_unstored(entry) {
-    return "This couldn't be saved, so it lasts until you reload."
-  }
-
-  if entry.own.sent is not none { return "This came by a link. Whoever sent it got out." }
-  if entry.own.best is none {
-    "Get out of it once, and you can share it."
-  } else {
-    "You made this cave."
-  }
+  if kept_caves.is_unstored(entry) { return "Not saved. It lasts until you reload." }
+  if entry.own.sent is not none { return "This came by a link." }
+  if entry.own.best is none { "Get out once, and you can share it." } else { "You made this." }
 }
 
 pub fn meters(length: F64) -> Text { "{length.to_fixed(0)} m" }
