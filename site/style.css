@@ -27,11 +27,17 @@ html, body, .game { background: var(--night); color: var(--chalk) }
 }
 
 .game > header { display: flex; align-items: center; gap: 0.5rem 1rem }
-.game hgroup { display: block; flex: 0 1 auto; min-width: 0 }
+.game hgroup { display: block; flex: 0 1 auto; min-width: 6rem }
 .name { display: flex; align-items: center; gap: 0.6rem }
 .game h1 { margin: 0; color: var(--line); font: 600 0.72rem/1.4 var(--font-sans); letter-spacing: 0.2em; text-transform: uppercase; white-space: nowrap }
 .game hgroup h2 { margin: 0; font: 400 1.7rem/1.15 var(--font-heading); white-space: nowrap; overflow: hidden; text-overflow: ellipsis }
 .advice { flex: 1; margin: 0; padding-inline-start: 1rem; border-inline-start: 1px solid #2a3136; color: var(--faint); font: italic 1.02rem/1.25 var(--font-heading) }
+
+/* A notice has a row of its own, so that it covers nothing. */
+.game > header:has(.notices) { flex-wrap: wrap }
+.notices { flex-basis: 100%; color: var(--alarm); font-size: 0.85rem; line-height: 1.25 }
+.notices button { height: 1.6rem; min-height: 0; padding: 0 0.5rem; font-size: 0.8rem }
+.notices > * { display: flex; align-items: center; justify-content: center; gap: 0.6rem; margin: 0 }
 
 .caves { display: flex; gap: 0.35rem }
 
@@ -94,7 +100,9 @@ html, body, .game { background: var(--night); color: var(--chalk) }
 }
 
 .sign { width: max-content; max-width: 27cqw; translate: none; border-radius: 0.6rem; font-size: 0.95rem; line-height: 1.25; text-align: center }
-.diving .place { visibility: hidden }
+.over-knob { translate: 0 calc(-0.35rem - max(1.05rem, 1.7cqmax)); font-size: clamp(0.7rem, 2cqmax, 0.95rem) }
+.chamber { translate: none; padding-inline: 0.15rem; background: none; font-size: clamp(0.7rem, 2cqmax, 0.85rem) }
+.diving .place, .in-the-way { visibility: hidden }
 
 .to-go { position: absolute; inset: 1rem 0 auto; margin: 0; color: var(--faint); font: italic 1.1rem var(--font-heading); text-align: center }
 .to-go b { color: var(--chalk); font-size: 1.9rem; font-weight: 400; font-variant-numeric: tabular-nums }
@@ -219,6 +227,7 @@ html, body, .game { background: var(--night); color: var(--chalk) }
 @media (width < 62rem) {
   .game > header { flex-wrap: wrap }
   .game hgroup { flex: 1 }
+  .notices ~ p.advice { display: none }
   .advice { order: 1; flex-basis: 100%; padding: 0; border: 0; font-size: 0.95rem }
 }
 

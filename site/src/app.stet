@@ -1,4 +1,5 @@
 // A puzzle in which the player lays a guideline through a flooded cave, and follows it out blind.
+import notices { Notices }
 import widgets/dialog
 import widgets/shortcuts
 import widgets/tooltips
@@ -21,6 +22,8 @@ view Page() {
     on.keydown={if @listener.press(event, keys.active) is some(id) { keys.run(id) }}
   >
     <header>
+      <Notices status class="notices"/>
+      <Notices class="notices"/>
       <hgroup>
         <h1>"The Line Leads Out"</h1>
         <div class="name">

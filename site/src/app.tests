@@ -1,6 +1,7 @@
 import test_tabs { BrowserTab, css, open_tab, wait }
 import ./playing {
-  draw, ground_at, not_begun, open_game, over_the_bend, screens, status, tally, under_way,
+  dive_after, draw, ground_at, not_begun, open_game, over_the_bend, screens, status, tally,
+  under_way,
 }
 
 with test_tabs
@@ -105,6 +106,27 @@ test "on every screen the game fits, the map is big enough, and no knob lies und
       }
     }
   }
+}
+
+test "the notice that a win couldn't be saved covers nothing, on any screen" {
+  set_time_limit(120s)
+  tab = open_game()
+  tab.set_storage_full(true)
+  draw(tab, over_the_bend)
+  dive_after(tab, [3])
+  wait(1s)
+  expect tab.has_text(css(".notices"), "couldn't be saved")
+  for (width, height) in screens {
+    tab.resize(width, height)
+    notice = tab.bounding_box(css(".notices"))
+    expect tab.bounding_box(css("h2")).width > 60.0
+    for box in tab.bounding_boxes(css("footer [role=status], canvas, h2, .caves, .tools, .main")) {
+      expect not notice.overlaps(box) and box.y + box.height <= F64(height)
+    }
+  }
+
+  tab.click("Dismiss")
+  expect not tab.is_visible(css(".notices"))
 }
 
 test "the keyboard can find out what par means" {

@@ -2,8 +2,8 @@
 import ./carve { Sketch }
 import ./geometry { Point }
 
-// Words on the map, which name things for a newcomer.
-pub data Sign { at: Point, text: Text }
+// Words on the map, which name things for a newcomer. A knob's sign stands just above its ring.
+pub data Sign { at: Point, text: Text, is_of_knob: Bool = false }
 
 // `par` is the fewest ties that are known to get the diver out.
 pub data Level {
@@ -44,7 +44,7 @@ const first_bend = Level {
   },
   signs: [
     Sign { at: Point { x: 1420, y: 1040 }, text: "A slot: the line fits, you don't" },
-    Sign { at: Point { x: 1600, y: 170 }, text: "Knob" },
+    Sign { at: Point { x: 1416, y: 274 }, text: "Knob", is_of_knob: true },
   ],
 }
 

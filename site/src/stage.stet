@@ -8,6 +8,7 @@ import ./double_press { pixel_under }
 import ./editing
 import ./game
 import ./geometry { Point }
+import ./label { label_for_chamber }
 import ./own_cave { OwnCave }
 import ./result { Result }
 import ./scene
@@ -27,9 +28,11 @@ pub view Stage() {
       on.mount={await scene.keep_painted(element)}
     ></canvas>
     <Pin at={game.rig.cave.entrance}><span class="place">"Entrance"</span></Pin>
-    <Pin at={game.rig.cave.chamber}><span class="place">"Chamber"</span></Pin>
+    <ChamberLabel/>
     for i, sign in game.level?.signs else [] key i {
-      <Pin at={sign.at}><span class="place sign">{sign.text}</span></Pin>
+      <Pin at={sign.at}>
+        <span class="place sign" class.over-knob={sign.is_of_knob}>{sign.text}</span>
+      </Pin>
     }
     if diving.dive is some(dive) and dive.phase is :groping | :stopped {
       <p class="to-go"><b>{words.meters(dive.meters_from_entrance())}</b>" to daylight"</p>
@@ -40,6 +43,29 @@ pub view Stage() {
     }
     if game.is_editing and game.entry is some(entry) { <EditingMarks own={entry.own}/> }
   </div>
+}
+
+// The label keeps its size in pixels, so how much of the map it covers depends on the screen.
+view ChamberLabel() {
+  var half = Vector {}
+  live cave = game.rig.cave
+  live label = label_for_chamber(@cave, @half)
+  live has_line = game.rig.route.size > 1 or diving.snag is not none
+
+  task measure {
+    await page.watch_rect(".stage", found => {
+      (some(stage), some(box)) = (found, page.rect(".chamber")) else return
+      camera = Camera { width: stage.width, height: stage.height }
+      size = camera.direction_on_map(Vector { x: box.width, y: box.height }) / camera.scale()
+      @half = Vector { x: size.x.abs(), y: size.y.abs() } / 2.0
+    })
+  }
+
+  <Pin at={@label.at}>
+    <span class="place chamber" class.in-the-way={@has_line and not @label.is_on_rock}>
+      "Chamber"
+    </span>
+  </Pin>
 }
 
 fn begin_drag(pointer: Int, at: Point) {

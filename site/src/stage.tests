@@ -147,6 +147,38 @@ test "on a turned map, the arrow keys go the way that they point on the screen" 
   expect shows_route_at(tab, 142, 50)
 }
 
+test "on any screen the Chamber label lies on rock, and the Knob sign is right by its knob" {
+  set_time_limit(120s)
+  tab = open_game()
+  for (width, height) in [(1400, 900), (1000, 680), (360, 640), (568, 320)] {
+    tab.resize(width, height)
+    wait(400ms)
+    (canvas, label) = (tab.bounding_box(map), tab.bounding_box(css(".chamber")))
+    for i in 0..15 {
+      x = label.x - canvas.x + 2.0 + (label.width - 4.0) * F64(i % 5) / 4.0
+      color =
+        tab.color_at(map, x, label.y - canvas.y + 2.0 + (label.height - 4.0) * F64(i / 5) / 2.0)
+      expect color.b < color.r + 20
+    }
+
+    (sign, knob) = (tab.bounding_box(css(".over-knob")), tab.bounding_box("Knob 3"))
+    expect sign.overlaps(knob) and sign.y + sign.height < knob.y + knob.height / 4.0
+    expect sign.x < knob.x + knob.width / 2.0 < sign.x + sign.width
+    expect sign.y >= canvas.y and sign.x + sign.width <= canvas.x + canvas.width
+  }
+}
+
+test "a Chamber label that has to lie on water goes once there's a route" {
+  set_time_limit(120s)
+  tab = open_game()
+  tab.resize(360, 640)
+  tab.click("The Last Sump")
+  wait(400ms)
+  expect tab.is_visible("Chamber")
+  draw(tab, [(22, 136), (22, 100)])
+  expect not tab.is_visible("Chamber")
+}
+
 test "the route's last meter can be redrawn, by a drag or by the keys" {
   set_time_limit(120s)
   tab = open_game()
