@@ -1,4 +1,4 @@
-import ./carve { Ground, Sketch }
+import ./carve { Ground, Paint, Sketch }
 import ./helpers { point }
 import ./layout { blank, copy_of, daubed, paint, painted }
 import ./levels { levels }
@@ -158,4 +158,51 @@ test "no bytes behind a good checksum can crash it" {
     changed[at] = changed[at] ^ (u8(1) << (at % 8))
     if read_link(sealed(changed)) is some(own) { expect own.fault is none and own.par() == 1 }
   }
+}
+
+// Swims by these places, and ends at the chamber.
+fn plan_by(layout: Layout, places: [Point]) -> Plan {
+  var route: List<Point> = [layout.entrance]
+  for place in places.list() + [layout.chamber] {
+    route += strokes_between(route[route.size - 1], place)
+  }
+
+  Plan { route, ties: [] }
+}
+
+// The most work that a link can ask for: all the paint in strokes right across the map, walls all
+// over it, and nearly all her air spent on laps of a long pillar. A slot may stop her at the very
+// end.
+fn heaviest_link(is_barred: Bool) -> Text {
+  zigzag = List.filled_by(2880, i => if i % 2 == 0 { (0, 0) } else { (2880, 1620) })
+  var paints: List<Paint> = [paint(:water, 3, zigzag)]
+  for i in 0..11 {
+    paints.push(paint(:water, 3, [(0, i * 170), (2880, i * 170)]))
+  }
+
+  for y in [170, 320, 1160, 1310, 1460] {
+    for x in 160..2800 by 150 { paints.push(paint(:rock, 1, [(x, y)])) }
+  }
+
+  paints.push(paint(:rock, 1, [(900, 810), (2200, 810)]))
+  if is_barred { paints.push(paint(:slot, 2, [(550, 700), (550, 1100)])) }
+  layout = Layout { ..blank, paints, entrance: point(300, 950), chamber: point(2600, 810) }
+  var places: List<Point> = [point(300, 520), point(760, 520)]
+  for _ in 0..7 {
+    places += [point(2330, 680), point(2330, 940), point(770, 940), point(770, 680)]
+  }
+
+  route = plan_by(layout, places + [point(2330, 680)]).route
+  sealed(bytes.encode(Shared {
+    name: "Heavy",
+    layout,
+    east: List.filled_by(route.size - 1, i => i8(route[i + 1].x - route[i].x)),
+    south: List.filled_by(route.size - 1, i => i8(route[i + 1].y - route[i].y)),
+    ties: [],
+  }))
+}
+
+test "the heaviest link is dived to its end" {
+  set_time_limit(120s)
+  expect read_link(heaviest_link(false))?.par() == 0 and read_link(heaviest_link(true)) is none
 }
