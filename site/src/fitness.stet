@@ -17,7 +17,26 @@ pub type Flaw =
 
 pub data Fault { flaw: Flaw, at: Point }
 
+// It spells out README.md's figures, so that no constant can drift.
+pub spec fn is_fit(cave: Cave) -> Bool {
+  opaque
+
+  distance_squared(cave.entrance, cave.chamber) >= 500 * 500
+    and has_room_at(cave, cave.entrance)
+    and has_room_at(cave, cave.chamber)
+    and (every knob in cave.knobs {
+      has_room_at(cave, knob.perch)
+        and distance_squared(knob.perch, knob.at) <= 125 * 125
+        and every wall in cave.rock.walls {
+          keep_distance(Segment { from: knob.perch, to: knob.at }, wall, 10)
+        }
+    })
+    and crossing_in(cave) is none
+}
+
 pub fn fault_in(cave: Cave) -> Fault? {
+  claim (result is none) == is_fit(cave)
+
   if not has_room_at(cave, cave.entrance) {
     return Fault { flaw: :no_room_at_entrance, at: cave.entrance }
   }

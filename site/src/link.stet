@@ -3,9 +3,10 @@ import bytes { Bytes }
 import codec
 import crc
 import sha256
+import ./fitness { is_fit }
 import ./geometry { Centimeters, Point }
 import ./layout { Layout, Name }
-import ./own_cave { OwnCave }
+import ./own_cave { OwnCave, is_win_in }
 import ./plan { Plan }
 
 // The route is given by how far each stroke goes east and south, which takes two bytes.
@@ -14,6 +15,8 @@ Shared is Bytes
 
 // There's no link until someone has got out of the cave.
 pub fn write_link(own: OwnCave) -> Text? {
+  claim (result is none) == (own.par() is none)
+
   rig = (try own.dive_to_share()).laying.rig
   route = rig.route
   sealed(bytes.encode(Shared {
@@ -26,6 +29,15 @@ pub fn write_link(own: OwnCave) -> Text? {
 }
 
 pub fn read_link(text: Str) -> OwnCave? {
+  // Whatever the text, a cave that opens is fit, isn't done, and can be got out of with its par.
+  claim if result is some(own) {
+    is_fit(own.cave)
+      and own.best is none
+      and own.sent is some(dive)
+      and is_win_in(dive, own.cave, own.layout.ties)
+      and own.par() == dive.laying.ties.size
+  }
+
   shared = try bytes.try_decode<Shared>(try unsealed(text))
   OwnCave.received(shared.name, shared.layout, Plan {
     route: try route_in(shared),

@@ -2,10 +2,10 @@
 import json { Json }
 import ./cave { Cave }
 import ./dive { Dive }
-import ./fitness { Fault, fault_in }
+import ./fitness { Fault, fault_in, is_fit }
 import ./geometry { Point }
 import ./layout { Layout, Name }
-import ./plan { Plan }
+import ./plan { Plan, suits }
 import ./rig { Rig }
 
 // `sent` is the dive that came with a received cave, and `best` is the player's own. The layout
@@ -18,14 +18,41 @@ pub type OwnCave {
   pub readonly sent: Frozen<Dive>? = none,
   pub readonly best: Frozen<Dive>? = none,
 }
+  // Only its name and its record can change, so a received cave keeps its par.
+  claim every method {
+    identical((@layout, @cave, @sent), old (@layout, @cave, @sent))
+  }
+  claim (@fault is none) == is_fit(@cave)
+  // Whatever gives it a par or a done mark did get out of this very cave, and it's a fit one.
+  claim if @sent is some(dive) { is_win_in(dive, @cave, @layout.ties) and @fault is none }
+  claim if @best is some(dive) { is_win_in(dive, @cave, @layout.ties) and @fault is none }
+
+// Rig's claims say that its plan keeps the rules, and Dive's that it got out along that plan's
+// line.
+pub spec fn is_win_in(dive: Dive, cave: Frozen<Cave>, ties: Int) -> Bool {
+  identical(dive.cave, cave)
+    and dive.laying.rig.starting_ties == ties
+    and dive.outcome is some(:out(_))
+}
 
 pub fn OwnCave.new(take name: Name, take layout: Layout) -> OwnCave {
+  claim result.name == name and result.layout == layout
+  claim result.sent is none and result.best is none
+
   cave = Frozen.of(layout.carve())
   OwnCave { name, fault: fault_in(cave), layout, cave }
 }
 
 // Gives none unless the sender's plan gets her out.
 pub fn OwnCave.received(take name: Name, take layout: Layout, plan: Plan) -> OwnCave? {
+  claim if result is some(own) {
+    own.name == name
+      and own.layout == layout
+      and own.best is none
+      and own.sent is some(dive)
+      and Plan.of(dive.laying.rig) == plan
+  }
+
   own = OwnCave(name, layout)
   sent = try own.win_by(plan)
   OwnCave { ..own, sent: Frozen.of(sent) }
@@ -33,6 +60,10 @@ pub fn OwnCave.received(take name: Name, take layout: Layout, plan: Plan) -> Own
 
 // Dives a plan unseen, and gives that dive if the plan keeps every rule and she gets out.
 pub fn OwnCave.win_by(self, plan: Plan) -> Dive? {
+  claim if result is some(dive) {
+    @fault is none and is_win_in(dive, @cave, @layout.ties) and Plan.of(dive.laying.rig) == plan
+  }
+
   if @fault is not none { return none }
   rig = try plan.rigged_in(@cave, @layout.ties)
   if not rig.is_complete() { return none }
@@ -41,9 +72,21 @@ pub fn OwnCave.win_by(self, plan: Plan) -> Dive? {
   if dive.is_out() { dive } else { none }
 }
 
-pub fn OwnCave.rename(edit self, take name: Name) { @name = name }
+pub fn OwnCave.rename(edit self, take name: Name) {
+  claim identical(self, OwnCave { ..old self, name })
+
+  @name = name
+}
 
 pub fn OwnCave.record(edit self, dive: Dive) {
+  // The record is this dive if it's a win with fewer ties, and is otherwise left alone.
+  spec is_better = old @best is none or (old @best is some(best) and ties_of(dive) < ties_of(best))
+  claim if @fault is none and is_win_in(dive, @cave, @layout.ties) and is_better {
+    identical(@best, some(Frozen.of(dive)))
+  } else {
+    identical(self, old self)
+  }
+
   if @fault is not none or not dive.is_out() { return }
   if dive.cave != @cave or dive.laying.rig.starting_ties != @layout.ties { return }
   if @best is some(best) and ties_of(best) <= ties_of(dive) { return }
@@ -51,12 +94,21 @@ pub fn OwnCave.record(edit self, dive: Dive) {
 }
 
 pub fn OwnCave.par(self) -> Int? {
+  claim (result is none) == (@sent is none and @best is none)
+  claim if (if @sent is none { @best } else { @sent }) is some(dive) {
+    result == dive.laying.ties.size
+  }
+
   if @sent is some(sent) { return ties_of(sent) }
   ties_of(try @best)
 }
 
 // The dive with the fewest ties that's known, which is the one that a link holds.
 pub fn OwnCave.dive_to_share(self) -> Frozen<Dive>? {
+  claim identical(result, @sent) or identical(result, @best)
+  claim if @sent is some(sent) { result is some(dive) and ties_of(dive) <= ties_of(sent) }
+  claim if @best is some(best) { result is some(dive) and ties_of(dive) <= ties_of(best) }
+
   if @sent is some(sent) and not (@best is some(best) and ties_of(best) < ties_of(sent)) {
     return sent
   }
@@ -79,7 +131,24 @@ pub fn OwnCave.empty_rig(self) -> Rig { Rig(@cave, @layout.ties) }
 
 // Gives the whole plan if it keeps every rule of rigging here, and otherwise an empty one.
 pub fn OwnCave.rig(self, plan: OwnPlan) -> Rig {
+  spec numbers = plan.knobs.map(knob => @layout.knobs.find(knob) else -1)
+  claim identical(result.cave, @cave) and result.starting_ties == @layout.ties
+  claim if plan.knobs.all(knob => @layout.knobs.has(knob))
+      and suits(plan.route, numbers, @cave, @layout.ties) {
+    result.route == plan.route and result.ties == numbers
+  } else {
+    result.route == [@cave.entrance] and result.ties.is_empty()
+  }
+
+  // A tie never passes to another knob.
+  claim every i, knob in result.ties { @layout.knobs[knob] == plan.knobs[i] }
+
   var ties = List<Int>()
-  for knob in plan.knobs { ties.push(@layout.knobs.find(knob) else return @empty_rig()) }
+  for done, knob in plan.knobs {
+    invariant ties == numbers[..done] and plan.knobs[..done].all(it => @layout.knobs.has(it))
+
+    ties.push(@layout.knobs.find(knob) else return @empty_rig())
+  }
+
   Plan { route: plan.route, ties }.rigged_in(@cave, @layout.ties) else @empty_rig()
 }

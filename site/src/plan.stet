@@ -29,7 +29,7 @@ pub proof fn every_plan_comes_back(rig: Rig) {
 }
 
 pub fn Plan.rigged_in(self, cave: Frozen<Cave>, starting_ties: Size) -> Rig? {
-  claim (result is not none) == suits(self, cave, starting_ties)
+  claim (result is not none) == suits(@route, @ties, cave, starting_ties)
   claim if result is some(rig) {
     rig.route == @route
       and rig.ties == @ties
@@ -55,8 +55,8 @@ pub fn Plan.rigged_in(self, cave: Frozen<Cave>, starting_ties: Size) -> Rig? {
   rig
 }
 
-pub spec fn suits(plan: Plan, cave: Cave, starting_ties: Size) -> Bool {
-  is_route(cave, plan.route) and plan.ties.size <= starting_ties and every knob in plan.ties {
-    passes(cave, plan.route, knob) and plan.ties.count(tie => tie == knob) == 1
+pub spec fn suits(route: [Point], ties: [Int], cave: Cave, starting_ties: Size) -> Bool {
+  is_route(cave, route) and ties.size <= starting_ties and every knob in ties {
+    passes(cave, route, knob) and ties.count(tie => tie == knob) == 1
   }
 }
