@@ -21,6 +21,10 @@ pub fn get(key: Str) -> Text? {
   if @unstored.get(key) is some(held) and held.in_place_of == text { held.text } else { text }
 }
 
+pub fn try_again(key: Str) {
+  if @unstored.has(key) { set(key, get(key)) }
+}
+
 pub fn is_unstored(key: Str) -> Bool { @unstored.has(key) }
 
 pub fn keys() -> Set<Text> { Set.of(Storage.keys(:local) + @unstored.keys()) }

@@ -73,7 +73,7 @@ pub fn open_plan(entry: Entry) -> Rig {
 // A cave that another tab has deleted stays deleted.
 pub fn keep_plan(entry: Entry, rig: Rig) {
   if stored_cave(entry.id) is none { return }
-  kept.set(key_of(entry.id, :plan), json.encode(entry.own.plan_of(rig)))
+  keep(entry.id, :plan, json.encode(entry.own.plan_of(rig)))
 }
 
 // A dive is stored only if the stored cave is still the one that it got out of.
@@ -81,7 +81,7 @@ pub fn keep_record(entry: Entry) {
   (layout, best) = (entry.own.layout, entry.own.best else return)
   if stored_cave(entry.id)?.layout != layout { return }
   plan = Plan.of(best.laying.rig)
-  kept.set(key_of(entry.id, :record), json.encode(StoredRecord { plan, seal: seal(layout, plan) }))
+  keep(entry.id, :record, json.encode(StoredRecord { plan, seal: seal(layout, plan) }))
 }
 
 // Takes up the stored record, if it's better than this tab's and does get out.
@@ -125,7 +125,18 @@ pub fn set_bookmark(bookmark: Bookmark?) {
 fn change_cave(entry: Entry, change: fn(edit StoredCave)) {
   var stored = stored_cave(entry.id) else stored_form(entry.own)
   change(edit stored)
-  kept.set(key_of(entry.id, :cave), json.encode(stored))
+  keep(entry.id, :cave, json.encode(stored))
+}
+
+// If the browser has room again, any change stores all of the entry.
+fn keep(id: Str, changed: Part, text: Text) {
+  for part in Part.all {
+    if part == changed {
+      kept.set(key_of(id, part), text)
+    } else {
+      kept.try_again(key_of(id, part))
+    }
+  }
 }
 
 fn stored_form(own: OwnCave) -> StoredCave {

@@ -127,3 +127,18 @@ test "a double click that makes a cave draws nothing in it" {
   wait(600ms)
   expect tab.is_disabled("Undo") and listed(tab) == ["New cave Made by you · No par yet"]
 }
+
+test "an entry that couldn't be stored is stored whole by its next change, once there's room" {
+  set_time_limit(120s)
+  tab = open_game()
+  tab.set_storage_full(true)
+  try_a_copy(tab)
+  draw(tab, over_the_bend)
+  dive_after(tab, [3])
+  tab.set_storage_full(false)
+  press(tab, ["Rig it again", "Knob 1"])
+  tab.reload()
+  expect listed(tab) == [won]
+  open_row(tab, 1)
+  expect tally(tab) == "0 ties left, 2 placed"
+}
