@@ -299,3 +299,25 @@ test "pressing things at random in the editor breaks nothing" {
   set_time_limit(120s)
   edit_a_won_copy().run_random_steps(60)
 }
+
+test "a cave that's all rock, with an end off the map, can still be opened and mended" {
+  set_time_limit(120s)
+  tab = open_game()
+  start(tab, "Copy this cave")
+  paint(
+    tab,
+    "Rock",
+    3,
+    List.filled_by(22, i => (if (i + 1) % 4 < 2 { 8 } else { 287 }, 1 + i / 2 * 16)),
+  )
+  [key] = tab.stored_keys(:local).filter(it => it.contains("cave/")) else panic("it's stored")
+  tab.store(:local, key, tab.stored(:local, key)?.replace(`"x":2520`, `"x":-3300`))
+  tab.reload()
+  wait(200ms)
+  expect ground_at(tab, 142, 40) == :rock and tab.is_disabled("Try it")
+  paint(tab, "Water", 3, [(32, 122), (252, 122)])
+  expect status(tab) == "The chamber needs room for a diver, in open water."
+  use_tool(tab, "Chamber")
+  draw(tab, [(100, 30), (250, 122)])
+  expect tab.is_enabled("Try it")
+}

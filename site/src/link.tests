@@ -206,3 +206,16 @@ test "the heaviest link is dived to its end" {
   set_time_limit(120s)
   expect read_link(heaviest_link(false))?.par() == 0 and read_link(heaviest_link(true)) is none
 }
+
+// Links are out of reach once they're sent, so neither their format nor the carving may drift.
+const sent_long_ago =
+  "VgYdS4VdI98wb3I-tifo7BhW_P38_Pz9_Pz9_Pz8_fz8_P38_P38_Pz9_Pz9_Pz8_fz8_P38_P38_Pz9_AQDBAQEAw"
+    + "QEAwQEBAMEBAQDBAQDBAQEAwQEAwQEBAMEBAQDBAQDBAQEAwRES2VwdFhWFxgXFxcYFxcXGBcXFxgXFxcYFxcXGBcX"
+    + "FxgXFxcYFxcXGBcXFxgXFxcYFxcYFxcXGBcXFxgXFxcYFxcXGBcXFxgXFxcYFxcXGBcXFxgXFxcYFxcXGBeGFlnwkA"
+    + "Spft0n6Az8gout-LIZiAkZKgOjA99bscmY-8CvcKECi634shmgBRkqAwHA5DeiAout-LIZhAMZ6AMZbAcZGgQCwNbT"
+    + "oQKLrfiyGaAFGTACA4RTXn7d2PQR_GBgYGFiYxgsGFEYGWMY9BhRGBlgAoKLrfiyGbgBGSoDQA"
+
+test "a link from the first release opens the very same cave" {
+  own = read_link(sent_long_ago) else panic("it was refused")
+  expect own.par() == 0 and own.cave.barriers.sum(it => it.from.x * it.to.y) == 195656209
+}
