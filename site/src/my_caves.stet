@@ -24,9 +24,9 @@ view MyCaves(on.close) {
   var has_failed = false
   live other_tabs = storage.watch(kept_caves.prefix, on.outside_change: @rows = kept_caves.rows())
 
-  // A dive can end while the list is open.
-  task follow_wins {
-    restart on game.best
+  // A dive can end, or a link be opened, while the list is open.
+  task follow_the_game {
+    restart on game.best, game.entry?.id
 
     @rows = kept_caves.rows()
   }
