@@ -119,7 +119,7 @@ fn reshape(layout: Layout) {
   }
 
   @history.record(Step { own: before, rig: game.rig })
-  game.reshape(after, after.rig(before.plan_of(game.rig)))
+  game.reshape(after, after.carry_over(before, game.rig))
 }
 
 pub fn take_back() {

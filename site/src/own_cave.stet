@@ -152,3 +152,12 @@ pub fn OwnCave.rig(self, plan: OwnPlan) -> Rig {
 
   Plan { route: plan.route, ties }.rigged_in(@cave, @layout.ties) else @empty_rig()
 }
+
+// Brings a plan over from the cave that this one was before an edit.
+pub fn OwnCave.carry_over(self, before: OwnCave, rig: Rig) -> Rig {
+  claim (result.route == [@cave.entrance] and result.ties.is_empty())
+    or (result.route == rig.route and result.ties.size == rig.ties.size)
+  claim every i, knob in result.ties { @layout.knobs[knob] == before.layout.knobs[rig.ties[i]] }
+
+  @rig(before.plan_of(rig))
+}

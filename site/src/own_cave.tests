@@ -62,7 +62,7 @@ test "whichever knob is removed, a tie stays on its own knob or the plan goes" {
   rig = rigged(own, [3, 2])
   knobs = own.layout.knobs.filter(it => it != own.layout.knobs[removed])
   edited = OwnCave("Edited", Layout { ..own.layout, knobs })
-  after = edited.rig(own.plan_of(rig))
+  after = edited.carry_over(own, rig)
   if removed is 2 | 3 {
     expect after == edited.empty_rig()
   } else {
