@@ -110,14 +110,7 @@ pub fn rename(typed: Str) {
 
 fn reshape(layout: Layout) {
   before = kept_caves.with_stored_record(game.entry else return).own
-  after = OwnCave(before.name, layout)
-
-  // Paint that leaves the map as it was mustn't cost the cave its par.
-  if after.cave == before.cave
-      and (layout.ties, layout.knobs) == (before.layout.ties, before.layout.knobs) {
-    return
-  }
-
+  after = before.edited(layout) else return
   @history.record(Step { own: before, rig: game.rig })
   game.reshape(after, after.carry_over(before, game.rig))
 }

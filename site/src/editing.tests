@@ -24,7 +24,7 @@ fn rename_to(tab: BrowserTab, name: Str) {
   tab.press_in("Name", "enter")
 }
 
-fn use_tool(tab: BrowserTab, label: Str) { tab.click(css(".tool", text: label)) }
+pub fn use_tool(tab: BrowserTab, label: Str) { tab.click(css(".tool", text: label)) }
 
 pub fn paint(tab: BrowserTab, ground: Str, meters: Int, path: [(Int, Int)]) {
   use_tool(tab, ground)
@@ -33,9 +33,29 @@ pub fn paint(tab: BrowserTab, ground: Str, meters: Int, path: [(Int, Int)]) {
   wait(200ms)
 }
 
-fn expect_the_win(tab: BrowserTab) {
-  expect par(tab) == "Par 1" and is_done(tab) and tally(tab) == "1 tie left, 1 placed"
-  expect tab.is_enabled("Share")
+pub fn expect_par(tab: BrowserTab, ties: Int) {
+  expect par(tab) == "Par {ties}" and is_done(tab) and tab.is_enabled("Share")
+}
+
+pub fn expect_no_par(tab: BrowserTab) {
+  expect par(tab) == "No par yet" and not is_done(tab) and tab.is_disabled("Share")
+}
+
+// An unfit knob, which is then removed, loses the par and leaves the cave as it was.
+pub fn lose_the_par(tab: BrowserTab) {
+  put_knob(tab, 140, 132)
+  press(tab, ["Remove Knob {tab.count(css(".remove"))}"])
+}
+
+pub fn put_knob(tab: BrowserTab, x: Int, y: Int) {
+  use_tool(tab, "Knob")
+  draw(tab, [(x, y)])
+  wait(600ms)
+}
+
+pub fn expect_the_win(tab: BrowserTab) {
+  expect_par(tab, 1)
+  expect tally(tab) == "1 tie left, 1 placed"
   expect shows_route_at(tab, 119, 59) and is_yellow(color_at(tab, 142, 27))
 }
 
@@ -68,13 +88,13 @@ test "undoing a name keeps a win that came after it" {
   expect_the_win(tab)
 }
 
-test "any other edit takes away the par, and one Undo brings it back with the plan" {
+test "only an edit that spoils the best dive loses the par, and one Undo brings back the plan too" {
   set_time_limit(120s)
   tab = edit_a_won_copy()
   use_tool(tab, "Knob")
   for change in ["Remove Knob 1", "Remove Knob 3", "0 ties"] {
     if change == "0 ties" { tab.type("Ties", change) } else { press(tab, [change]) }
-    expect par(tab) == "No par yet" and not is_done(tab) and tab.is_disabled("Share")
+    if change == "Remove Knob 1" { expect_par(tab, 1) } else { expect_no_par(tab) }
     expect (shows_route_at(tab, 119, 59), tally(tab)[..]) == match change {
       "Remove Knob 1" => (true, "1 tie left, 1 placed")
       "Remove Knob 3" => (false, "2 ties left, 0 placed")
@@ -261,6 +281,8 @@ test "rigging, winning or renaming in a tab that's out of date doesn't undo an e
   press(tab, ["Edit"])
   use_tool(tab, "Knob")
   press(tab, ["Remove Knob 1"])
+  is_touch_up = each(false, true)
+  if not is_touch_up { lose_the_par(tab) }
 
   press(stale, ["Rig it again"])
   dive_after(stale, [4])
@@ -269,7 +291,8 @@ test "rigging, winning or renaming in a tab that's out of date doesn't undo an e
   expect par(stale) == "Par 1"
   press(tab, ["Try it"])
   tab.reload()
-  expect listed(tab) == ["Renamed Made by you · No par yet"] and tab.count(css(".knob")) == 4
+  standing = if is_touch_up { "Par 1 Done" } else { "No par yet" }
+  expect listed(tab) == ["Renamed Made by you · {standing}"] and tab.count(css(".knob")) == 4
   expect tab.attribute("Knob 2", "aria-pressed") == "true"
   expect tab.attribute("Knob 3", "aria-pressed") == "true"
 }

@@ -9,7 +9,7 @@ import ./plan { Plan, suits }
 import ./rig { Rig }
 
 // `sent` is the dive that came with a received cave, and `best` is the player's own. The layout
-// can't be changed, so an edit makes a new cave, which has neither.
+// can't be changed, so an edit makes a new cave, in which a dive has to get out afresh.
 pub type OwnCave {
   pub readonly name: Name,
   pub readonly layout: Layout,
@@ -65,11 +65,33 @@ pub fn OwnCave.win_by(self, plan: Plan) -> Dive? {
   }
 
   if @fault is not none { return none }
-  rig = try plan.rigged_in(@cave, @layout.ties)
+  win_with(try plan.rigged_in(@cave, @layout.ties))
+}
+
+fn win_with(rig: Rig) -> Dive? {
   if not rig.is_complete() { return none }
   var dive = Dive(rig)
   dive.skip()
   if dive.is_out() { dive } else { none }
+}
+
+// The cave after an edit, or none if that changes nothing, as when rock is painted on rock.
+pub fn OwnCave.edited(self, take layout: Layout) -> OwnCave? {
+  require @sent is none
+
+  var after = OwnCave(@name, layout)
+  if after.cave == @cave and (layout.ties, layout.knobs) == (@layout.ties, @layout.knobs) {
+    return none
+  }
+
+  // A route that's still clear isn't enough, since paint can take away what held its line.
+  if after.fault is none
+      and @best is some(best)
+      and win_with(after.carry_over(self, best.laying.rig)) is some(dive) {
+    after.record(dive)
+  }
+
+  after
 }
 
 pub fn OwnCave.rename(edit self, take name: Name) {
