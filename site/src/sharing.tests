@@ -11,7 +11,7 @@ with test_tabs
 const refused = "That link isn't a cave that can be dived."
 
 // Gives the link without its site.
-fn share(tab: BrowserTab) -> Text {
+pub fn share(tab: BrowserTab) -> Text {
   press(tab, ["Share", "Copy link"])
   link = tab.value("Link")
   expect link.starts_with("http") and link.size <= 2000
@@ -20,7 +20,7 @@ fn share(tab: BrowserTab) -> Text {
   "/#{link.cut('#').1 else panic("it has no fragment")}"
 }
 
-fn open_elsewhere(link: Str) -> BrowserTab {
+pub fn open_elsewhere(link: Str) -> BrowserTab {
   tab = open_tab(link, browser: "friend's")
   tab.resize(1000, 680)
   tab.set_frame_rate(5)
@@ -28,7 +28,7 @@ fn open_elsewhere(link: Str) -> BrowserTab {
   tab
 }
 
-fn visit(tab: BrowserTab, link: Str) {
+pub fn visit(tab: BrowserTab, link: Str) {
   tab.visit(link)
   wait(400ms)
 }

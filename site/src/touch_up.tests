@@ -1,0 +1,156 @@
+// Which edits keep a cave's par, as the player sees it.
+import test_tabs { BrowserTab, css }
+import ./editing {
+  edit_a_won_copy, expect_no_par, expect_par, expect_the_win, lose_the_par, paint, put_knob, start,
+  use_tool,
+}
+import ./playing {
+  dive_after, draw, finished, ground_at, listed, not_begun, open_game, over_the_bend, par, press,
+  shows_route_at, status, tally,
+}
+import ./sharing { open_elsewhere, share, visit }
+
+with test_tabs
+
+const won = "First Bend Made by you · Par 1 Done"
+
+fn remove(tab: BrowserTab, knob: Int) {
+  use_tool(tab, "Knob")
+  press(tab, ["Remove Knob {knob}"])
+}
+
+fn paint_a_side_passage(tab: BrowserTab) { paint(tab, "Water", 2, [(252, 100), (252, 40)]) }
+
+test "a spare knob, a decoy and fewer ties keep the par, and the link has them all" {
+  set_time_limit(120s)
+  tab = edit_a_won_copy()
+  remove(tab, 1)
+  expect_par(tab, 1)
+  put_knob(tab, 84, 54)
+  expect_par(tab, 1)
+  tab.type("Ties", "1 tie")
+  expect_par(tab, 1)
+  expect tally(tab) == "0 ties left, 1 placed" and not tab.is_visible(css(".diving"))
+
+  friend = open_elsewhere(share(tab))
+  expect (status(friend), tally(friend), par(friend))
+    == (not_begun, "1 tie left, 0 placed", "Par 1")
+  expect friend.bounding_boxes(css(".knob")).size == 5 and not shows_route_at(friend, 119, 59)
+  expect friend.bounding_box("Knob 5").x < friend.bounding_box("Knob 1").x
+  draw(friend, over_the_bend)
+  dive_after(friend, [2])
+  expect status(friend) == "You followed 29 m of line out, by touch alone."
+  expect friend.is_visible(css(".diving"))
+}
+
+test "a side passage keeps the par through a reload, and is in the new link but not the old" {
+  set_time_limit(120s)
+  tab = edit_a_won_copy()
+  earlier = share(tab)
+  paint_a_side_passage(tab)
+  expect_par(tab, 1)
+  tab.reload()
+  expect_par(tab, 1)
+  expect listed(tab) == [won]
+
+  friend = open_elsewhere(share(tab))
+  expect par(friend) == "Par 1" and ground_at(friend, 252, 50) == :water
+  visit(friend, earlier)
+  expect par(friend) == "Par 1" and ground_at(friend, 252, 50) == :rock
+
+  remove(tab, 1)
+  expect_par(tab, 1)
+  start(tab, "Copy this cave")
+  expect_no_par(tab)
+}
+
+test "each edit that spoils the best dive loses the par, and one Undo gives it back" {
+  set_time_limit(120s)
+  tab = edit_a_won_copy()
+  for change in ["knob", "ties", "rock", "Chamber", "Entrance", "unfit"] {
+    match change {
+      "knob" => remove(tab, 3)
+      "ties" => tab.type("Ties", "0 ties")
+      "rock" => paint(tab, "Rock", 1, [(166, 59)])
+      "unfit" => put_knob(tab, 140, 132)
+      else => {
+        use_tool(tab, change)
+        draw(tab, [if change == "Chamber" { (260, 110) } else { (30, 120) }])
+      }
+    }
+
+    expect_no_par(tab)
+    expect tab.is_enabled("Try it") == (change != "unfit")
+    press(tab, ["Undo"])
+    expect_the_win(tab)
+    expect tab.is_disabled("Undo")
+  }
+}
+
+test "a par that's lost comes back by a win, and not by putting the cave back" {
+  set_time_limit(120s)
+  tab = edit_a_won_copy()
+  lose_the_par(tab)
+  expect tab.is_enabled("Try it")
+  expect_no_par(tab)
+  tab.type("Ties", "6 ties")
+  expect_no_par(tab)
+  press(tab, ["Try it"])
+  dive_after(tab, [])
+  expect_par(tab, 1)
+}
+
+test "the par stays when only the plan on show is spoiled" {
+  set_time_limit(120s)
+  tab = edit_a_won_copy()
+  press(tab, ["Try it", "Knob 1", "Edit"])
+  remove(tab, 1)
+  expect tally(tab) == "2 ties left, 0 placed" and not shows_route_at(tab, 119, 59)
+  expect_par(tab, 1)
+  expect par(open_elsewhere(share(tab))) == "Par 1"
+  press(tab, ["Undo"])
+  expect tally(tab) == "0 ties left, 2 placed" and shows_route_at(tab, 119, 59)
+  expect_par(tab, 1)
+}
+
+test "the plan on show stays when only the best dive is spoiled" {
+  set_time_limit(120s)
+  tab = edit_a_won_copy()
+  press(tab, ["Try it", "Knob 3", "Knob 1", "Edit"])
+  remove(tab, 3)
+  expect tally(tab) == "1 tie left, 1 placed" and shows_route_at(tab, 119, 59)
+  expect_no_par(tab)
+}
+
+test "a win with fewer ties lowers a kept par, and Undo goes back to the earlier one" {
+  set_time_limit(120s)
+  tab = edit_a_won_copy()
+  paint(tab, "Water", 3, [(32, 122), (252, 118)])
+  expect_par(tab, 1)
+  press(tab, ["Try it", "Clear"])
+  draw(tab, [(32, 122), (252, 118)])
+  dive_after(tab, [])
+  expect status(tab) == "You followed 22 m of line out, by touch alone."
+  expect_par(tab, 0)
+  press(tab, ["Edit", "Undo"])
+  expect_the_win(tab)
+  expect ground_at(tab, 142, 120) == :slot and listed(tab) == [won]
+}
+
+test "paint that makes the best dive snag loses the par, so there's no link that wouldn't open" {
+  set_time_limit(120s)
+  (tab, spur) = (open_game(), [(144, 40), (144, 84)])
+  start(tab, "Blank cave")
+  paint(tab, "Rock", 1, spur)
+  press(tab, ["Try it"])
+  draw(tab, [(44, 81), (144, 99), (244, 81)])
+  dive_after(tab, [])
+  expect_par(tab, 0)
+  press(tab, ["Edit"])
+  paint(tab, "Slot", 1, spur)
+  expect_no_par(tab)
+  press(tab, ["Try it"])
+  expect status(tab) == finished
+  dive_after(tab, [])
+  expect status(tab).starts_with("You lost the line")
+}
