@@ -255,8 +255,11 @@ pub fn rename(cave_name: Name) {
 
 // Puts another version of the open cave in its place. The plan's steps of Undo were in the old one.
 pub fn reshape(take own: OwnCave, take plan: Rig) {
-  reshaped = kept_caves.with_stored_record(Entry { id: @entry?.id else return, own })
-  kept_caves.keep_layout(reshaped)
+  edited = Entry { id: @entry?.id else return, own }
+  kept_caves.keep_layout(edited)
+
+  // Another tab may have stored this very layout, and got out of it with fewer ties.
+  reshaped = kept_caves.with_stored_record(edited)
   kept_caves.keep_record(reshaped)
   @history.clear()
   @opened = :own(reshaped)

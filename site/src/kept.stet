@@ -9,11 +9,12 @@ var unstored = Map<Text, Unstored>()
 
 // Removes the key if `text` is none.
 pub fn set(key: Str, text: Text?) {
-  if Storage.set(:local, key, text) {
-    _ = @unstored.swap_remove(key)
-  } else {
-    @unstored[key] = Unstored { text, in_place_of: Storage.get(:local, key) }
-  }
+  if Storage.set(:local, key, text) { _ = @unstored.swap_remove(key) } else { hold(key, text) }
+}
+
+// Keeps a text in this tab alone, until it's tried again.
+pub fn hold(key: Str, text: Text?) {
+  @unstored[key] = Unstored { text, in_place_of: Storage.get(:local, key) }
 }
 
 pub fn get(key: Str) -> Text? {

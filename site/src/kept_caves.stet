@@ -41,13 +41,11 @@ pub fn add(entry: Entry) {
 
 pub fn keep_name(entry: Entry) { change_cave(entry, stored => stored.name = entry.own.name) }
 
-// The old layout's record goes with it, unless the browser is left holding that layout.
+// The old layout's record goes with it, so that no later edit can come upon it.
 pub fn keep_layout(entry: Entry) {
+  is_new = stored_cave(entry.id)?.layout != entry.own.layout
   change_cave(entry, stored => stored.layout = entry.own.layout)
-  if stored_record(entry.id, entry.own.layout) is none
-      and not kept.is_unstored(key_of(entry.id, :cave)) {
-    kept.set(key_of(entry.id, :record), none)
-  }
+  if is_new { keep(entry.id, :record, none) }
 }
 
 pub fn delete(id: Str) {
@@ -129,9 +127,12 @@ fn change_cave(entry: Entry, change: fn(edit StoredCave)) {
 }
 
 // If the browser has room again, any change stores all of the entry.
-fn keep(id: Str, changed: Part, text: Text) {
+fn keep(id: Str, changed: Part, text: Text?) {
   for part in Part.all {
-    if part == changed {
+    if part == :record and kept.is_unstored(key_of(id, :cave)) {
+      // The browser is left holding an older cave, which mustn't lose its own record.
+      if part == changed { kept.hold(key_of(id, part), text) }
+    } else if part == changed {
       kept.set(key_of(id, part), text)
     } else {
       kept.try_again(key_of(id, part))

@@ -5,14 +5,15 @@ import ./editing {
   use_tool,
 }
 import ./playing {
-  dive_after, draw, finished, ground_at, listed, not_begun, open_game, over_the_bend, par, press,
-  shows_route_at, status, tally,
+  dive_after, draw, finished, ground_at, listed, not_begun, open_game, open_row, over_the_bend, par,
+  press, shows_route_at, status, tally, try_a_copy,
 }
 import ./sharing { open_elsewhere, share, visit }
 
 with test_tabs
 
 const won = "First Bend Made by you · Par 1 Done"
+const not_won = "First Bend Made by you · No par yet"
 
 fn remove(tab: BrowserTab, knob: Int) {
   use_tool(tab, "Knob")
@@ -153,4 +154,80 @@ test "paint that makes the best dive snag loses the par, so there's no link that
   expect status(tab) == finished
   dive_after(tab, [])
   expect status(tab).starts_with("You lost the line")
+}
+
+test "with the browser's storage full, putting the cave back doesn't bring back a lost par" {
+  set_time_limit(120s)
+  tab = edit_a_won_copy()
+  tab.set_storage_full(true)
+  lose_the_par(tab)
+  expect_no_par(tab)
+  tab.type("Ties", "6 ties")
+  expect_no_par(tab)
+  expect listed(tab) == [not_won]
+  press(tab, ["Undo", "Undo", "Undo"])
+  expect_the_win(tab)
+}
+
+test "a touch-up that isn't stored leaves the stored cave its par, and is stored with it later" {
+  set_time_limit(120s)
+  (tab, has_room_again) = (edit_a_won_copy(), each(false, true))
+  tab.set_storage_full(true)
+  paint_a_side_passage(tab)
+  expect_par(tab, 1)
+  expect listed(tab) == [won]
+  tab.set_storage_full(not has_room_again)
+  press(tab, ["Try it", "Knob 1"])
+  tab.reload()
+  open_row(tab, 1)
+  expect_par(tab, 1)
+  expect listed(tab) == [won] and (ground_at(tab, 252, 50) == :water) == has_room_again
+}
+
+// Chromium gives a site this many characters, keys and all.
+const quota = 5 * 1024 * 1024
+
+test "a touch-up that there's no room for doesn't replace the record, though that would fit" {
+  set_time_limit(120s)
+  tab = edit_a_won_copy()
+  used = tab.stored_keys(:local).sum(key => key.size + (tab.stored(:local, key)?.size else 0))
+  tab.store(:local, "filler", "x".repeat(quota - used - 30))
+  paint_a_side_passage(tab)
+  press(tab, ["Try it", "Knob 3"])
+  expect tab.is_visible("Not saved. It lasts until you reload.")
+  expect_par(tab, 1)
+  tab.reload()
+  expect_par(tab, 1)
+  expect listed(tab) == [won] and ground_at(tab, 252, 50) == :rock
+}
+
+test "a touch-up keeps a better win from another tab, and so does its Undo" {
+  set_time_limit(120s)
+  tab = open_game()
+  try_a_copy(tab)
+  draw(tab, over_the_bend)
+  dive_after(tab, [1, 3])
+  other = open_game()
+  open_row(other, 1)
+  dive_after(other, [1])
+  expect listed(tab) == [won]
+  press(tab, ["Edit"])
+  remove(tab, 1)
+  expect_par(tab, 1)
+  other.reload()
+  expect par(other) == "Par 1" and other.count(css(".knob")) == 4
+  press(tab, ["Undo"])
+  expect listed(other) == [won]
+}
+
+test "the same touch-up in a tab that's out of date doesn't replace a better win" {
+  set_time_limit(120s)
+  (stale, tab) = (edit_a_won_copy(), open_game())
+  open_row(tab, 1)
+  press(tab, ["Edit"])
+  paint(tab, "Water", 3, [(32, 122), (252, 118)])
+  press(tab, ["Try it"])
+  dive_after(tab, [3])
+  paint(stale, "Water", 3, [(32, 122), (252, 118)])
+  expect listed(tab) == ["First Bend Made by you · Par 0 Done"]
 }
