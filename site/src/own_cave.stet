@@ -6,7 +6,7 @@ import ./fitness { Fault, fault_in, is_fit }
 import ./geometry { Point }
 import ./layout { Layout, Name }
 import ./plan { Plan, suits }
-import ./rig { Rig }
+import ./rig { Rig, passes }
 
 // `sent` is the dive that came with a received cave, and `best` is the player's own. The layout
 // can't be changed, so an edit makes a new cave, in which a dive has to get out afresh.
@@ -78,6 +78,32 @@ fn win_with(rig: Rig) -> Dive? {
 // The cave after an edit, or none if that changes nothing, as when rock is painted on rock.
 pub fn OwnCave.edited(self, take layout: Layout) -> OwnCave? {
   require @sent is none
+  claim if result is some(after) {
+    after.name == @name and after.layout == layout and after.sent is none
+  } else {
+    layout.carve() == @cave and (layout.ties, layout.knobs) == (@layout.ties, @layout.knobs)
+  }
+
+  // No edit gives a par to a cave that had none, or changes a par to another number.
+  claim if result is some(after) { after.par() is none or after.par() == @par() }
+
+  // Only a touch-up keeps the par, and the dive that it keeps has the same route and knobs.
+  claim if result is some(after) and after.best is some(kept) {
+    @best is some(best)
+      and is_touch_up(self, after, best.laying.rig)
+      and is_same_plan(self, best.laying.rig, after, kept.laying.rig)
+  }
+
+  // A touch-up loses it only if that dive has been tried there, and hasn't got out.
+  claim if result is some(after) and @best is some(best) and after.best is none {
+    if is_touch_up(self, after, best.laying.rig) {
+      any Dive.is_out(tried) returned false {
+        tried.phase == :over
+          and identical(tried.cave, after.cave)
+          and is_same_plan(self, best.laying.rig, after, tried.laying.rig)
+      }
+    }
+  }
 
   var after = OwnCave(@name, layout)
   if after.cave == @cave and (layout.ties, layout.knobs) == (@layout.ties, @layout.knobs) {
@@ -92,6 +118,31 @@ pub fn OwnCave.edited(self, take layout: Layout) -> OwnCave? {
   }
 
   after
+}
+
+// The ends haven't moved, the cave is fit, and the rig still has its ties, its route and its knobs.
+spec fn is_touch_up(before: OwnCave, after: OwnCave, rig: Rig) -> Bool {
+  opaque
+
+  cave = after.cave
+  (cave.entrance, cave.chamber) == (before.cave.entrance, before.cave.chamber)
+    and is_fit(cave)
+    and rig.ties.size <= after.layout.ties
+    and (every i in 1..rig.route.size { cave.fits(rig.route[i - 1], rig.route[i]) })
+    and every knob in rig.ties {
+      after.layout.knobs.find(before.layout.knobs[knob]) is some(number)
+        and passes(cave, rig.route, number)
+    }
+}
+
+spec fn is_same_plan(before: OwnCave, rig: Rig, after: OwnCave, carried: Rig) -> Bool {
+  opaque
+
+  carried.route == rig.route
+    and carried.ties.size == rig.ties.size
+    and every i, knob in carried.ties {
+      after.layout.knobs[knob] == before.layout.knobs[rig.ties[i]]
+    }
 }
 
 pub fn OwnCave.rename(edit self, take name: Name) {
@@ -181,5 +232,86 @@ pub fn OwnCave.carry_over(self, before: OwnCave, rig: Rig) -> Rig {
     or (result.route == rig.route and result.ties.size == rig.ties.size)
   claim every i, knob in result.ties { @layout.knobs[knob] == before.layout.knobs[rig.ties[i]] }
 
-  @rig(before.plan_of(rig))
+  // A finished plan is still a finished one just when the edit is a touch-up.
+  claim if rig.is_complete() and identical(rig.cave, before.cave) and @fault is none {
+    result.is_complete() == is_touch_up(before, self, rig)
+      and if result.is_complete() { is_same_plan(before, rig, self, result) }
+  }
+
+  plan = before.plan_of(rig)
+  spec numbers = plan.knobs.map(knob => @layout.knobs.find(knob) else -1)
+  prove every i, knob in rig.ties {
+    0 <= knob < before.layout.knobs.size and plan.knobs[i] == before.layout.knobs[knob]
+  }
+
+  prove every i in 0..rig.ties.size {
+    every j in 0..i { rig.ties[i] != rig.ties[j] }
+  } by {
+    ties_differ(rig.ties)
+  }
+
+  prove every i in 0..before.layout.knobs.size {
+    every j in 0..i { before.layout.knobs[i] != before.layout.knobs[j] }
+  }
+
+  prove every i in 0..rig.ties.size {
+    every j in 0..i { plan.knobs[i] != plan.knobs[j] }
+  }
+
+  prove if is_touch_up(before, self, rig) { plan.knobs.all(knob => @layout.knobs.has(knob)) }
+  prove if is_touch_up(before, self, rig) {
+    every i in 0..numbers.size {
+      every j in 0..i { numbers[i] != numbers[j] }
+    }
+  }
+
+  prove if is_touch_up(before, self, rig) {
+    every n in numbers { numbers.count(tie => tie == n) == 1 }
+  }
+
+  prove if is_touch_up(before, self, rig) {
+    every n in numbers { passes(@cave, rig.route, n) }
+  }
+
+  prove if is_touch_up(before, self, rig) and identical(rig.cave, before.cave) {
+    suits(plan.route, numbers, @cave, @layout.ties)
+  }
+
+  carried = @rig(plan)
+  prove if @fault is none { @cave.entrance != @cave.chamber }
+  prove if @fault is none and carried.is_complete() {
+    carried.route == rig.route and carried.ties == numbers
+  }
+
+  prove if @fault is none and carried.is_complete() { is_same_plan(before, rig, self, carried) }
+  prove if @fault is none
+      and carried.is_complete()
+      and rig.is_complete()
+      and identical(rig.cave, before.cave) {
+    is_touch_up(before, self, rig)
+  }
+
+  carried
+}
+
+proof fn ties_differ(ties: [Int]) {
+  require every knob: Int { ties.count(tie => tie == knob) <= 1 }
+  claim every i in 0..ties.size {
+    every j in 0..i { ties[i] != ties[j] }
+  }
+
+  if ties.size > 0 {
+    last = ties.size - 1
+    prove every knob: Int { ties[..last].count(tie => tie == knob) <= 1 }
+    ties_differ(ties[..last])
+    prove every knob: Int {
+      if knob == ties[last] { ties[..last].count(tie => tie == knob) == 0 }
+    }
+
+    prove every knob: Int {
+      if ties[..last].has(knob) { ties[..last].count(tie => tie == knob) > 0 }
+    }
+
+    prove not ties[..last].has(ties[last])
+  }
 }
