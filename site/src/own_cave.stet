@@ -69,6 +69,17 @@ pub fn OwnCave.win_by(self, plan: Plan) -> Dive? {
 }
 
 fn win_with(rig: Rig) -> Dive? {
+  claim if result is some(dive) {
+    dive.outcome is some(:out(_)) and identical(dive.laying.rig, rig)
+  }
+
+  // A finished plan is given up on only once it has been dived to the end.
+  claim if result is none and rig.is_complete() {
+    any Dive.is_out(tried) returned false {
+      tried.phase == :over and identical(tried.laying.rig, rig)
+    }
+  }
+
   if not rig.is_complete() { return none }
   var dive = Dive(rig)
   dive.skip()
@@ -97,27 +108,29 @@ pub fn OwnCave.edited(self, take layout: Layout) -> OwnCave? {
   // A touch-up loses it only if that dive has been tried there, and hasn't got out.
   claim if result is some(after) and @best is some(best) and after.best is none {
     if is_touch_up(self, after, best.laying.rig) {
-      any Dive.is_out(tried) returned false {
-        tried.phase == :over
-          and identical(tried.cave, after.cave)
-          and is_same_plan(self, best.laying.rig, after, tried.laying.rig)
+      any win_with(tried) returned none {
+        identical(tried.cave, after.cave)
+          and tried.is_complete()
+          and is_same_plan(self, best.laying.rig, after, tried)
       }
     }
   }
 
-  var after = OwnCave(@name, layout)
+  after = OwnCave(@name, layout)
   if after.cave == @cave and (layout.ties, layout.knobs) == (@layout.ties, @layout.knobs) {
     return none
   }
 
-  // A route that's still clear isn't enough, since paint can take away what held its line.
-  if after.fault is none
-      and @best is some(best)
-      and win_with(after.carry_over(self, best.laying.rig)) is some(dive) {
-    after.record(dive)
-  }
+  if after.fault is not none { return after }
+  best = @best else return after
 
-  after
+  // A route that's still clear isn't enough, since paint can take away what held its line.
+  rig = after.carry_over(self, best.laying.rig)
+  prove identical(rig.cave, after.cave)
+  prove rig.is_complete() == is_touch_up(self, after, best.laying.rig)
+  prove if rig.is_complete() { is_same_plan(self, best.laying.rig, after, rig) }
+  again = win_with(rig) else return after
+  OwnCave { ..after, best: Frozen.of(again) }
 }
 
 // The ends haven't moved, the cave is fit, and the rig still has its ties, its route and its knobs.
@@ -130,7 +143,8 @@ spec fn is_touch_up(before: OwnCave, after: OwnCave, rig: Rig) -> Bool {
     and rig.ties.size <= after.layout.ties
     and (every i in 1..rig.route.size { cave.fits(rig.route[i - 1], rig.route[i]) })
     and every knob in rig.ties {
-      after.layout.knobs.find(before.layout.knobs[knob]) is some(number)
+      before.layout.knobs.get(knob) is some(hint)
+        and after.layout.knobs.find(hint) is some(number)
         and passes(cave, rig.route, number)
     }
 }
@@ -141,7 +155,7 @@ spec fn is_same_plan(before: OwnCave, rig: Rig, after: OwnCave, carried: Rig) ->
   carried.route == rig.route
     and carried.ties.size == rig.ties.size
     and every i, knob in carried.ties {
-      after.layout.knobs[knob] == before.layout.knobs[rig.ties[i]]
+      after.layout.knobs.get(knob) is some(hint) and before.layout.knobs.get(rig.ties[i]) == hint
     }
 }
 
@@ -239,6 +253,8 @@ pub fn OwnCave.carry_over(self, before: OwnCave, rig: Rig) -> Rig {
   }
 
   plan = before.plan_of(rig)
+
+  // No two knobs were put in one place, so the ties are still on different knobs when renumbered.
   spec numbers = plan.knobs.map(knob => @layout.knobs.find(knob) else -1)
   prove every i, knob in rig.ties {
     0 <= knob < before.layout.knobs.size and plan.knobs[i] == before.layout.knobs[knob]
@@ -250,47 +266,17 @@ pub fn OwnCave.carry_over(self, before: OwnCave, rig: Rig) -> Rig {
     ties_differ(rig.ties)
   }
 
-  prove every i in 0..before.layout.knobs.size {
-    every j in 0..i { before.layout.knobs[i] != before.layout.knobs[j] }
-  }
-
   prove every i in 0..rig.ties.size {
     every j in 0..i { plan.knobs[i] != plan.knobs[j] }
   }
 
   prove if is_touch_up(before, self, rig) { plan.knobs.all(knob => @layout.knobs.has(knob)) }
   prove if is_touch_up(before, self, rig) {
-    every i in 0..numbers.size {
-      every j in 0..i { numbers[i] != numbers[j] }
-    }
-  }
-
-  prove if is_touch_up(before, self, rig) {
     every n in numbers { numbers.count(tie => tie == n) == 1 }
   }
 
-  prove if is_touch_up(before, self, rig) {
-    every n in numbers { passes(@cave, rig.route, n) }
-  }
-
-  prove if is_touch_up(before, self, rig) and identical(rig.cave, before.cave) {
-    suits(plan.route, numbers, @cave, @layout.ties)
-  }
-
   carried = @rig(plan)
-  prove if @fault is none { @cave.entrance != @cave.chamber }
-  prove if @fault is none and carried.is_complete() {
-    carried.route == rig.route and carried.ties == numbers
-  }
-
   prove if @fault is none and carried.is_complete() { is_same_plan(before, rig, self, carried) }
-  prove if @fault is none
-      and carried.is_complete()
-      and rig.is_complete()
-      and identical(rig.cave, before.cave) {
-    is_touch_up(before, self, rig)
-  }
-
   carried
 }
 
@@ -302,11 +288,7 @@ proof fn ties_differ(ties: [Int]) {
 
   if ties.size > 0 {
     last = ties.size - 1
-    prove every knob: Int { ties[..last].count(tie => tie == knob) <= 1 }
     ties_differ(ties[..last])
-    prove every knob: Int {
-      if knob == ties[last] { ties[..last].count(tie => tie == knob) == 0 }
-    }
 
     prove every knob: Int {
       if ties[..last].has(knob) { ties[..last].count(tie => tie == knob) > 0 }
