@@ -102,6 +102,35 @@ test "a won copy of any of the eight has a link of at most 2,000 characters" {
   expect link.size <= 1600 and read_link(link)?.par() == levels[number].par
 }
 
+test "after any run of random paint, a par that's kept has a link that opens with it" {
+  set_time_limit(120s)
+  number = each(0..levels.size)
+  var own = OwnCave(levels[number].name, copy_of(number)), kept = 0, lost = 0
+  own.record(dived(rigged(own, ties_at_par[number], level: number)))
+  for seed in 0..40 {
+    after = own.edited(daubed(own.layout, 100 * number + seed, 1)) else continue
+    if write_link(after) is some(link) {
+      opened = read_link(link) else panic("it was refused")
+      expect opened.cave == after.cave and opened.par() == levels[number].par
+      (own, kept) = (after, kept + 1)
+    } else {
+      lost += 1
+    }
+  }
+
+  expect kept >= 5 and lost >= 5
+}
+
+test "each of the eight keeps its par without its spare knobs and ties" {
+  set_time_limit(120s)
+  number = each(0..levels.size)
+  var own = OwnCave(levels[number].name, copy_of(number))
+  own.record(dived(rigged(own, ties_at_par[number], level: number)))
+  knobs = ties_at_par[number].map(knob => own.layout.knobs[knob])
+  bare = own.edited(Layout { ..own.layout, knobs, ties: knobs.size }) else panic("it has changed")
+  expect read_link(write_link(bare) else panic("it lost its par"))?.par() == levels[number].par
+}
+
 test "a link is refused if its cave is unfit or its dive doesn't get out" {
   expect read_link(link_over_the_bend([2]))?.par() == 1
   for link in bad_links() { expect read_link(link) is none }
@@ -205,6 +234,14 @@ fn heaviest_link(is_barred: Bool) -> Text {
 test "the heaviest link is dived to its end" {
   set_time_limit(120s)
   expect read_link(heaviest_link(false))?.par() == 0 and read_link(heaviest_link(true)) is none
+}
+
+test "the heaviest dive outlasts a touch-up" {
+  set_time_limit(120s)
+  sent = read_link(heaviest_link(false)) else panic("it was refused")
+  var own = OwnCave(sent.name, sent.layout)
+  own.record(sent.sent else panic("it came with a dive"))
+  expect own.edited(Layout { ..own.layout, ties: 0 })?.par() == 0
 }
 
 // Links are out of reach once they're sent, so neither their format nor the carving may drift.
