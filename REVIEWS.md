@@ -62,3 +62,78 @@ README.md names or allows each of these. I saw each one, and each could hurt a p
 7. **Should a scrap of rock that's worn away leave a slot?** In a blank cave, put a dab of 1 m rock at
    (14.4, 8.1), and one of 1 m water at (14.7, 8.1). The rock goes, but a patch of slot a meter long
    stays, and stops the diver.
+
+## 2027-01-09, a second look, of 69265bc
+
+Four more bugs, worst first, and none in the rules. The numbers carry on from the review above, whose
+findings I didn't try again.
+
+**Tried** on the built page in headless Chromium, by mouse, keys and an emulated touch screen, with no
+real phone: knobs close together, a name that's half typed, where the focus goes, canceled touches, a
+link opened behind a dialog, storage that's blocked outright, a cave at its paint limit, a dive watched
+to its end, and some 20 sizes of window. Throwaway tests found nothing:
+- All 2,189 ways to spend the ties on the eight's par routes. Each agreed with the survey, at her exact
+  width and reach.
+- 1,359 lines among painted pillars, all taut, and 28 dives tied to four knobs at almost one spot.
+- 1,200 single dabs, each of which left its own ground under it, and 4,080 routes steered round a dab
+  by the chamber, none of which ran away.
+
+### Bug 3: a press right on one knob ties or removes its neighbor
+
+- **Input.** Copy First Bend, and add a knob at (15.2, 2.9), a meter from Knob 3. Win over the bend with
+  that new knob alone. On a 390×664 touch screen, press Edit and Knob, and tap the very middle of Knob 3,
+  which is now spare.
+- **Right answer.** Knob 3 goes, and the par stays. The status says "press a knob to remove it", and the
+  ticket makes taking away a spare knob a touch-up.
+- **What it did.** It removed the other knob, and with it the par and the plan. Undo brings them back.
+  At 390×844 the same tap is right.
+- **It ties the wrong knob too,** for whoever is sent the cave. Add that knob as a decoy to a won copy,
+  and open its link at 390×664 or 360×640. A tap on the middle of Knob 3 ties Knob 6.
+- **With a mouse, the knobs have to be closer.** In a won copy at 1280×800, add a knob by pressing the
+  water at (13.9, 3.8). It lands 2 cm from Knob 3, so the two look like one. After Try it, pressing that
+  tied knob spends a second tie, for "0 ties left, 2 placed", and never gives back the first. Only a
+  sliver of the ring, a pixel wide, still unties it.
+
+### Bug 4: on a touch screen, Undo after painting takes back the name and leaves the paint
+
+- **Input.** On a touch screen (390×844 or 1024×768), edit a won copy of First Bend, and choose Rock and
+  1 m. Type the name "Dark Bend", without Enter. Tap the route at (16.6, 5.9), or drag across it, which
+  loses the par. Press Undo once.
+- **Right answer.** The rock goes, the par and the plan are back, and it's still "Dark Bend", as with a
+  mouse. The ticket says that one Undo straight after an edit must do that.
+- **What it did.** The name went back to "First Bend", with no Redo. The rock stayed, and so did "No par
+  yet". It takes a second Undo.
+- Type a name, paint by dragging, and reload: the paint was stored, but the name that was typed before
+  it is lost.
+
+### Bug 5: the Share dialog can offer the link of a cave that's no longer open
+
+- **Input.** Press Share in a won cave. With the dialog still up, go to a friend's link in that tab.
+- **Right answer.** The dialog closes, or has the link of the cave that's now open. It's headed "Share
+  this cave", and doesn't name it.
+- **What it did.** The friend's cave opened behind it, and its link still opened my own cave. Closing
+  the dialog and pressing Share again gives the right one.
+
+### Bug 6: in a window about 640 pixels wide, the status can't be read
+
+- **Input.** At 640×900, which is half of a 1280 pixel screen, finish a route in The Ammonite.
+- **Right answer.** All of "Picture the line pulled taut. Press knobs to tie it clear of the slots, and
+  then dive." shows, as it does at 720 pixels.
+- **What it did.** It showed "taut. Press knobs to tie it clear of the slots,". The start is under the
+  map, where no scrolling finds it, and the end is below the window. First Bend's is cut off too.
+
+### For the owner to decide
+
+I saw each of these, and README.md allows it or is silent.
+
+8. **Should a cave that has run out of paint be stuck for good?** At 3,000 dabs the status says "Undo
+   gives some back", and still does after a reload, when Undo is disabled. A copy has no paint left
+   either, so its walls can never be changed again.
+9. **Should a second win with as few ties count for nothing?** Win a copy of First Bend with Knob 3, add
+   a knob at (15.2, 2.9), win with that alone, and remove Knob 3. It's "No par yet", though the plan on
+   show has just got out with one tie.
+10. **Should a name that's too long be dropped without a word?** Type 31 characters or more, and press
+    Try it. The cave keeps its old name, and the reason, which Enter would have shown, isn't on the page.
+11. **Should a touch that the system cancels still edit the cave?** With the Chamber tool, a finger
+    that's put down and then canceled, as a swipe from the screen's edge can be, moves the chamber and
+    takes the par. Undo brings it back.
