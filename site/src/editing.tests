@@ -4,7 +4,7 @@ import ./helpers { point }
 import ./playing {
   color_at, delete_row, dive_after, draw, finished, ground_at, is_done, is_yellow, listed, move_to,
   my_caves_button, not_begun, open_game, open_row, over_the_bend, par, pixel_of, press, screens,
-  shows_route_at, stage, status, tally, won_copy_of_first_bend,
+  shows_route_at, slide, status, tally, won_copy_of_first_bend,
 }
 
 with test_tabs
@@ -127,16 +127,6 @@ test "paint that changes nothing isn't a step, and Undo in a drag takes back jus
   expect ground_at(tab, 260, 20) == :water and ground_at(tab, 20, 20) == :rock
   tab.press("ctrl+z")
   expect_the_win(tab)
-}
-
-fn slide(tab: BrowserTab, by_finger: Bool, path: [(Int, Int)]) {
-  if not by_finger { return draw(tab, path) }
-  for i, (x, y) in path {
-    (left, top) = pixel_of(tab, x, y)
-    if i == 0 { tab.finger_down(stage, left, top) } else { tab.finger_move(stage, left, top) }
-  }
-
-  tab.finger_up()
 }
 
 // Whether the line passes the middle of the blank cave between these two places.

@@ -57,6 +57,16 @@ pub fn draw(tab: BrowserTab, points: [(Int, Int)]) {
   tab.pointer_up()
 }
 
+pub fn slide(tab: BrowserTab, by_finger: Bool, path: [(Int, Int)]) {
+  if not by_finger { return draw(tab, path) }
+  for i, (x, y) in path {
+    (left, top) = pixel_of(tab, x, y)
+    if i == 0 { tab.finger_down(stage, left, top) } else { tab.finger_move(stage, left, top) }
+  }
+
+  tab.finger_up()
+}
+
 pub const not_begun = "Drag from the entrance to draw your route to the chamber."
 pub const under_way = "Carry the route on to the chamber."
 
