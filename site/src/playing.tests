@@ -89,6 +89,10 @@ pub fn par(tab: BrowserTab) -> Text { tab.texts(css(".par")).join(" ") }
 
 pub fn is_done(tab: BrowserTab) -> Bool { tab.is_visible(css("header .name .done")) }
 
+pub fn all_stored(tab: BrowserTab) -> List<(Text, Text?)> {
+  tab.stored_keys(:local).map(key => (copy key, tab.stored(:local, key)))
+}
+
 // Presses these knobs, and dives to the end.
 pub fn dive_after(tab: BrowserTab, knobs: [Int]) {
   for knob in knobs { tab.click("Knob {knob}") }

@@ -1,7 +1,9 @@
 // What one press on the map or a knob does, by mouse or finger.
+import random
 import test_tabs { BrowserTab, css, wait }
 import ./editing { edit_a_won_copy, expect_no_par, expect_par, expect_the_win, use_tool }
-import ./playing { press, slide, status }
+import ./layout { copy_of }
+import ./playing { all_stored, draw, over_the_bend, par, press, slide, status, tally }
 
 with test_tabs
 
@@ -33,4 +35,70 @@ test "a tap by a wall adds a knob, as one step of Undo" {
   press(tab, ["Undo"])
   expect knob_count(tab) == 5
   expect_the_win(tab)
+}
+
+// The cave, its plan and its record as they're stored, and what the page says of them.
+data Standing { stored: List<(Text, Text?)>, par: Text, tally: Text }
+
+fn standing(tab: BrowserTab) -> Standing {
+  Standing { stored: all_stored(tab).sorted_by(it => it.0[..]), par: par(tab), tally: tally(tab) }
+}
+
+// By turns, these are on First Bend's walls, and on or just off its knobs' rings.
+fn places_to_press(seed: Int, count: Int) -> List<(Int, Int)> {
+  var rng = random.new(seed)
+  cave = copy_of(0).carve()
+  List.filled_by(count, i => {
+    if i % 2 == 0 {
+      corner = cave.rock.walls[rng.below(cave.rock.walls.size)].from
+      return (corner.x / 10, corner.y / 10)
+    }
+
+    knob = cave.knobs[rng.below(cave.knobs.size)].at
+    (knob.x / 10 + rng.below(21) - 10, knob.y / 10 + rng.below(21) - 10)
+  })
+}
+
+// A won copy with nothing to undo, and either a tool in hand or a route that's half drawn.
+fn ready_to_use(tool: Str) -> BrowserTab {
+  tab = edit_a_won_copy()
+  if tool == "the route" {
+    press(tab, ["Try it", "Clear"])
+    draw(tab, over_the_bend[..4])
+    tab.reload()
+  } else {
+    use_tool(tab, tool)
+  }
+
+  resize(tab, 390, 844)
+  tab
+}
+
+const tools = ["Water", "Slot", "Rock", "Knob", "Entrance", "Chamber"]
+
+test "anywhere and with any tool, a tap does what a click does, and one Undo takes back just that" {
+  set_time_limit(120s)
+  number = each(0..=tools.size)
+  tool = tools.get(number) else "the route"
+  tab = ready_to_use(tool)
+  before = standing(tab)
+  var changes = 0
+  for place in places_to_press(number, if tool is "Knob" | "the route" { 16 } else { 4 }) {
+    var outcomes = List<(Standing, Text)>()
+    for by_finger in [false, true] {
+      slide(tab, by_finger, [place])
+      wait(600ms)
+      outcomes.push((standing(tab), status(tab)))
+      if standing(tab) != before {
+        press(tab, ["Undo"])
+        changes += 1
+      }
+
+      expect standing(tab) == before and tab.is_disabled("Undo")
+    }
+
+    expect outcomes[0] == outcomes[1]
+  }
+
+  expect changes > 0
 }

@@ -2,7 +2,7 @@ import test_tabs { BrowserTab, css, open_tab, wait }
 import ./editing { across_the_blank, paint, start }
 import ./link { bad_links, link_over_the_bend }
 import ./playing {
-  dive_after, draw, finished, ground_at, is_done, listed, not_begun, open_game, open_row,
+  all_stored, dive_after, draw, finished, ground_at, is_done, listed, not_begun, open_game, open_row,
   over_the_bend, par, press, shows_route_at, status, tally, try_a_copy, won_copy_of_first_bend,
 }
 
@@ -86,10 +86,6 @@ test "a link still opens the cave as it was, after that has been repainted" {
   expect par(tab) == "Par 1" and ground_at(tab, 142, 120) == :slot
   open_row(tab, 2)
   expect par(tab) == "Par 0" and is_done(tab)
-}
-
-fn all_stored(tab: BrowserTab) -> List<(Text, Text?)> {
-  tab.stored_keys(:local).map(key => (copy key, tab.stored(:local, key)))
 }
 
 test "a bad link is refused, and changes nothing" {
