@@ -15,12 +15,19 @@ import ./scene
 import ./vector { Vector }
 import ./words
 
+// The knob that a pointer has come down on, until its click. A finger's click goes to whatever is
+// there once it has lifted, which may be a knob that it has just added.
+var pressed_knob: Int? = none
+
 pub view Stage() {
   <div class="stage" class.diving={diving.dive is not none}>
     <canvas
       role="img"
       aria-label="Map of {game.name}"
-      on.pointerdown={if is_press(event) { begin_drag(event.id, place_of(event)) }}
+      on.pointerdown={
+        @pressed_knob = none
+        if is_press(event) { begin_drag(event.id, place_of(event)) }
+      }
       on.mousedown={if double_press.is_second(event) { cancel_drag() }}
       on.pointermove={move_drag(event.id, place_of(event))}
       on.pointerup={lift(event.id)}
@@ -39,7 +46,15 @@ pub view Stage() {
     }
     if diving.dive is some(dive) and dive.phase == :over { <Result ties={dive.laying.ties.size}/> }
     for number, knob in game.rig.cave.knobs key number {
-      <Pin at={knob.at}><KnobButton number={number}/></Pin>
+      <Pin at={knob.at}>
+        <KnobButton
+          number={number}
+          aria-label="Knob {number + 1}"
+          hidden={not game.is_rigging}
+          aria-pressed={game.rig.ties.has(number)}
+          on.press={game.toggle_tie(value)}
+        />
+      </Pin>
     }
     if game.is_editing and game.entry is some(entry) { <EditingMarks own={entry.own}/> }
   </div>
@@ -92,33 +107,31 @@ view EditingMarks(own: OwnCave) {
   if editing.tool == :knob {
     for number, hint in own.layout.knobs key "{hint.x} {hint.y}" {
       <Pin at={own.cave.knobs[number].at}>
-        <button
-          class="plain knob remove"
+        <KnobButton
+          number={number}
+          class="remove"
           aria-label="Remove Knob {number + 1}"
-          on.click={
-            double_press.note_click(event)
-            editing.remove_knob(hint)
-          }
-        ></button>
+          on.press={editing.remove_knob(own.layout.knobs[value])}
+        />
       </Pin>
     }
   }
 }
 
 // The button can lie over the route. So a press that moves by half its width becomes a drag on the
-// map, from where it began, and ties nothing.
-view KnobButton(number: Int) {
+// map, from where it began, and leaves the knob alone. In the editor, that drag does nothing.
+view KnobButton(number: Int, on.press: Int, ...button) {
   var pressed_at: Vector? = none
-  var may_tie = true
 
   fn press(event: PointerEvent) {
-    @may_tie = is_press(event)
-    if @may_tie { @pressed_at = pixel_under(event) }
+    if not is_press(event) { return drop_press() }
+    @pressed_at = pixel_under(event)
+    @pressed_knob = number
   }
 
   fn drop_press() {
     @pressed_at = none
-    @may_tie = false
+    @pressed_knob = none
   }
 
   fn follow(event: PointerEvent) {
@@ -135,18 +148,22 @@ view KnobButton(number: Int) {
     game.lift(event.id)
   }
 
+  fn click(event: PointerEvent) {
+    // A key's click has no count, and doesn't come from a press.
+    knob = if event.click_count == 0 { number } else { @pressed_knob.take() else return }
+    double_press.note_click(event)
+    on.press(knob)
+  }
+
   <button
+    ...
     class="plain knob"
-    aria-label="Knob {number + 1}"
-    hidden={not game.is_rigging}
-    aria-pressed={game.rig.ties.has(number)}
     on.pointerdown={press(event)}
     on.mousedown={if double_press.is_second(event) { drop_press() }}
     on.pointermove={follow(event)}
     on.pointerup={let_go(event)}
     on.pointercancel={let_go(event)}
-    // A key's click has no count, and doesn't come from the drag.
-    on.click={if event.click_count == 0 or @may_tie { game.toggle_tie(number) }}
+    on.click={click(event)}
   ></button>
 }
 
