@@ -1,9 +1,14 @@
 // What one press on the map or a knob does, by mouse or finger.
 import random
 import test_tabs { BrowserTab, css, wait }
-import ./editing { edit_a_won_copy, expect_no_par, expect_par, expect_the_win, use_tool }
+import ./editing {
+  edit_a_won_copy, expect_no_par, expect_par, expect_the_win, put_knob, start, use_tool,
+}
 import ./layout { copy_of }
-import ./playing { all_stored, draw, over_the_bend, par, press, slide, status, tally }
+import ./playing {
+  all_stored, dive_after, draw, open_game, over_the_bend, par, press, slide, stage, status, tally,
+}
+import ./sharing { open_elsewhere, share }
 
 with test_tabs
 
@@ -101,4 +106,69 @@ test "anywhere and with any tool, a tap does what a click does, and one Undo tak
   }
 
   expect changes > 0
+}
+
+// In pixels from the stage's corner.
+fn middle_of(tab: BrowserTab, button: Str) -> (F64, F64) {
+  (box, whole) = (tab.bounding_box(button), tab.bounding_box(stage))
+  (box.x + box.width / 2.0 - whole.x, box.y + box.height / 2.0 - whole.y)
+}
+
+fn press_pixel(tab: BrowserTab, by_finger: Bool, pixel: (F64, F64)) {
+  if by_finger {
+    tab.finger_down(stage, pixel.0, pixel.1)
+    tab.finger_up()
+  } else {
+    tab.point_at(stage, pixel.0, pixel.1)
+    tab.pointer_down()
+    tab.pointer_up()
+  }
+}
+
+fn is_tied(tab: BrowserTab, knob: Int) -> Bool {
+  tab.attribute("Knob {knob}", "aria-pressed") == "true"
+}
+
+test "on a small phone, a tap on a spare knob removes it, and not the tied one a meter away" {
+  set_time_limit(120s)
+  tab = open_game()
+  start(tab, "Copy this cave")
+  put_knob(tab, 152, 29)
+  press(tab, ["Try it"])
+  draw(tab, over_the_bend)
+  dive_after(tab, [6])
+  resize(tab, 390, 664)
+  press(tab, ["Edit"])
+  use_tool(tab, "Knob")
+  neighbor = middle_of(tab, "Remove Knob 6")
+  press_pixel(tab, true, middle_of(tab, "Remove Knob 3"))
+  expect knob_count(tab) == 5 and middle_of(tab, "Remove Knob 5") == neighbor
+  expect_par(tab, 1)
+  expect tally(tab) == "1 tie left, 1 placed"
+}
+
+test "on a small phone, a tap on either of two knobs a meter apart ties that one" {
+  set_time_limit(120s)
+  (width, height) = each((390, 664), (360, 640))
+  maker = edit_a_won_copy()
+  put_knob(maker, 152, 29)
+  tab = open_elsewhere(share(maker))
+  resize(tab, width, height)
+  draw(tab, over_the_bend)
+  press_pixel(tab, true, middle_of(tab, "Knob 3"))
+  expect is_tied(tab, 3) and not is_tied(tab, 6)
+  press_pixel(tab, true, middle_of(tab, "Knob 6"))
+  expect is_tied(tab, 6) and tally(tab) == "0 ties left, 2 placed"
+}
+
+test "a click beside two knobs that are 2 cm apart goes to the nearer" {
+  set_time_limit(120s)
+  tab = edit_a_won_copy()
+  resize(tab, 1280, 800)
+  put_knob(tab, 139, 38)
+  press(tab, ["Try it"])
+  (x, y) = middle_of(tab, "Knob 3")
+  expect 0.0 < middle_of(tab, "Knob 6").0 - x < 2.0
+  press_pixel(tab, false, (x - 10.0, y))
+  expect tally(tab) == "2 ties left, 0 placed"
 }
