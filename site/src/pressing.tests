@@ -4,11 +4,15 @@ import test_tabs { BrowserTab, css, wait }
 import ./editing {
   edit_a_won_copy, expect_no_par, expect_par, expect_the_win, put_knob, start, use_tool,
 }
-import ./layout { copy_of }
+import ./helpers { point }
+import ./layout { Layout, copy_of }
+import ./link { write_link }
+import ./own_cave { OwnCave, dived, rigged }
 import ./playing {
   all_stored, dive_after, draw, open_game, over_the_bend, par, press, slide, stage, status, tally,
 }
 import ./sharing { open_elsewhere, share }
+import ./vector { Vector }
 
 with test_tabs
 
@@ -171,4 +175,58 @@ test "a click beside two knobs that are 2 cm apart goes to the nearer" {
   expect 0.0 < middle_of(tab, "Knob 6").0 - x < 2.0
   press_pixel(tab, false, (x - 10.0, y))
   expect tally(tab) == "2 ties left, 0 placed"
+}
+
+// First Bend, with four more knobs crowded round Knob 3. The first is at that very spot.
+fn link_to_a_crowd() -> Text {
+  crowd = [point(1421, 256), point(1390, 380), point(1460, 260), point(1370, 260)]
+  var own = OwnCave("Crowd", Layout { ..copy_of(0), knobs: copy_of(0).knobs + crowd })
+  expect own.cave.knobs[5].at == own.cave.knobs[2].at
+  own.record(dived(rigged(own, [2])))
+  "/#{write_link(own) else panic("it has been won")}"
+}
+
+fn middles(tab: BrowserTab, rings: Str) -> List<Vector> {
+  whole = tab.bounding_box(stage)
+  tab.bounding_boxes(rings).map(box => Vector {
+    x: box.x + box.width / 2.0 - whole.x,
+    y: box.y + box.height / 2.0 - whole.y,
+  })
+}
+
+test "among crowded knobs, any press ties or removes the nearest, or the first of two as near" {
+  set_time_limit(120s)
+  (width, height) = each((360, 640), (1280, 800))
+  (tab, is_editing) = (open_elsewhere(link_to_a_crowd()), each(false, true))
+  if is_editing {
+    start(tab, "Copy this cave")
+    use_tool(tab, "Knob")
+  } else {
+    draw(tab, over_the_bend)
+  }
+
+  resize(tab, width, height)
+  rings = if is_editing { css(".remove") } else { css(".knob") }
+  before = middles(tab, rings)
+  var rng = random.new(width), chosen = Set<Int>()
+  for turn in 0..16 {
+    at = before[5 + turn / 4] + Vector.heading(rng.float() * 6.3) * (rng.float() * 14.0)
+    var nearest = 0
+    for number, middle in before {
+      if (middle - at).length() < (before[nearest] - at).length() { nearest = number }
+    }
+
+    press_pixel(tab, turn % 2 == 0, (at.x, at.y))
+    if is_editing {
+      expect middles(tab, rings) == before[..nearest].list() + before[nearest + 1..]
+    } else {
+      expect is_tied(tab, nearest + 1) and tally(tab) == "1 tie left, 1 placed"
+    }
+
+    chosen.add(nearest)
+    press(tab, ["Undo"])
+    expect middles(tab, rings) == before and tally(tab) == "2 ties left, 0 placed"
+  }
+
+  expect chosen.size == 4
 }
