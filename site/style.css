@@ -120,7 +120,7 @@ html, body, .game { background: var(--night); color: var(--chalk) }
   transition: box-shadow 0.15s;
 }
 
-.knob:hover, .knob[aria-pressed="true"] { box-shadow: inset 0 0 0 2px var(--line) }
+.stage:has(.knob:hover) .nearest, .knob[aria-pressed="true"] { box-shadow: inset 0 0 0 2px var(--line) }
 
 .result {
   position: absolute;
@@ -192,7 +192,7 @@ html, body, .game { background: var(--night); color: var(--chalk) }
 .swatch { flex: none; width: 1.1rem; height: 1.1rem; border-radius: 0.25rem; background: var(--swatch) }
 
 .knob.remove { box-shadow: inset 0 0 0 1px var(--chalk) }
-.knob.remove:hover { box-shadow: inset 0 0 0 2px var(--alarm) }
+.stage:has(.knob:hover) .remove.nearest { box-shadow: inset 0 0 0 2px var(--alarm) }
 
 .fault {
   width: max(2.8rem, 5cqmax);

@@ -1,6 +1,6 @@
 // A cave, seen from above. It has three kinds of ground: rock, which stops everything; slots, whose
 // roof is too low for a diver but not for a line; and open water.
-import ./geometry { Point, Segment, keep_distance }
+import ./geometry { Point, Segment, distance_squared, keep_distance }
 import ./rock { Outline, Rock, edges_of_all, fence_in }
 
 // The diver is a disc, and her reach is measured from its middle. Both are in centimeters.
@@ -43,6 +43,19 @@ pub fn Cave.fits(self, from: Point, to: Point) -> Bool {
   claim result == every barrier in @barriers { keep_distance(Segment { from, to }, barrier, 45) }
 
   fits_among(@barriers, from, to)
+}
+
+// The number of the knob that's nearest to a place, and the lower if two are as near.
+pub fn Cave.nearest_knob(self, to: Point) -> Int? {
+  claim (result is none) == @knobs.is_empty()
+  claim if result is some(number) {
+    0 <= number < @knobs.size and every other, knob in @knobs {
+      (distance_squared(@knobs[number].at, to), number) <= (distance_squared(knob.at, to), other)
+    }
+  }
+
+  gaps = @knobs.map(knob => distance_squared(knob.at, to))
+  gaps.find(try gaps.min())
 }
 
 pub fn fits_among(barriers: [Segment], from: Point, to: Point) -> Bool {

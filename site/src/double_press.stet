@@ -14,8 +14,12 @@ var latest: Click? = none
 
 // Whatever lies over the map reports its clicks here.
 pub fn note_click(event: PointerEvent) {
-  hit = browser.event_of(event.handle)?.target_element?.closest("button, dialog")
-  @latest = hit.map(control => Click { control, at: pixel_under(event), time: event.time_stamp })
+  note_click_for(browser.event_of(event.handle)?.target_element?.closest("button, dialog"), event)
+}
+
+// A click can be for another control than the one that it hit.
+pub fn note_click_for(meant: Element?, event: PointerEvent) {
+  @latest = meant.map(control => Click { control, at: pixel_under(event), time: event.time_stamp })
 }
 
 // This goes by when the events happened, since opening a cave can hold up their handlers. A mouse

@@ -9,7 +9,8 @@ import ./layout { Layout, copy_of }
 import ./link { write_link }
 import ./own_cave { OwnCave, dived, rigged }
 import ./playing {
-  all_stored, dive_after, draw, open_game, over_the_bend, par, press, slide, stage, status, tally,
+  all_stored, dive_after, draw, finished, open_game, over_the_bend, par, press, slide, stage,
+  status, tally,
 }
 import ./sharing { open_elsewhere, share }
 import ./vector { Vector }
@@ -221,6 +222,8 @@ test "among crowded knobs, any press ties or removes the nearest, or the first o
       expect middles(tab, rings) == before[..nearest].list() + before[nearest + 1..]
     } else {
       expect is_tied(tab, nearest + 1) and tally(tab) == "1 tie left, 1 placed"
+      expect tab.is_focused("Knob {nearest + 1}")
+      expect tab.name_of(css(".nearest")) == "Knob {nearest + 1}"
     }
 
     chosen.add(nearest)
@@ -229,4 +232,28 @@ test "among crowded knobs, any press ties or removes the nearest, or the first o
   }
 
   expect chosen.size == 4
+}
+
+test "the keyboard reaches a knob that no press can, and a drag from the crowd draws" {
+  set_time_limit(120s)
+  tab = open_elsewhere(link_to_a_crowd())
+  draw(tab, over_the_bend[..3] + [(142, 20)])
+  slide(tab, each(false, true), [(141, 30), (160, 50)] + over_the_bend[4..])
+  expect status(tab) == finished and tally(tab) == "2 ties left, 0 placed"
+  tab.press_in("Knob 5", "tab")
+  tab.press("enter")
+  expect is_tied(tab, 6) and not is_tied(tab, 3)
+}
+
+test "a double press on a knob that lies under another removes just that one" {
+  set_time_limit(120s)
+  (tab, by_finger) = (open_elsewhere(link_to_a_crowd()), each(false, true))
+  start(tab, "Copy this cave")
+  use_tool(tab, "Knob")
+  pixel = middle_of(tab, "Remove Knob 3")
+  for _ in 0..2 { press_pixel(tab, by_finger, pixel) }
+  expect knob_count(tab) == 8
+  wait(600ms)
+  press_pixel(tab, by_finger, pixel)
+  expect knob_count(tab) == 7
 }

@@ -15,12 +15,21 @@ import ./scene
 import ./vector { Vector }
 import ./words
 
-// The knob that a pointer has come down on, until its click. A finger's click goes to whatever is
+// The knob that a press on a ring is for, until its click. A finger's click goes to whatever is
 // there once it has lifted, which may be a knob that it has just added.
 var pressed_knob: Int? = none
 
+// Rings can overlap, so the one that lights up is the one that a press would get.
+var pointer_at = Point { x: 0, y: 0 }
+live nearest_knob = game.rig.cave.nearest_knob(@pointer_at)
+
 pub view Stage() {
-  <div class="stage" class.diving={diving.dive is not none}>
+  <div
+    class="stage"
+    class.diving={diving.dive is not none}
+    on.pointerover={@pointer_at = place_of(event)}
+    on.pointermove={@pointer_at = place_of(event)}
+  >
     <canvas
       role="img"
       aria-label="Map of {game.name}"
@@ -126,7 +135,7 @@ view KnobButton(number: Int, on.press: Int, ...button) {
   fn press(event: PointerEvent) {
     if not is_press(event) { return drop_press() }
     @pressed_at = pixel_under(event)
-    @pressed_knob = number
+    @pressed_knob = game.rig.cave.nearest_knob(place_of(event))
   }
 
   fn drop_press() {
@@ -151,13 +160,18 @@ view KnobButton(number: Int, on.press: Int, ...button) {
   fn click(event: PointerEvent) {
     // A key's click has no count, and doesn't come from a press.
     knob = if event.click_count == 0 { number } else { @pressed_knob.take() else return }
-    double_press.note_click(event)
+
+    // The ring that was hit may lie on top of that knob's own.
+    ring = document.query_selector_all(".knob:not([hidden])")[knob]
+    ring.focus()
+    double_press.note_click_for(ring, event)
     on.press(knob)
   }
 
   <button
     ...
     class="plain knob"
+    class.nearest={@nearest_knob == number}
     on.pointerdown={press(event)}
     on.mousedown={if double_press.is_second(event) { drop_press() }}
     on.pointermove={follow(event)}
