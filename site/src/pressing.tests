@@ -9,8 +9,8 @@ import ./layout { Layout, copy_of }
 import ./link { write_link }
 import ./own_cave { OwnCave, dived, rigged }
 import ./playing {
-  all_stored, dive_after, draw, finished, open_game, over_the_bend, par, press, slide, stage,
-  status, tally,
+  all_stored, dive_after, draw, finished, ground_at, open_game, over_the_bend, par, press,
+  shows_route_at, slide, stage, status, tally,
 }
 import ./sharing { open_elsewhere, share }
 import ./vector { Vector }
@@ -256,4 +256,25 @@ test "a double press on a knob that lies under another removes just that one" {
   wait(600ms)
   press_pixel(tab, by_finger, pixel)
   expect knob_count(tab) == 7
+}
+
+test "a name that's typed before a finger paints is taken first" {
+  set_time_limit(120s)
+  tab = ready_to_use("Rock")
+  tab.click("1 m")
+  tab.type("Name", "Dark Bend")
+  tap(tab, 166, 59)
+  expect_no_par(tab)
+  press(tab, ["Undo"])
+  expect tab.value("Name") == "Dark Bend"
+  expect_the_win(tab)
+  expect shows_route_at(tab, 166, 59) and ground_at(tab, 166, 59) == :water
+  press(tab, ["Undo"])
+  expect tab.value("Name") == "First Bend" and tab.is_disabled("Undo")
+
+  tab.type("Name", "Dark Bend")
+  slide(tab, true, [(166, 40), (166, 70)])
+  tab.reload()
+  wait(200ms)
+  expect tab.value("Name") == "Dark Bend" and ground_at(tab, 166, 59) == :rock
 }
