@@ -278,3 +278,39 @@ test "a name that's typed before a finger paints is taken first" {
   wait(200ms)
   expect tab.value("Name") == "Dark Bend" and ground_at(tab, 166, 59) == :rock
 }
+
+// Undoes every step, and gives how things stood at each.
+fn unwound(tab: BrowserTab) -> List<Standing> {
+  wait(600ms)
+  var history: List<Standing> = [standing(tab)]
+  while tab.is_enabled("Undo") {
+    press(tab, ["Undo"])
+    history.push(standing(tab))
+  }
+
+  history
+}
+
+// A press and a drag on the map, and the same from Knob 3's ring.
+const gestures: List<List<(Int, Int)>> = [
+  [(100, 60)],
+  [(166, 40), (166, 70)],
+  [(142, 27)],
+  [(142, 27), (142, 80)],
+]
+
+test "whatever is then done on the map, a typed name comes out just as if Enter had been pressed" {
+  set_time_limit(120s)
+  tab = ready_to_use(tools[each(0..tools.size)])
+  for path in gestures {
+    for by_finger in [false, true] {
+      tab.type("Name", "Dark Bend")
+      tab.press_in("Name", "enter")
+      slide(tab, by_finger, path)
+      after_enter = unwound(tab)
+      tab.type("Name", "Dark Bend")
+      slide(tab, by_finger, path)
+      expect unwound(tab) == after_enter and tab.value("Name") == "First Bend"
+    }
+  }
+}
