@@ -12,6 +12,7 @@ import ./label { label_for_chamber }
 import ./own_cave { OwnCave }
 import ./result { Result }
 import ./scene
+import ./toolbar { take_typed_name }
 import ./vector { Vector }
 import ./words
 
@@ -34,6 +35,7 @@ pub view Stage() {
       role="img"
       aria-label="Map of {game.name}"
       on.pointerdown={
+        take_typed_name()
         @pressed_knob = none
         if is_press(event) { begin_drag(event.id, place_of(event)) }
       }
@@ -133,6 +135,7 @@ view KnobButton(number: Int, on.press: Int, ...button) {
   var pressed_at: Vector? = none
 
   fn press(event: PointerEvent) {
+    take_typed_name()
     if not is_press(event) { return drop_press() }
     @pressed_at = pixel_under(event)
     @pressed_knob = game.rig.cave.nearest_knob(place_of(event))

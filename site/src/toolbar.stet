@@ -1,4 +1,5 @@
 // The controls for the player's own cave.
+import browser
 import icons { Icon }
 import ./carve { Ground, Width }
 import ./double_press
@@ -36,6 +37,12 @@ pub view NameField(entry: Entry) {
     value={entry.own.name[..]}
     on.change={editing.rename(value)}
   />
+}
+
+// The field gives up what's typed when it loses the focus. A mouse takes that as it comes down, but
+// a finger only once a tap is over, and not at all for a drag.
+pub fn take_typed_name() {
+  if document.query_selector(".rename") is some(field) { field.blur() }
 }
 
 pub view Toolbar(entry: Entry) {
