@@ -4,6 +4,8 @@ import ./editing {
   edit_a_won_copy, expect_no_par, expect_par, expect_the_win, lose_the_par, paint, put_knob, start,
   use_tool,
 }
+import ./geometry { Point }
+import ./levels { levels }
 import ./playing {
   dive_after, draw, finished, ground_at, listed, not_begun, open_game, open_row, over_the_bend, par,
   press, shows_route_at, status, tally, try_a_copy,
@@ -230,4 +232,51 @@ test "the same touch-up in a tab that's out of date doesn't replace a better win
   dive_after(tab, [3])
   paint(stale, "Water", 3, [(32, 122), (252, 118)])
   expect listed(tab) == ["First Bend Made by you · Par 0 Done"]
+}
+
+test "water far from where the route brushes a wall keeps the par and the plan" {
+  set_time_limit(120s)
+  tab = open_game()
+  press(tab, ["The Colonnade"])
+  try_a_copy(tab)
+  route = [
+    (35, 114), (63, 43), (66, 40), (79, 9), (135, 31), (125, 60), (156, 114), (202, 147), (241, 98),
+  ]
+  sketch = levels[2].sketch
+  draw(tab, [decimeters(sketch.entrance())].list() + route + [decimeters(sketch.chamber())])
+  dive_after(tab, [5])
+  expect_par(tab, 1)
+  press(tab, ["Edit"])
+  paint(tab, "Water", 2, [(270, 20)])
+  for is_reloaded in [false, true] {
+    if is_reloaded { tab.reload() }
+    expect_par(tab, 1)
+    expect tally(tab) == "0 ties left, 1 placed" and shows_route_at(tab, 156, 114)
+    expect ground_at(tab, 270, 20) == :water
+  }
+
+  expect par(open_elsewhere(share(tab))) == "Par 1"
+  press(tab, ["Try it"])
+  dive_after(tab, [])
+  expect tab.is_visible("You used 1 tie, which is par.")
+}
+
+fn decimeters(at: Point) -> (Int, Int) { (at.x / 10, at.y / 10) }
+
+test "a side passage beside the route keeps the par and the plan, and rock across it doesn't" {
+  set_time_limit(120s)
+  tab = open_game()
+  try_a_copy(tab)
+  draw(tab, [(32, 122), (96, 76), (142, 42), (190, 76), (252, 118)])
+  dive_after(tab, [3])
+  press(tab, ["Edit"])
+  paint(tab, "Water", 2, [(240, 100), (240, 40)])
+  expect_the_win(tab)
+  expect par(open_elsewhere(share(tab))) == "Par 1"
+  paint(tab, "Rock", 1, [(166, 59)])
+  expect_no_par(tab)
+  expect tally(tab) == "2 ties left, 0 placed" and not shows_route_at(tab, 119, 59)
+  press(tab, ["Undo"])
+  expect_the_win(tab)
+  expect ground_at(tab, 240, 50) == :water
 }
