@@ -1,6 +1,8 @@
+import random
+import ./geometry { is_within }
 import ./helpers { point }
 import ./layout { blank, copy_of, paint, painted }
-import ./levels { routes }
+import ./levels { levels, routes }
 import ./steer { steer }
 
 pub fn first_bend() -> OwnCave { OwnCave("First Bend", copy_of(0)) }
@@ -153,4 +155,65 @@ test "a par goes if its dive would snag, though its plan still keeps every rule"
 
 test "paint that leaves the map as it was isn't an edit" {
   expect won_with([2]).edited(painted(copy_of(0), [paint(:rock, 1, [(2600, 200)])])) is none
+}
+
+// Follows a level's route with a hand that strays into the walls, so that it slides along them. It
+// may get stuck before the chamber. Any knobs that it passes are tied, while there are ties.
+pub fn scraping(own: OwnCave, level: Int, seed: Int) -> Rig {
+  var rng = random.new(seed), rig = own.empty_rig()
+  for (x, y) in routes[level] {
+    _ = steer(edit rig, point(x * 10 + rng.below(601) - 300, y * 10 + rng.below(601) - 300))
+    _ = steer(edit rig, point(x * 10, y * 10))
+  }
+
+  _ = steer(edit rig, own.cave.chamber)
+  for _ in own.cave.knobs {
+    rig.tie(rng.below(own.cave.knobs.size)) catch _ {}
+  }
+
+  rig
+}
+
+pub fn watered(layout: Layout, seed: Int) -> Layout {
+  var rng = random.new(seed)
+  (x, y) = (rng.below(2880), rng.below(1620))
+  path = List.filled_by(1 + rng.below(2), _ => (x + rng.below(400), y + rng.below(800) - 400))
+  painted(layout, [paint(:water, 1 + rng.below(3), path)])
+}
+
+// Water may move a knob out of reach, so this gives up those ties.
+fn within_reach(rig: Rig, after: Cave) -> Rig {
+  var kept = rig
+  for knob in rig.ties {
+    perch = after.knobs[knob].perch
+    if not rig.route.any(it => is_within(it, perch, 260) and after.fits(it, perch)) {
+      kept.untie(knob)
+    }
+  }
+
+  kept
+}
+
+test "water, near or far, leaves a plan its ties, and shifts its route only to stay clear" {
+  set_time_limit(120s)
+  level = each(0..levels.size)
+  var own = OwnCave("Wet", copy_of(level)), shifted = 0
+  for seed in 100 * level..100 * level + 30 {
+    after = OwnCave("Wet", watered(own.layout, seed))
+    if after.fault is not none { continue }
+    for hand in 0..10 {
+      rig = within_reach(scraping(own, level, 10 * seed + hand), after.cave)
+      carried = after.carry_over(own, rig)
+      expect carried.route.size == rig.route.size and carried.ties == rig.ties
+      expect carried.is_complete() == rig.is_complete()
+      for i, at in carried.route { expect is_within(at, rig.route[i], 10) }
+      is_clear = every i in 1..rig.route.size { after.cave.fits(rig.route[i - 1], rig.route[i]) }
+      expect (carried.route == rig.route) == is_clear
+      if not is_clear { shifted += 1 }
+    }
+
+    if seed % 4 == 0 { own = after }
+  }
+
+  expect shifted > 0
 }
