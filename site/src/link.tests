@@ -2,7 +2,7 @@ import ./carve { Ground, Paint, Sketch }
 import ./helpers { point }
 import ./layout { blank, copy_of, daubed, paint, painted }
 import ./levels { levels }
-import ./own_cave { dived, first_bend, plan_over_the_bend, rigged }
+import ./own_cave { dived, first_bend, plan_over_the_bend, rigged, scraping }
 import ./steer { strokes_between }
 
 // What a link holds, with none of its limits.
@@ -119,6 +119,25 @@ test "after any run of random paint, a par that's kept has a link that opens wit
   }
 
   expect kept >= 5 and lost >= 5
+}
+
+test "a dive that any paint has shifted is the one in the link, which opens with its par" {
+  set_time_limit(120s)
+  var shifted = 0
+  for seed in 0..150 {
+    var own = first_bend(), rig = scraping(own, 0, seed)
+    for knob in copy rig.ties { rig.untie(knob) }
+    rig.tie(2) catch _ { continue }
+    if not rig.is_complete() { continue }
+    own.record(dived(rig))
+    after = own.edited(daubed(own.layout, seed, 1)) else continue
+    route = (after.best else continue).laying.rig.route
+    opened = read_link(write_link(after) else panic("it has a par")) else panic("it was refused")
+    expect opened.par() == 1 and opened.sent?.laying.rig.route == route
+    if route != rig.route { shifted += 1 }
+  }
+
+  expect shifted >= 3
 }
 
 test "each of the eight keeps its par without its spare knobs and ties" {

@@ -2,6 +2,7 @@
 import json { Json }
 import ./cave { Cave }
 import ./dive { Dive }
+import ./easing { eased, is_near }
 import ./fitness { Fault, fault_in, is_fit }
 import ./geometry { Point }
 import ./layout { Layout, Name }
@@ -98,16 +99,14 @@ pub fn OwnCave.edited(self, take layout: Layout) -> OwnCave? {
   // No edit gives a par to a cave that had none, or changes a par to another number.
   claim if result is some(after) { after.par() is none or after.par() == @par() }
 
-  // Only a touch-up keeps the par, and the dive that it keeps has the same route and knobs.
+  // A par is kept only by a dive with the same ends and knobs, and all but the same route.
   claim if result is some(after) and after.best is some(kept) {
-    @best is some(best)
-      and is_touch_up(self, after, best.laying.rig)
-      and is_same_plan(self, best.laying.rig, after, kept.laying.rig)
+    @best is some(best) and is_same_plan(self, best.laying.rig, after, kept.laying.rig)
   }
 
-  // A touch-up loses it only if that dive has been tried there, and hasn't got out.
+  // An edit that leaves the dive clear loses the par only if it's been tried, and hasn't got out.
   claim if result is some(after) and @best is some(best) and after.best is none {
-    if is_touch_up(self, after, best.laying.rig) {
+    if is_left_clear(self, after, best.laying.rig) {
       any win_with(tried) returned none {
         identical(tried.cave, after.cave)
           and tried.is_complete()
@@ -127,14 +126,14 @@ pub fn OwnCave.edited(self, take layout: Layout) -> OwnCave? {
   // A route that's still clear isn't enough, since paint can take away what held its line.
   rig = after.carry_over(self, best.laying.rig)
   prove identical(rig.cave, after.cave)
-  prove rig.is_complete() == is_touch_up(self, after, best.laying.rig)
+  prove if is_left_clear(self, after, best.laying.rig) { rig.is_complete() }
   prove if rig.is_complete() { is_same_plan(self, best.laying.rig, after, rig) }
   again = win_with(rig) else return after
   OwnCave { ..after, best: Frozen.of(again) }
 }
 
 // The ends haven't moved, the cave is fit, and the rig still has its ties, its route and its knobs.
-spec fn is_touch_up(before: OwnCave, after: OwnCave, rig: Rig) -> Bool {
+spec fn is_left_clear(before: OwnCave, after: OwnCave, rig: Rig) -> Bool {
   opaque
 
   cave = after.cave
@@ -149,10 +148,13 @@ spec fn is_touch_up(before: OwnCave, after: OwnCave, rig: Rig) -> Bool {
     }
 }
 
+// The ends and the tied knobs are the same, and the route has shifted only if it had to.
 spec fn is_same_plan(before: OwnCave, rig: Rig, after: OwnCave, carried: Rig) -> Bool {
   opaque
 
-  carried.route == rig.route
+  (after.cave.entrance, after.cave.chamber) == (before.cave.entrance, before.cave.chamber)
+    and is_near(carried.route, rig.route)
+    and (carried.route == rig.route or not is_left_clear(before, after, rig))
     and carried.ties.size == rig.ties.size
     and every i, knob in carried.ties {
       after.layout.knobs.get(knob) is some(hint) and before.layout.knobs.get(rig.ties[i]) == hint
@@ -243,12 +245,17 @@ pub fn OwnCave.rig(self, plan: OwnPlan) -> Rig {
 // Brings a plan over from the cave that this one was before an edit.
 pub fn OwnCave.carry_over(self, before: OwnCave, rig: Rig) -> Rig {
   claim (result.route == [@cave.entrance] and result.ties.is_empty())
-    or (result.route == rig.route and result.ties.size == rig.ties.size)
+    or (is_near(result.route, rig.route) and result.ties.size == rig.ties.size)
   claim every i, knob in result.ties { @layout.knobs[knob] == before.layout.knobs[rig.ties[i]] }
 
-  // A finished plan is still a finished one just when the edit is a touch-up.
+  // Only a change to the walls can shift a route.
+  claim if @cave.barriers == before.cave.barriers {
+    result.route == rig.route or result.route == [@cave.entrance]
+  }
+
+  // A finished plan that's left clear is still a finished one.
   claim if rig.is_complete() and identical(rig.cave, before.cave) and @fault is none {
-    result.is_complete() == is_touch_up(before, self, rig)
+    (result.is_complete() or not is_left_clear(before, self, rig))
       and if result.is_complete() { is_same_plan(before, rig, self, result) }
   }
 
@@ -270,13 +277,30 @@ pub fn OwnCave.carry_over(self, before: OwnCave, rig: Rig) -> Rig {
     every j in 0..i { plan.knobs[i] != plan.knobs[j] }
   }
 
-  prove if is_touch_up(before, self, rig) { plan.knobs.all(knob => @layout.knobs.has(knob)) }
-  prove if is_touch_up(before, self, rig) {
+  prove if is_left_clear(before, self, rig) { plan.knobs.all(knob => @layout.knobs.has(knob)) }
+  prove if is_left_clear(before, self, rig) {
     every n in numbers { numbers.count(tie => tie == n) == 1 }
   }
 
-  carried = @rig(plan)
-  prove if @fault is none and carried.is_complete() { is_same_plan(before, rig, self, carried) }
+  var carried = @rig(plan)
+  prove if is_left_clear(before, self, rig)
+      and rig.is_complete()
+      and identical(rig.cave, before.cave) {
+    carried.route == rig.route
+  }
+
+  if carried.route != rig.route and @cave.barriers != before.cave.barriers {
+    knobs = plan.knobs.filter_map(knob => @layout.knobs.find(knob))
+    if eased(rig.route, knobs, @cave) is some(route) { carried = @rig(OwnPlan { ..plan, route }) }
+  }
+
+  prove if rig.is_complete()
+      and identical(rig.cave, before.cave)
+      and @fault is none
+      and carried.is_complete() {
+    is_same_plan(before, rig, self, carried)
+  }
+
   carried
 }
 

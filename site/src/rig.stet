@@ -3,7 +3,7 @@ import ./cave { Cave }
 import ./geometry { Point, distance_squared, is_within }
 
 // How far the diver will leave her route to make a tie, in centimeters.
-const longest_detour = 260
+pub const longest_detour = 260
 
 // The diver's air lasts for this many strokes on the way in, which is several times any cave's
 // length.
@@ -11,7 +11,7 @@ pub const most_strokes = 1200
 
 // Air is counted in strokes, so none may be longer than this. They're drawn 24 cm long, and
 // rounding their ends adds less than 2 cm.
-const longest_stroke = 26
+pub const longest_stroke = 26
 
 pub type TieRefusal = none_left | too_far
 
