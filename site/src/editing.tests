@@ -220,16 +220,21 @@ test "a 17th knob is refused, and a double click on a knob removes just that one
   expect tab.count(css(".remove")) == 14
 }
 
-test "paint stops at its limit, and the page says so" {
-  set_time_limit(120s)
-  tab = open_game()
-  start(tab, "Blank cave")
-  expect status(tab) == "Drag to paint water. There's paint left for 3,000 of 3,000 dabs."
+// Leaves a new cave with paint for two dabs.
+pub fn fill_with_paint(tab: BrowserTab) {
   [key] = tab.stored_keys(:local) else panic("only the cave is stored")
   path = json.encode(List.filled(2998, point(100, 100)))
   paints = `"paints":[{"ground":"rock","width":1,"path":` + path + "}]"
   tab.store(:local, key, tab.stored(:local, key)?.replace(`"paints":[]`, paints))
   tab.reload()
+}
+
+test "paint stops at its limit, and the page says so" {
+  set_time_limit(120s)
+  tab = open_game()
+  start(tab, "Blank cave")
+  expect status(tab) == "Drag to paint water. There's paint left for 3,000 of 3,000 dabs."
+  fill_with_paint(tab)
   paint(tab, "Water", 2, [(40, 20), (80, 20), (120, 20)])
   expect ground_at(tab, 80, 20) == :water and ground_at(tab, 110, 20) == :rock
   expect status(tab).starts_with("A cave holds 3,000 dabs of paint, and this one is full.")
