@@ -146,9 +146,10 @@ html, body, .game { background: var(--night); color: var(--chalk) }
 
 @keyframes rise { from { opacity: 0; translate: 0 1rem } }
 
-/* The bar under the map keeps its height whatever it says, so that the map never jumps. */
+/* The bar under the map has room for the longest status, so that the map never jumps. In a font that
+   needs more, it grows. */
 
-.game > footer { display: flex; align-items: center; gap: 0.3rem 1.5rem; height: 3.2rem }
+.game > footer { display: flex; align-items: center; gap: 0.3rem 1.5rem; min-height: 3.2rem }
 .game > footer > [role="status"] { flex: 1; margin: 0; font-size: 1rem; line-height: 1.3 }
 .buttons { display: flex; gap: 0.4rem }
 
@@ -224,21 +225,25 @@ html, body, .game { background: var(--night); color: var(--chalk) }
 
 /* Small screens */
 
-@media (width < 62rem) {
+@media (width < 62rem) or (height < 30rem) {
   .game > header { flex-wrap: wrap }
   .game hgroup { flex: 1 }
   .notices ~ p.advice { display: none }
   .advice { order: 1; flex-basis: 100%; padding: 0; border: 0; font-size: 0.95rem }
 }
 
-@media (width < 34rem) or ((width < 40rem) and (height >= 30rem)) {
+/* There's no room for the status between the ties and the buttons, so it has a row of its own. */
+@media (width < 34rem) or ((width < 62rem) and (height >= 30rem)) {
+  .game > footer { flex-wrap: wrap; justify-content: space-between; gap: 0.2rem 0 }
+  .game > footer > [role="status"] { order: -1; flex-basis: 100%; min-height: 2.6em; font-size: 0.9rem }
+}
+
+@media (width < 34rem) or ((width < 44rem) and (height >= 30rem)) {
   .game { gap: 0.4rem; padding: 0.5rem 0.7rem }
   .game > header { gap: 0.4rem }
   .game hgroup h2 { font-size: 1.35rem }
   .caves { order: 1; flex-basis: 100%; justify-content: space-between; gap: 0 }
   .advice { height: 2.5em }
-  .game > footer { flex-wrap: wrap; justify-content: space-between; gap: 0.2rem 0; height: auto }
-  .game > footer > [role="status"] { order: -1; flex-basis: 100%; height: 2.6em; font-size: 0.9rem }
   .buttons .main { min-width: 6.5rem }
   .rename { font-size: 1.35rem }
   .toolbar { justify-content: space-between; column-gap: 0 }
@@ -257,7 +262,7 @@ html, body, .game { background: var(--night); color: var(--chalk) }
   .caves { order: 1; gap: 0.2rem }
   .caves button { width: 1.5rem; height: 1.5rem }
   .advice { font-size: 0.85rem }
-  .game > footer { flex-direction: column; align-items: stretch; height: auto }
+  .game > footer { flex-direction: column; align-items: stretch }
   .game > footer > [role="status"] { font-size: 0.85rem }
   .buttons .main { flex: 1; min-width: 0 }
   .rename { font-size: 1rem }

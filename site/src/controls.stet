@@ -22,7 +22,9 @@ live is_unfit = game.entry?.own.fault is not none
 pub view Controls() {
   <footer>
     <Ties/>
-    <p role="status" class.warning={game.notice is not none or @is_unfit}><span>{@message}</span></p>
+    <p role="status" class.warning={game.notice is not none or @is_unfit}>
+      <span>{@message}</span>
+    </p>
     <div class="buttons">
       <button
         class="ghost"

@@ -33,7 +33,8 @@ pub const over_the_bend = [
 // These are on both sides of each size at which the layout changes.
 pub const screens = [
   (320, 568), (360, 640), (544, 320), (568, 320), (639, 360), (640, 360), (639, 479), (639, 480),
-  (740, 300), (740, 479), (740, 480), (768, 1024), (991, 600), (992, 600),
+  (703, 480), (704, 480), (992, 479), (740, 300), (740, 479), (740, 480), (768, 1024), (991, 600),
+  (992, 600),
 ]
 
 // Few frames keep the tests quick.

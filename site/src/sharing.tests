@@ -2,8 +2,9 @@ import test_tabs { BrowserTab, css, open_tab, wait }
 import ./editing { across_the_blank, paint, start }
 import ./link { bad_links, link_over_the_bend }
 import ./playing {
-  all_stored, dive_after, draw, finished, ground_at, is_done, listed, not_begun, open_game, open_row,
-  over_the_bend, par, press, shows_route_at, status, tally, try_a_copy, won_copy_of_first_bend,
+  all_stored, dive_after, draw, finished, ground_at, is_done, listed, not_begun, open_game,
+  open_row, over_the_bend, par, press, shows_route_at, status, tally, try_a_copy,
+  won_copy_of_first_bend,
 }
 
 with test_tabs

@@ -1,8 +1,8 @@
 // That the status and the title can be read, whatever the window's size.
-import test_tabs { BrowserTab, css }
+import test_tabs { BoundingBox, BrowserTab, css }
 import ./editing { fill_with_paint, paint, start }
 import ./levels { levels, routes }
-import ./playing { draw, finished, map, open_game, press, status }
+import ./playing { draw, finished, map, open_game, press, screens, status }
 
 with test_tabs
 
@@ -86,4 +86,19 @@ test "at every width the longest status shows whole, with nothing over it, and s
   }
 
   expect faults == ""
+}
+
+test "the map stays where it is when the status grows" {
+  set_time_limit(120s)
+  tab = open_game()
+  var places = List<BoundingBox>()
+  for is_finished in [false, true] {
+    if is_finished { finish_a_route(tab, 0) }
+    for (width, height) in screens {
+      tab.resize(width, height)
+      places.push(tab.bounding_box(map))
+    }
+  }
+
+  expect places[..screens.size] == places[screens.size..]
 }
