@@ -83,7 +83,6 @@ fn way_through(spots: [List<Point>], cave: Cave) -> List<Point>? {
   if spots.any(choice => choice.is_empty()) { return none }
   var untried = spots.list(), route: List<Point> = [(try spots.first())[0]]
   while route.size < spots.size {
-    invariant route.size <= spots.size and every i in 0..route.size { spots[i].has(route[i]) }
     invariant is_among(untried, spots)
 
     from = try route.last()

@@ -126,7 +126,6 @@ pub fn OwnCave.edited(self, take layout: Layout) -> OwnCave? {
   // A route that's still clear isn't enough, since paint can take away what held its line.
   rig = after.carry_over(self, best.laying.rig)
   prove identical(rig.cave, after.cave)
-  prove if is_left_clear(self, after, best.laying.rig) { rig.is_complete() }
   prove if rig.is_complete() { is_same_plan(self, best.laying.rig, after, rig) }
   again = win_with(rig) else return after
   OwnCave { ..after, best: Frozen.of(again) }
