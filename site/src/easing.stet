@@ -81,12 +81,13 @@ fn way_through(spots: [List<Point>], cave: Cave) -> List<Point>? {
   }
 
   if spots.any(choice => choice.is_empty()) { return none }
+  nearby = spots.map(choice => barriers_near(choice[0], 2 * longest_shift + longest_stroke, cave))
   var untried = spots.list(), route: List<Point> = [(try spots.first())[0]]
   while route.size < spots.size {
     invariant is_among(untried, spots)
 
     from = try route.last()
-    barriers = barriers_near(from, longest_stroke, cave)
+    barriers = nearby[route.size - 1]
     edit choice = untried[route.size]
     next = choice.find_where(
       to => to != from and is_within(from, to, longest_stroke) and fits_among(barriers, from, to)

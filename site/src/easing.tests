@@ -48,8 +48,12 @@ test "the longest route is searched to its very start, when a squeeze stops it a
   }
 
   route += straight[1..]
+  pillars = List.filled_by(
+    400,
+    i => block(10 + i % 40 * 49, 10 + i / 40 * 30, 30 + i % 40 * 49, 30 + i / 40 * 30),
+  )
   for width in [89, 90] {
-    cave = hall_with([block(1600, 0, 1601, 461), block(1600, 461 + width, 1601, 1000)], [])
+    cave = hall_with([block(1600, 0, 1601, 461), block(1600, 461 + width, 1601, 1000)], pillars)
     expect can_be_eased(route, [], cave) == (width == 90)
   }
 }
