@@ -1,5 +1,8 @@
 # Reviews
 
+Bugs 1 to 4 and 6 have since been fixed. Bug 5 and questions 2 to 11 stay as they are, by the owner's
+choice, and README.md gives them as limits.
+
 ## 2027-01-09, of 53b8e6d
 
 Two bugs, both in the editor. Places are meters east and south of the map's northwest corner.
