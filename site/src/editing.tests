@@ -129,6 +129,23 @@ test "paint that changes nothing isn't a step, and Undo in a drag takes back jus
   expect_the_win(tab)
 }
 
+test "a new cave keeps the brush's width but not the tool, and a reload keeps only the paint" {
+  set_time_limit(120s)
+  tab = edit_a_won_copy()
+  use_tool(tab, "Rock")
+  tab.click("3 m")
+  start(tab, "Blank cave")
+  chosen = css(".toolbar [aria-pressed=true]")
+  expect tab.texts(chosen) == ["Water", "3 m"]
+  use_tool(tab, "Rock")
+  draw(tab, [(144, 81)])
+  tab.reload()
+  wait(200ms)
+  expect tab.texts(chosen) == ["Water", "2 m"] and ground_at(tab, 144, 81) == :rock
+  expect status(tab) == "Drag to paint water. There's paint left for 2,999 of 3,000 dabs."
+  expect tab.is_disabled("Undo")
+}
+
 // Whether the line passes the middle of the blank cave between these two places.
 fn has_line_between(tab: BrowserTab, north: Int, south: Int) -> Bool {
   wait(400ms)

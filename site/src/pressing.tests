@@ -47,6 +47,42 @@ test "a tap by a wall adds a knob, as one step of Undo" {
   expect_the_win(tab)
 }
 
+test "a second knob in the very same place is refused, and isn't a step of Undo" {
+  set_time_limit(120s)
+  tab = edit_a_won_copy()
+  use_tool(tab, "Knob")
+  draw(tab, [(96, 76)])
+  expect knob_count(tab) == 6
+  wait(1s)
+  draw(tab, [(96, 76)])
+  expect knob_count(tab) == 6 and status(tab) == "You've put a knob there already."
+  expect_par(tab, 1)
+  press(tab, ["Undo"])
+  expect knob_count(tab) == 5 and tab.is_disabled("Undo")
+}
+
+test "a quick double press by a wall adds a knob and removes it again" {
+  set_time_limit(120s)
+  (tab, by_finger) = (edit_a_won_copy(), each(false, true))
+  use_tool(tab, "Knob")
+  for knobs in [6, 5] {
+    slide(tab, by_finger, [(84, 54)])
+    expect knob_count(tab) == knobs
+  }
+}
+
+test "in the editor, a drag from a knob and Backspace leave the knobs and the route alone" {
+  set_time_limit(120s)
+  tab = edit_a_won_copy()
+  use_tool(tab, "Knob")
+  draw(tab, [(142, 27), (142, 60)])
+  tab.press("backspace")
+  expect knob_count(tab) == 5 and tab.is_disabled("Undo")
+  expect_the_win(tab)
+  press(tab, ["Try it"])
+  expect status(tab) == finished
+}
+
 // The cave, its plan and its record as they're stored, and what the page says of them.
 data Standing { stored: List<(Text, Text?)>, par: Text, tally: Text }
 

@@ -1,8 +1,8 @@
 // Which edits keep a cave's par, as the player sees it.
 import test_tabs { BrowserTab, css }
 import ./editing {
-  edit_a_won_copy, expect_no_par, expect_par, expect_the_win, lose_the_par, paint, put_knob, start,
-  use_tool,
+  across_the_blank, edit_a_won_copy, expect_no_par, expect_par, expect_the_win, lose_the_par, paint,
+  put_knob, start, use_tool,
 }
 import ./geometry { Point }
 import ./levels { levels }
@@ -279,4 +279,41 @@ test "a side passage beside the route keeps the par and the plan, and rock acros
   press(tab, ["Undo"])
   expect_the_win(tab)
   expect ground_at(tab, 240, 50) == :water
+}
+
+test "rock that only grazes the route keeps the par and the plan, and rock 20 cm closer doesn't" {
+  set_time_limit(120s)
+  tab = open_game()
+  start(tab, "Blank cave")
+  press(tab, ["Try it"])
+  draw(tab, across_the_blank)
+  dive_after(tab, [])
+  press(tab, ["Edit"])
+  paint(tab, "Rock", 1, [(144, 71)])
+  expect_par(tab, 0)
+  expect par(open_elsewhere(share(tab))) == "Par 0"
+  press(tab, ["Try it"])
+  expect status(tab) == finished
+
+  press(tab, ["Edit", "Undo"])
+  paint(tab, "Rock", 1, [(144, 73)])
+  expect_no_par(tab)
+  press(tab, ["Try it"])
+  expect status(tab) == not_begun
+}
+
+test "a second win with as few ties doesn't protect the par, but can be dived again" {
+  set_time_limit(120s)
+  tab = edit_a_won_copy()
+  put_knob(tab, 152, 29)
+  press(tab, ["Try it"])
+  dive_after(tab, [3, 6])
+  expect tab.is_visible("You used 1 tie, which is par.")
+  press(tab, ["Edit"])
+  remove(tab, 3)
+  expect_no_par(tab)
+  expect tally(tab) == "1 tie left, 1 placed"
+  press(tab, ["Try it"])
+  dive_after(tab, [])
+  expect_par(tab, 1)
 }
