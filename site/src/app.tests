@@ -1,7 +1,7 @@
 import test_tabs { BrowserTab, css, open_tab, wait }
-import ./playing {
-  dive_after, draw, ground_at, not_begun, open_game, over_the_bend, screens, status, tally,
-  under_way,
+import ./page_helpers {
+  dive_after, draw, ground_at, not_begun, open_game, over_the_bend, press_at, screens, status,
+  tally, under_way,
 }
 
 with test_tabs
@@ -157,7 +157,7 @@ type Cover = next_cave | got_it | outside_the_help
 fn bring_up(tab: BrowserTab, cover: Cover) -> (F64, F64) {
   if cover == :next_cave {
     draw(tab, over_the_bend)
-    for button in ["Knob 3", "Dive", "Skip"] { tab.click(button) }
+    dive_after(tab, [3])
   } else {
     tab.click("How to play")
     tab.hover("Got it")
@@ -171,22 +171,6 @@ fn bring_up(tab: BrowserTab, cover: Cover) -> (F64, F64) {
   })
 
   (box.x + box.width - 50.0, box.y + box.height / 2.0)
-}
-
-fn press_at(tab: BrowserTab, by_finger: Bool, x: F64, y: F64, slip: F64 = 0.0) {
-  target = if tab.is_visible("Got it") { css("dialog") } else { css("html") }
-  box = tab.bounding_box(target)
-  (left, top) = (x - box.x, y - box.y)
-  if by_finger {
-    tab.finger_down(target, left, top)
-    if slip > 0.0 { tab.finger_move(target, left, top - slip) }
-    tab.finger_up()
-  } else {
-    tab.point_at(target, left, top)
-    tab.pointer_down()
-    if slip > 0.0 { tab.point_at(target, left, top - slip) }
-    tab.pointer_up()
-  }
 }
 
 // On the sideways phone, one of The Meander's knobs lies under Next cave.
@@ -205,14 +189,14 @@ test "a double press that uncovers the map leaves it alone, and a later press th
   tab.resize(width, height)
   wait(200ms)
   (x, y) = bring_up(tab, cover)
-  press_at(tab, by_finger, x, y)
+  press_at(tab, by_finger, (x, y))
   expect not tab.is_visible("Next cave") and not tab.is_visible("Got it")
   wait(200ms)
-  press_at(tab, by_finger, x + if by_finger { 14.0 } else { 2.0 }, y, slip: slip)
+  press_at(tab, by_finger, (x + if by_finger { 14.0 } else { 2.0 }, y), slip: slip)
   expect status(tab) == not_begun and tab.is_disabled("Undo") and tab.is_disabled("Clear")
 
   wait(600ms)
-  press_at(tab, by_finger, x, y)
+  press_at(tab, by_finger, (x, y))
   expect status(tab) != not_begun
 }
 
@@ -221,10 +205,10 @@ test "after a single press uncovers the map, one that's later or elsewhere works
   by_finger = each(false, true)
   tab = open_game()
   (x, y) = bring_up(tab, :next_cave)
-  press_at(tab, by_finger, x, y)
+  press_at(tab, by_finger, (x, y))
   if each(false, true) {
     wait(600ms)
-    press_at(tab, by_finger, x, y)
+    press_at(tab, by_finger, (x, y))
     expect not tab.is_disabled("Clear")
   } else {
     draw(tab, [(26, 34), (60, 38)])

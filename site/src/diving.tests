@@ -1,5 +1,5 @@
 import test_tabs { BrowserTab, TestColor, becomes_true, css, wait }
-import ./playing {
+import ./page_helpers {
   color_at, draw, is_yellow, map, open_game, over_the_bend, pixel_of, status, tally,
 }
 

@@ -1,62 +1,16 @@
-import json
 import test_tabs { BrowserTab, css, wait }
-import ./helpers { point }
-import ./playing {
-  color_at, delete_row, dive_after, draw, finished, ground_at, is_done, is_yellow, listed, move_to,
-  my_caves_button, not_begun, open_game, open_row, over_the_bend, par, pixel_of, press, screens,
-  shows_route_at, slide, status, tally, won_copy_of_first_bend,
+import ./page_helpers {
+  across_the_blank, color_at, delete_row, dive_after, draw, edit_a_won_copy, expect_no_par,
+  expect_par, expect_the_win, fill_with_paint, finished, ground_at, is_yellow, listed, lose_the_par,
+  move_to, not_begun, not_won, open_game, open_row, over_the_bend, paint, par, pixel_of, press,
+  screens, shows_route_at, slide, start, status, tally, use_tool, won_copy_of_first_bend,
 }
 
 with test_tabs
 
-pub const across_the_blank = [(44, 81), (244, 81)]
-
-pub fn edit_a_won_copy() -> BrowserTab {
-  tab = won_copy_of_first_bend()
-  press(tab, ["Edit"])
-  tab
-}
-
-pub fn start(tab: BrowserTab, button: Str) { press(tab, [my_caves_button, button]) }
-
 fn rename_to(tab: BrowserTab, name: Str) {
   tab.type("Name", name)
   tab.press_in("Name", "enter")
-}
-
-pub fn use_tool(tab: BrowserTab, label: Str) { tab.click(css(".tool", text: label)) }
-
-pub fn paint(tab: BrowserTab, ground: Str, meters: Int, path: [(Int, Int)]) {
-  use_tool(tab, ground)
-  tab.click("{meters} m")
-  draw(tab, path)
-  wait(200ms)
-}
-
-pub fn expect_par(tab: BrowserTab, ties: Int) {
-  expect par(tab) == "Par {ties}" and is_done(tab) and tab.is_enabled("Share")
-}
-
-pub fn expect_no_par(tab: BrowserTab) {
-  expect par(tab) == "No par yet" and not is_done(tab) and tab.is_disabled("Share")
-}
-
-// An unfit knob, which is then removed, loses the par and leaves the cave as it was.
-pub fn lose_the_par(tab: BrowserTab) {
-  put_knob(tab, 140, 132)
-  press(tab, ["Remove Knob {tab.count(css(".remove"))}"])
-}
-
-pub fn put_knob(tab: BrowserTab, x: Int, y: Int) {
-  use_tool(tab, "Knob")
-  draw(tab, [(x, y)])
-  wait(600ms)
-}
-
-pub fn expect_the_win(tab: BrowserTab) {
-  expect_par(tab, 1)
-  expect tally(tab) == "1 tie left, 1 placed"
-  expect shows_route_at(tab, 119, 59) and is_yellow(color_at(tab, 142, 27))
 }
 
 test "a new name keeps the par and the plan, and has 1 to 30 characters" {
@@ -237,15 +191,6 @@ test "a 17th knob is refused, and a double click on a knob removes just that one
   expect tab.count(css(".remove")) == 14
 }
 
-// Leaves a new cave with paint for two dabs.
-pub fn fill_with_paint(tab: BrowserTab) {
-  [key] = tab.stored_keys(:local) else panic("only the cave is stored")
-  path = json.encode(List.filled(2998, point(100, 100)))
-  paints = `"paints":[{"ground":"rock","width":1,"path":` + path + "}]"
-  tab.store(:local, key, tab.stored(:local, key)?.replace(`"paints":[]`, paints))
-  tab.reload()
-}
-
 test "paint stops at its limit, and the page says so" {
   set_time_limit(120s)
   tab = open_game()
@@ -272,7 +217,6 @@ test "two tabs' caves are kept apart, from each other and from the eight, whatev
 
   draw(tab, across_the_blank)
   dive_after(tab, [])
-  not_won = "First Bend Made by you · No par yet"
   for each_tab in [tab, other] {
     each_tab.reload()
     expect listed(each_tab) == [not_won, "First Bend Made by you · Par 0 Done"]

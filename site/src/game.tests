@@ -1,8 +1,8 @@
 // Going between rigging, diving and the editor.
 import test_tabs
-import ./editing { edit_a_won_copy }
-import ./playing { draw, open_game, over_the_bend, press, status, tally }
-import ./sharing { visit }
+import ./page_helpers {
+  draw, edit_a_won_copy, open_game, over_the_bend, press, status, tally, visit,
+}
 
 with test_tabs
 

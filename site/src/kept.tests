@@ -1,5 +1,5 @@
 import test_tabs { css }
-import ./playing { finished, listed, open_game, open_row, press, status, tally }
+import ./page_helpers { finished, listed, open_game, open_row, press, status, tally, won }
 
 with test_tabs
 
@@ -67,7 +67,7 @@ test "all that an earlier release stored still opens" {
   tab.reload()
   expect tab.texts(css("h2")) == ["The Meander"]
   expect tab.attribute("Sound", "aria-pressed") == "false"
-  expect listed(tab) == ["First Bend Made by you · Par 1 Done"]
+  expect listed(tab) == [won]
   press(tab, ["First Bend, done at par"])
   expect status(tab) == finished and tally(tab) == "1 tie left, 1 placed"
   open_row(tab, 1)

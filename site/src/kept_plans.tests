@@ -2,11 +2,11 @@ import json
 import test_tabs { BrowserTab, becomes_true, css, wait }
 import ./geometry { Point }
 import ./helpers { point }
-import ./plan { Plan }
-import ./playing {
-  draw, finished, move_to, not_begun, open_game, over_the_bend, shows_route_at, status, tally,
-  under_way,
+import ./page_helpers {
+  dive_after, draw, finished, move_to, not_begun, open_game, over_the_bend, shows_route_at, status,
+  tally, under_way,
 }
+import ./plan { Plan }
 import ./steer { strokes_between }
 
 with test_tabs
@@ -42,10 +42,6 @@ fn expect_meanders_plan(tab: BrowserTab) {
   expect tab.is_disabled("Undo")
 }
 
-fn dive(tab: BrowserTab) {
-  for button in ["Dive", "Skip"] { tab.click(button) }
-}
-
 const out_of_first_bend = "You followed 29 m of line out, by touch alone."
 
 test "each cave keeps its plan, and an unfinished one can be carried on after a reload" {
@@ -59,7 +55,7 @@ test "each cave keeps its plan, and an unfinished one can be carried on after a 
   draw(tab, [(100, 124), (132, 90), (148, 44), (176, 28), (202, 66), (212, 122), (236, 132)])
   draw(tab, [(260, 112)])
   tab.click("Knob 6")
-  dive(tab)
+  dive_after(tab, [])
   expect tab.is_visible("You used 2 ties, which is par.")
 }
 
@@ -68,14 +64,14 @@ test "a plan that won or snagged comes back ready for rigging, and gives the sam
   tab = rig_first_bend()
   wins = each(true, false)
   if not wins { tab.click("Knob 3") }
-  dive(tab)
+  dive_after(tab, [])
   (ending, ties) = (status(tab), tally(tab))
   expect (ending == out_of_first_bend) == wins and tab.is_visible(css(".result")) == wins
   tab.reload()
   expect tab.texts(css("h2")) == [if wins { "The Meander" } else { "First Bend" }]
   if wins { tab.click("First Bend, done at par") }
   expect status(tab) == finished and tally(tab) == ties and not tab.is_visible(css(".result"))
-  dive(tab)
+  dive_after(tab, [])
   expect status(tab) == ending
 }
 
@@ -92,7 +88,7 @@ test "a dive that's left isn't kept or logged, but its plan is" {
 test "a double click on Next cave leaves that cave's plan as it was" {
   set_time_limit(120s)
   tab = rig_both_caves()
-  dive(tab)
+  dive_after(tab, [])
   tab.double_click("Next cave")
   expect_meanders_plan(tab)
 }
@@ -146,7 +142,7 @@ test "a stored plan that's damaged or breaks a rule is dropped whole, and nothin
   tab.store(:local, "plan/First Bend", plan_text(over_the_bend, [0, 2]))
   tab.reload()
   expect tally(tab) == "0 ties left, 2 placed"
-  dive(tab)
+  dive_after(tab, [])
   to_and_fro = List.filled_by(100, i => over_the_bend[i % 2])
   texts: List<Text> = [
     "[not a plan",
@@ -204,7 +200,7 @@ test "with the browser's storage full, a plan lasts until the page is reloaded" 
   draw(tab, over_the_bend)
   for button in ["Knob 3", "The Meander", "First Bend"] { tab.click(button) }
   expect_first_bends_plan(tab)
-  dive(tab)
+  dive_after(tab, [])
   expect status(tab) == out_of_first_bend
   tab.reload()
   expect tab.texts(css("h2")) == ["First Bend"] and status(tab) == not_begun

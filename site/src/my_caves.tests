@@ -1,13 +1,11 @@
 import test_tabs { BrowserTab, css, wait }
-import ./playing {
+import ./page_helpers {
   delete_row, dive_after, draw, finished, ground_at, is_done, listed, my_caves_button, not_begun,
-  open_game, open_row, over_the_bend, par, press, status, tally, try_a_copy, won_copy_of_first_bend,
+  not_won, open_game, open_row, over_the_bend, par, press, status, tally, try_a_copy, won,
+  won_copy_of_first_bend,
 }
 
 with test_tabs
-
-const won = "First Bend Made by you · Par 1 Done"
-const not_won = "First Bend Made by you · No par yet"
 
 test "a copy has the same map, and its par is the fewest ties that have got her out" {
   set_time_limit(120s)

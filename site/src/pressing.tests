@@ -1,18 +1,15 @@
 // What one press on the map or a knob does, by mouse or finger.
 import random
 import test_tabs { BrowserTab, css, wait }
-import ./editing {
-  edit_a_won_copy, expect_no_par, expect_par, expect_the_win, put_knob, start, use_tool,
-}
 import ./helpers { point }
 import ./layout { Layout, copy_of }
 import ./link { write_link }
 import ./own_cave { OwnCave, dived, rigged }
-import ./playing {
-  all_stored, dive_after, draw, finished, ground_at, open_game, over_the_bend, par, press,
-  shows_route_at, slide, stage, status, tally,
+import ./page_helpers {
+  all_stored, dive_after, draw, edit_a_won_copy, expect_no_par, expect_par, expect_the_win,
+  finished, ground_at, open_elsewhere, open_game, over_the_bend, par, press, press_at, put_knob,
+  share, shows_route_at, slide, start, status, tally, use_tool,
 }
-import ./sharing { open_elsewhere, share }
 import ./vector { Vector }
 
 with test_tabs
@@ -149,21 +146,9 @@ test "anywhere and with any tool, a tap does what a click does, and one Undo tak
   expect changes > 0
 }
 
-// In pixels from the stage's corner.
 fn middle_of(tab: BrowserTab, button: Str) -> (F64, F64) {
-  (box, whole) = (tab.bounding_box(button), tab.bounding_box(stage))
-  (box.x + box.width / 2.0 - whole.x, box.y + box.height / 2.0 - whole.y)
-}
-
-fn press_pixel(tab: BrowserTab, by_finger: Bool, pixel: (F64, F64)) {
-  if by_finger {
-    tab.finger_down(stage, pixel.0, pixel.1)
-    tab.finger_up()
-  } else {
-    tab.point_at(stage, pixel.0, pixel.1)
-    tab.pointer_down()
-    tab.pointer_up()
-  }
+  box = tab.bounding_box(button)
+  (box.x + box.width / 2.0, box.y + box.height / 2.0)
 }
 
 fn is_tied(tab: BrowserTab, knob: Int) -> Bool {
@@ -182,7 +167,7 @@ test "on a small phone, a tap on a spare knob removes it, and not the tied one a
   press(tab, ["Edit"])
   use_tool(tab, "Knob")
   neighbor = middle_of(tab, "Remove Knob 6")
-  press_pixel(tab, true, middle_of(tab, "Remove Knob 3"))
+  press_at(tab, true, middle_of(tab, "Remove Knob 3"))
   expect knob_count(tab) == 5 and middle_of(tab, "Remove Knob 5") == neighbor
   expect_par(tab, 1)
   expect tally(tab) == "1 tie left, 1 placed"
@@ -196,9 +181,9 @@ test "on a small phone, a tap on either of two knobs a meter apart ties that one
   tab = open_elsewhere(share(maker))
   resize(tab, width, height)
   draw(tab, over_the_bend)
-  press_pixel(tab, true, middle_of(tab, "Knob 3"))
+  press_at(tab, true, middle_of(tab, "Knob 3"))
   expect is_tied(tab, 3) and not is_tied(tab, 6)
-  press_pixel(tab, true, middle_of(tab, "Knob 6"))
+  press_at(tab, true, middle_of(tab, "Knob 6"))
   expect is_tied(tab, 6) and tally(tab) == "0 ties left, 2 placed"
 }
 
@@ -210,7 +195,7 @@ test "a click beside two knobs that are 2 cm apart goes to the nearer" {
   press(tab, ["Try it"])
   (x, y) = middle_of(tab, "Knob 3")
   expect 0.0 < middle_of(tab, "Knob 6").0 - x < 2.0
-  press_pixel(tab, false, (x - 10.0, y))
+  press_at(tab, false, (x - 10.0, y))
   expect tally(tab) == "2 ties left, 0 placed"
 }
 
@@ -224,11 +209,8 @@ fn link_to_a_crowd() -> Text {
 }
 
 fn middles(tab: BrowserTab, rings: Str) -> List<Vector> {
-  whole = tab.bounding_box(stage)
-  tab.bounding_boxes(rings).map(box => Vector {
-    x: box.x + box.width / 2.0 - whole.x,
-    y: box.y + box.height / 2.0 - whole.y,
-  })
+  tab.bounding_boxes(rings)
+    .map(box => Vector { x: box.x + box.width / 2.0, y: box.y + box.height / 2.0 })
 }
 
 test "among crowded knobs, any press ties or removes the nearest, or the first of two as near" {
@@ -253,7 +235,7 @@ test "among crowded knobs, any press ties or removes the nearest, or the first o
       if (middle - at).length() < (before[nearest] - at).length() { nearest = number }
     }
 
-    press_pixel(tab, turn % 2 == 0, (at.x, at.y))
+    press_at(tab, turn % 2 == 0, (at.x, at.y))
     if is_editing {
       expect middles(tab, rings) == before[..nearest].list() + before[nearest + 1..]
     } else {
@@ -287,10 +269,10 @@ test "a double press on a knob that lies under another removes just that one" {
   start(tab, "Copy this cave")
   use_tool(tab, "Knob")
   pixel = middle_of(tab, "Remove Knob 3")
-  for _ in 0..2 { press_pixel(tab, by_finger, pixel) }
+  for _ in 0..2 { press_at(tab, by_finger, pixel) }
   expect knob_count(tab) == 8
   wait(600ms)
-  press_pixel(tab, by_finger, pixel)
+  press_at(tab, by_finger, pixel)
   expect knob_count(tab) == 7
 }
 

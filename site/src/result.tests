@@ -1,13 +1,7 @@
 import test_tabs { BrowserTab, becomes_true, css, wait }
-import ./playing { draw, not_begun, open_game, over_the_bend, status, tally }
+import ./page_helpers { dive_after, draw, not_begun, open_game, over_the_bend, status, tally }
 
 with test_tabs
-
-fn finish_with(tab: BrowserTab, knobs: [Int]) {
-  for knob in knobs { tab.click("Knob {knob}") }
-  tab.click("Dive")
-  tab.click("Skip")
-}
 
 fn verdict(tab: BrowserTab) -> List<Text> { tab.texts(css(".result p")) }
 
@@ -15,17 +9,17 @@ test "the logbook keeps the best dive, and a reload picks up at the next cave" {
   set_time_limit(120s)
   tab = open_game()
   draw(tab, over_the_bend)
-  finish_with(tab, [])
+  dive_after(tab, [])
   expect verdict(tab).is_empty() and tab.is_visible(css(".caves [aria-label='First Bend']"))
 
-  finish_with(tab, [1, 3])
+  dive_after(tab, [1, 3])
   expect verdict(tab) == ["You used 2 ties. It can be done with 1."]
     and tab.is_visible("First Bend, done")
   tab.click("Rig it again")
-  finish_with(tab, [1])
+  dive_after(tab, [1])
   expect verdict(tab) == ["You used 1 tie, which is par."]
   tab.click("Rig it again")
-  finish_with(tab, [5])
+  dive_after(tab, [5])
   tab.reload()
   expect tab.is_visible("First Bend, done at par") and tab.texts(css("h2")) == ["The Meander"]
 }
@@ -34,7 +28,7 @@ test "Next cave goes on to the next" {
   set_time_limit(120s)
   tab = open_game()
   draw(tab, over_the_bend)
-  finish_with(tab, [3])
+  dive_after(tab, [3])
   tab.click("Next cave")
   expect tab.texts(css("h2")) == ["The Meander"] and verdict(tab).is_empty()
 }
@@ -43,7 +37,7 @@ test "a double click on Next cave draws nothing in the next" {
   set_time_limit(120s)
   tab = open_game()
   draw(tab, over_the_bend)
-  finish_with(tab, [3])
+  dive_after(tab, [3])
   tab.double_click("Next cave")
   expect tab.texts(css("h2")) == ["The Meander"] and tally(tab) == "3 ties left, 0 placed"
   expect status(tab) == not_begun
@@ -62,7 +56,7 @@ test "the last cave ends with a count of those done at par" {
   tab.click("The Last Sump")
   draw(tab, [(22, 136), (22, 70), (46, 26), (92, 36), (122, 24), (150, 30), (172, 40), (176, 84)])
   draw(tab, [(212, 88), (242, 124), (266, 98), (260, 30)])
-  finish_with(tab, [2, 10])
+  dive_after(tab, [2, 10])
   expect verdict(tab)
     == ["You used 2 ties, which is par.", "You're out of all 8 caves, 3 of them at par."]
   expect not tab.is_visible("Next cave")

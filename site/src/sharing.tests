@@ -1,38 +1,14 @@
-import test_tabs { BrowserTab, css, open_tab, wait }
-import ./editing { across_the_blank, paint, start }
+import test_tabs { css }
 import ./link { bad_links, link_over_the_bend }
-import ./playing {
-  all_stored, dive_after, draw, finished, ground_at, is_done, listed, not_begun, open_game,
-  open_row, over_the_bend, par, press, shows_route_at, status, tally, try_a_copy,
-  won_copy_of_first_bend,
+import ./page_helpers {
+  across_the_blank, all_stored, dive_after, draw, finished, ground_at, is_done, listed, not_begun,
+  open_elsewhere, open_game, open_row, over_the_bend, paint, par, press, share, shows_route_at,
+  start, status, tally, try_a_copy, visit, won_copy_of_first_bend,
 }
 
 with test_tabs
 
 const refused = "That link isn't a cave that can be dived."
-
-// Gives the link without its site.
-pub fn share(tab: BrowserTab) -> Text {
-  press(tab, ["Share", "Copy link"])
-  link = tab.value("Link")
-  expect link.starts_with("http") and link.size <= 2000
-  expect tab.copied() == link and tab.is_visible("Copied.")
-  press(tab, ["Close"])
-  "/#{link.cut('#').1 else panic("it has no fragment")}"
-}
-
-pub fn open_elsewhere(link: Str) -> BrowserTab {
-  tab = open_tab(link, browser: "friend's")
-  tab.resize(1000, 680)
-  tab.set_frame_rate(5)
-  wait(200ms)
-  tab
-}
-
-pub fn visit(tab: BrowserTab, link: Str) {
-  tab.visit(link)
-  wait(400ms)
-}
 
 test "a link opens the cave with its par and no route, as one entry that can't be edited" {
   set_time_limit(120s)

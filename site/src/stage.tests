@@ -1,7 +1,7 @@
-import test_tabs { BrowserTab, css, wait }
-import ./playing {
+import test_tabs { css, wait }
+import ./page_helpers {
   color_at, draw, finished, is_yellow, map, move_to, not_begun, open_game, over_the_bend, pixel_of,
-  shows_route_at, stage, status, tally, under_way,
+  shows_route_at, slide, status, tally, under_way,
 }
 
 with test_tabs
@@ -208,14 +208,6 @@ const by_the_knobs = [
   (222, 122), (252, 118),
 ]
 
-fn slide(tab: BrowserTab, by_finger: Bool, from: (Int, Int), to: (Int, Int)) {
-  if not by_finger { return draw(tab, [from, to]) }
-  (start, end) = (pixel_of(tab, from.0, from.1), pixel_of(tab, to.0, to.1))
-  tab.finger_down(stage, start.0, start.1)
-  tab.finger_move(stage, end.0, end.1)
-  tab.finger_up()
-}
-
 test "a drag from any point on the route redraws it, and is one step of Undo that spends no tie" {
   set_time_limit(120s)
   is_phone = each(false, true)
@@ -224,7 +216,7 @@ test "a drag from any point on the route redraws it, and is one step of Undo tha
   wait(200ms)
   draw(tab, by_the_knobs)
   for i, from in by_the_knobs {
-    slide(tab, is_phone, from, by_the_knobs[if i == 0 { 1 } else { i - 1 }])
+    slide(tab, is_phone, [from, by_the_knobs[if i == 0 { 1 } else { i - 1 }]])
     expect tab.is_disabled("Dive") and tally(tab) == "2 ties left, 0 placed"
     tab.click("Undo")
     expect status(tab) == finished
@@ -238,9 +230,9 @@ test "a shaky press on a knob ties it and leaves the route, as does Enter after 
   if is_phone { tab.resize(360, 640) }
   wait(200ms)
   draw(tab, by_the_knobs)
-  slide(tab, is_phone, (142, 28), (145, 30))
+  slide(tab, is_phone, [(142, 28), (145, 30)])
   expect status(tab) == finished and tally(tab) == "1 tie left, 1 placed"
-  slide(tab, is_phone, (142, 31), (125, 42))
+  slide(tab, is_phone, [(142, 31), (125, 42)])
   tab.press_in("Knob 3", "enter")
   expect status(tab) == under_way and tally(tab) == "2 ties left, 0 placed"
 }

@@ -1,8 +1,9 @@
 // That the status and the title can be read, whatever the window's size.
 import test_tabs { BoundingBox, BrowserTab, css }
-import ./editing { fill_with_paint, paint, start }
 import ./levels { levels, routes }
-import ./playing { draw, finished, map, open_game, press, screens, status }
+import ./page_helpers {
+  draw, fill_with_paint, finished, map, open_game, paint, press, screens, start, status,
+}
 
 with test_tabs
 

@@ -1,21 +1,15 @@
 // Which edits keep a cave's par, as the player sees it.
 import test_tabs { BrowserTab, css }
-import ./editing {
-  across_the_blank, edit_a_won_copy, expect_no_par, expect_par, expect_the_win, lose_the_par, paint,
-  put_knob, start, use_tool,
-}
 import ./geometry { Point }
 import ./levels { levels }
-import ./playing {
-  dive_after, draw, finished, ground_at, listed, not_begun, open_game, open_row, over_the_bend, par,
-  press, shows_route_at, status, tally, try_a_copy,
+import ./page_helpers {
+  across_the_blank, dive_after, draw, edit_a_won_copy, expect_no_par, expect_par, expect_the_win,
+  finished, ground_at, listed, lose_the_par, not_begun, not_won, open_elsewhere, open_game,
+  open_row, over_the_bend, paint, par, press, put_knob, share, shows_route_at, start, status, tally,
+  try_a_copy, use_tool, visit, won,
 }
-import ./sharing { open_elsewhere, share, visit }
 
 with test_tabs
-
-const won = "First Bend Made by you · Par 1 Done"
-const not_won = "First Bend Made by you · No par yet"
 
 fn remove(tab: BrowserTab, knob: Int) {
   use_tool(tab, "Knob")
