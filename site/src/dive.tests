@@ -1,10 +1,4 @@
-import ./helpers { rig_round_the_slot }
-
-fn dive_with(knobs: [Int]) -> Dive {
-  var rig = rig_round_the_slot()
-  for knob in knobs { rig.tie(knob) }
-  Dive(rig)
-}
+import ./rule_helpers { rig_round_the_slot }
 
 // Plays a dive to its end, and returns the phases that it went through.
 fn watch(edit dive: Dive) -> List<Phase> {
@@ -18,7 +12,7 @@ fn watch(edit dive: Dive) -> List<Phase> {
 }
 
 test "a well tied dive goes through every phase, and ends at the entrance" {
-  var dive = dive_with([0])
+  var dive = Dive(rig_round_the_slot([0]))
   expect not dive.is_out()
   expect watch(edit dive) == Phase.all
   expect dive.is_out() and dive.meters_from_entrance() < 0.2
@@ -28,7 +22,7 @@ test "a well tied dive goes through every phase, and ends at the entrance" {
 }
 
 test "an untied dive ends with an arm in the slot" {
-  var dive = dive_with([])
+  var dive = Dive(rig_round_the_slot([]))
   _ = watch(edit dive)
   expect not dive.is_out() and dive.is_reaching_into_slot()
 
@@ -38,7 +32,7 @@ test "an untied dive ends with an arm in the slot" {
 
 test "skipping at any moment ends the dive as watching it does" {
   knobs = [0, 1][..each(0, 1, 2)]
-  var watched = dive_with(knobs), skipped = dive_with(knobs)
+  var watched = Dive(rig_round_the_slot(knobs)), skipped = Dive(rig_round_the_slot(knobs))
   _ = watch(edit watched)
   for _ in 0..each(0, 30, 100, 200, 900) { skipped.advance(0.05) }
   skipped.skip()

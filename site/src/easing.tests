@@ -1,7 +1,7 @@
 import ./cave { Knob }
-import ./helpers { block, hall_with, point }
 import ./plan { Plan }
 import ./rig { most_strokes }
+import ./rule_helpers { block, hall_with, point }
 import ./steer { strokes_between }
 
 // It runs straight along the middle of the hall, where y is 500.

@@ -1,8 +1,11 @@
 import ./carve { Ground }
 import ./grope { grope }
-import ./helpers { block, hall_with, point }
-import ./layout { Layout, blank, copy_of, daubed, paint, painted }
-import ./levels { expect_a_sound_line, expect_no_sweep_over_rock, levels, line_of, scribble }
+import ./layout { Layout, blank }
+import ./levels { levels }
+import ./rule_helpers {
+  block, copy_of, daubed, expect_a_sound_line, expect_no_sweep_over_rock, hall_with, laid, paint,
+  painted, point, scribble,
+}
 import ./survey { Survey, generous_survey }
 
 fn flaw_in(layout: Layout) -> Flaw? { fault_in(layout.carve())?.flaw }
@@ -81,7 +84,7 @@ test "a fit cave that's painted at random is dived as soundly as one of the eigh
     fit += 1
     rig = scribble(cave, seed)
     expect_a_sound_line(rig)
-    line = line_of(rig)
+    line = laid(rig).line
     expect_no_sweep_over_rock(cave, line)
 
     // A survey covers only the water round the chamber, which the paint may have cut off.

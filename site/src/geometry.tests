@@ -1,8 +1,8 @@
+import ./rule_helpers { point }
+
 // On a small grid, segments often touch, overlap or have no length.
 type Small = Int where 0 <= it <= 6
 data Sample { x: Small, y: Small }
-
-fn point(x: Int, y: Int) -> Point { Point { x, y } }
 
 fn segment(from: Sample, to: Sample) -> Segment {
   Segment { from: point(from.x * 10, from.y * 10), to: point(to.x * 10, to.y * 10) }

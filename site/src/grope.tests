@@ -1,5 +1,5 @@
-import ./helpers { block, hall_with, straight_line }
 import ./rock { Outline }
+import ./rule_helpers { block, hall_with, straight_line }
 
 // The line runs across the hall at y = 500, and the diver starts from its east end.
 fn outcome_with(slots: [Outline], pillars: [Outline] = []) -> Outcome {

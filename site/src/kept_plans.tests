@@ -1,12 +1,12 @@
 import json
 import test_tabs { BrowserTab, becomes_true, css, wait }
 import ./geometry { Point }
-import ./helpers { point }
 import ./page_helpers {
   dive_after, draw, finished, move_to, not_begun, open_game, over_the_bend, shows_route_at, status,
   tally, under_way,
 }
 import ./plan { Plan }
+import ./rule_helpers { point }
 import ./steer { strokes_between }
 
 with test_tabs

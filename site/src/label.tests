@@ -1,8 +1,8 @@
 import ./carve { carve }
 import ./geometry { distance }
-import ./helpers { point }
-import ./layout { Layout, blank, paint, painted }
+import ./layout { Layout, blank }
 import ./levels { levels }
+import ./rule_helpers { paint, painted, point }
 
 // Half the label's size on a desktop, and on a phone each way up.
 const halves = [

@@ -1,36 +1,28 @@
 import ./geometry { distance }
 import ./grope { grope }
-import ./helpers { point, rig_round_the_slot, trap_hall }
-
-fn laid_with(knobs: [Int]) -> Laying {
-  var rig = rig_round_the_slot()
-  for knob in knobs { rig.tie(knob) }
-  var laying = Laying(rig)
-  laying.finish()
-  laying
-}
+import ./rule_helpers { laid, point, rig_round_the_slot, trap_hall }
 
 test "with no tie, the line slides into the slot and snags the diver" {
-  line = laid_with([]).line
+  line = laid(rig_round_the_slot([])).line
   expect line.legs.map(leg => leg.to) == [point(1800, 500)]
   expect grope(trap_hall, line) is :snagged(_)
 }
 
 test "a tie opposite the slot holds the line out of it" {
-  line = laid_with([0]).line
+  line = laid(rig_round_the_slot([0])).line
   expect line.legs.map(leg => leg.to) == [point(1000, 980), point(1800, 500)]
   expect grope(trap_hall, line) is :out(_)
 }
 
 test "ties are made in the order that they're swum past, not the order that they were chosen" {
-  laying = laid_with([1, 2])
+  laying = laid(rig_round_the_slot([1, 2]))
   expect laying.ties == [point(600, 980), point(1400, 980)]
   expect laying.line.legs.map(leg => leg.to) == laying.ties + [point(1800, 500)]
 }
 
 test "the line is paid out along the route, and a detour goes straight out and back" {
-  laying = laid_with([0])
-  route = rig_round_the_slot().route
+  laying = laid(rig_round_the_slot([0]))
+  route = rig_round_the_slot([]).route
   paid = [laying.line.start].list() + laying.line.slack.map(leg => leg.to)
   knob = paid.find(point(1000, 980)) else panic("the line gets to the knob")
   strokes = (paid.size - route.size) / 2

@@ -1,30 +1,9 @@
-import random
 import ./carve { Ground, Width, carve }
 import ./geometry { distance, winding }
-import ./helpers { point }
 import ./levels { levels }
 import ./rock { edges_of_all }
+import ./rule_helpers { copy_of, daubed, paint, painted, point }
 import ./vector { Vector }
-
-pub fn paint(ground: Ground, width: Width, path: [(Int, Int)]) -> Paint {
-  Paint { ground, width, path: path.map(((x, y)) => point(x, y)) }
-}
-
-pub fn painted(layout: Layout, paints: [Paint]) -> Layout {
-  Layout { ..layout, paints: layout.paints + paints }
-}
-
-pub fn copy_of(number: Int) -> Layout { Layout.from(levels[number].sketch, levels[number].ties) }
-
-// Some dabs and short drags, of any ground, anywhere.
-pub fn daubed(layout: Layout, seed: Int, count: Int) -> Layout {
-  var rng = random.new(seed)
-  painted(layout, List.filled_by(count, _ => {
-    (x, y) = (rng.below(2880), rng.below(1620))
-    path = List.filled_by(1 + rng.below(3), _ => (x + rng.below(400), y + rng.below(400) - 200))
-    paint(Ground.all[rng.below(3)], 1 + rng.below(3), path)
-  }))
-}
 
 fn ground_in(cave: Cave, at: Point) -> Ground {
   if winding(cave.rock.walls, at) == 0 { return :rock }

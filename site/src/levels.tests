@@ -4,43 +4,12 @@ import ./cave { Cave, reach }
 import ./dive { Dive }
 import ./geometry { Point, Segment, are_apart, is_within, keep_distance, winding }
 import ./grope { grope }
-import ./helpers { is_held_by, point, way_among }
-import ./laying { Laying }
-import ./line { Line }
 import ./rig { Rig }
 import ./rock { edges_of }
-import ./steer { steer }
+import ./rule_helpers {
+  expect_a_sound_line, expect_no_sweep_over_rock, laid, rig_along, routes, scribble,
+}
 import ./survey { Survey, generous_survey }
-
-// A route that makes par in each cave, in decimeters.
-pub const routes: List<List<(Int, Int)>> = [
-  [(62, 114), (96, 76), (142, 42), (190, 76), (222, 114)],
-  [
-    (60, 38), (76, 78), (100, 124), (132, 90), (148, 44), (176, 28), (202, 66), (212, 122),
-    (236, 132),
-  ],
-  [
-    (44, 100), (48, 52), (62, 32), (92, 24), (122, 34), (134, 62), (152, 106), (196, 132),
-    (236, 98),
-  ],
-  [(42, 70), (46, 104), (72, 132), (116, 124), (160, 138), (200, 122), (246, 138), (264, 104)],
-  [
-    (90, 28), (170, 28), (220, 26), (240, 48), (212, 68), (140, 67), (76, 72), (44, 90), (54, 114),
-    (110, 110), (170, 116), (210, 132),
-  ],
-  [
-    (48, 72), (72, 34), (100, 44), (106, 104), (136, 132), (164, 98), (172, 44), (204, 30),
-    (222, 80), (238, 122),
-  ],
-  [
-    (90, 20), (190, 20), (250, 38), (264, 74), (256, 112), (212, 140), (110, 144), (50, 128),
-    (40, 84), (90, 58), (170, 58), (214, 70), (214, 98), (170, 105),
-  ],
-  [
-    (22, 70), (46, 26), (92, 36), (122, 24), (150, 30), (172, 40), (176, 84), (212, 88), (242, 124),
-    (266, 98),
-  ],
-]
 
 fn is_inside(edges: [Segment], at: Point) -> Bool { winding(edges, at) != 0 }
 
@@ -71,20 +40,7 @@ test "no cave's walls cross, and a line can run from each peg to the next" {
   }
 }
 
-pub fn rig_along(cave: Cave, route: [(Int, Int)]) -> Rig {
-  var rig = Rig(Frozen.of(cave), cave.knobs.size)
-  for (x, y) in route { expect steer(edit rig, point(x * 10, y * 10)) }
-  expect steer(edit rig, cave.chamber) and rig.is_complete()
-  rig
-}
-
-pub fn line_of(rig: Rig) -> Line {
-  var laying = Laying(rig)
-  laying.finish()
-  laying.line
-}
-
-fn gets_out(rig: Rig) -> Bool { grope(rig.cave, line_of(rig)) is :out(_) }
+fn gets_out(rig: Rig) -> Bool { grope(rig.cave, laid(rig).line) is :out(_) }
 
 // The search's grid may cost her this much of her reach.
 fn strict_survey(cave: Cave) -> Survey { Survey(cave, 45.0, 125.0 - 16.0) }
@@ -112,7 +68,7 @@ test "each cave can be done in par with room to spare, and by that route in no f
   rig = rig_along(carve(level.sketch), routes[number])
   strict = strict_survey(rig.cave)
   expect level.par <= level.ties
-  expect solutions(rig, level.par).any(tied => strict.can_follow(line_of(tied).legs))
+  expect solutions(rig, level.par).any(tied => strict.can_follow(laid(tied).line.legs))
   for fewer in 0..level.par { expect solutions(rig, fewer).is_empty() }
 }
 
@@ -129,40 +85,10 @@ test "the advice holds: the Colonnade needs its pillars, and the short one of Tw
   for ties in 0..=level.ties { expect solutions(rig, ties).is_empty() }
 }
 
-// Scribbles all over a cave, and ties whichever knobs it can.
-pub fn scribble(cave: Cave, seed: Int) -> Rig {
-  var rig = Rig(Frozen.of(cave), 4), rng = random.new(seed)
-  for _ in 0..60 { _ = steer(edit rig, point(rng.below(2880), rng.below(1620))) }
-  for _ in 0..4 {
-    rig.tie(rng.below(cave.knobs.size)) catch _ { continue }
-  }
-
-  rig
-}
-
 test "a scribbled route's line is taut, meets every tie, and weaves as the diver did" {
   set_time_limit(120s)
   cave = carve(levels[each(0..levels.size)].sketch)
   for seed in 0..8 { expect_a_sound_line(scribble(cave, seed)) }
-}
-
-pub fn expect_a_sound_line(rig: Rig) {
-  cave = rig.cave
-  corners = cave.rock.walls.map(wall => wall.from)
-  var laying = Laying(rig)
-  laying.finish()
-  legs = laying.line.legs
-  expect way_among(corners, legs) == way_among(corners, laying.line.slack)
-  swum =
-    List.filled_by(rig.route.size - 1, i => Segment { from: rig.route[i], to: rig.route[i + 1] })
-  expect way_among(corners, legs) == way_among(corners, swum)
-  for knob in rig.ties { expect legs.any(leg => leg.to == cave.knobs[knob].at) }
-  for i in 1..legs.size {
-    if laying.ties.has(legs[i].from) { continue }
-    peg = cave.rock.pegs.first_where(it => it.at == legs[i].from)
-      else panic("it bends in open water")
-    expect is_held_by(peg.corner, legs[i - 1].from, peg.at, legs[i].to)
-  }
 }
 
 // Ties each knob that it can, or leaves it, as a coin falls.
@@ -184,7 +110,7 @@ test "she gets out when a survey finds 16 cm of arm to spare, and never when it 
   rig = rig_along(cave, routes[number])
   var roomy = 0, blocked = 0
   for seed in 0..30 {
-    line = line_of(if seed < 24 { tied_at_random(rig, seed) } else { scribble(cave, seed) })
+    line = laid(if seed < 24 { tied_at_random(rig, seed) } else { scribble(cave, seed) }).line
     is_out = grope(cave, line) is :out(_)
     if strict.can_follow(line.legs) {
       roomy += 1
@@ -205,18 +131,7 @@ test "in no cave does her arm sweep over rock between one hold and the next" {
   cave = carve(levels[number].sketch)
   rig = rig_along(cave, routes[number])
   for seed in 0..8 {
-    expect_no_sweep_over_rock(cave, line_of(tied_at_random(rig, seed)))
-  }
-}
-
-pub fn expect_no_sweep_over_rock(cave: Cave, line: Line) {
-  holds = grope(cave, line).holds()
-  for i in 1..holds.size {
-    (before, after) = (holds[i - 1], holds[i])
-    bend = if after.leg == before.leg { after.hand(line) } else { line.legs[before.leg].from }
-    expect not cave.rock.has_corner_in(before.body, before.hand(line), bend)
-    expect not cave.rock.has_corner_in(before.body, bend, after.hand(line))
-    expect not cave.rock.has_corner_in(before.body, after.body, after.hand(line))
+    expect_no_sweep_over_rock(cave, laid(tied_at_random(rig, seed)).line)
   }
 }
 

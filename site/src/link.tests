@@ -1,8 +1,10 @@
 import ./carve { Ground, Paint, Sketch }
-import ./helpers { point }
-import ./layout { blank, copy_of, daubed, paint, painted }
+import ./layout { blank }
 import ./levels { levels }
-import ./own_cave { dived, first_bend, plan_over_the_bend, rigged, scraping }
+import ./rule_helpers {
+  copy_of, daubed, dived, first_bend, paint, painted, plan_over_the_bend, point, rig_in_copy,
+  scraping,
+}
 import ./steer { strokes_between }
 
 // What a link holds, with none of its limits.
@@ -72,14 +74,14 @@ test "a link opens the same cave, with that dive's ties as par and no record" {
   var own =
     OwnCave("Émile’s 洞窟", painted(copy_of(0), [paint(:rock, 2, [(1420, 1100), (900, 1200)])]))
   expect write_link(own) is none
-  own.record(dived(rigged(own, [2, 0])))
+  own.record(dived(rig_in_copy(own, [2, 0])))
   link = write_link(own) else panic("it has been won")
   opened = read_link(link) else panic("it was refused")
   expect (opened.name, opened.layout, opened.cave) == (own.name, own.layout, own.cave)
   expect opened.par() == 2 and opened.best is none and write_link(opened) == link
 }
 
-// The knobs that make par, by the routes in levels.tests.
+// The knobs that make par, by the routes in rule_helpers.tests.
 const ties_at_par: List<List<Int>> = [
   [1],
   [2, 5],
@@ -95,7 +97,7 @@ test "a won copy of any of the eight has a link of at most 2,000 characters" {
   set_time_limit(120s)
   number = each(0..levels.size)
   var own = OwnCave(levels[number].name, copy_of(number))
-  own.record(dived(rigged(own, ties_at_par[number], level: number)))
+  own.record(dived(rig_in_copy(own, ties_at_par[number], level: number)))
   link = write_link(own) else panic("it has been won")
 
   // That leaves room for the site's address, and for a less tidy hand.
@@ -106,7 +108,7 @@ test "after any run of random paint, a par that's kept has a link that opens wit
   set_time_limit(120s)
   number = each(0..levels.size)
   var own = OwnCave(levels[number].name, copy_of(number)), kept = 0, lost = 0
-  own.record(dived(rigged(own, ties_at_par[number], level: number)))
+  own.record(dived(rig_in_copy(own, ties_at_par[number], level: number)))
   for seed in 0..40 {
     after = own.edited(daubed(own.layout, 100 * number + seed, 1)) else continue
     if write_link(after) is some(link) {
@@ -144,7 +146,7 @@ test "each of the eight keeps its par without its spare knobs and ties" {
   set_time_limit(120s)
   number = each(0..levels.size)
   var own = OwnCave(levels[number].name, copy_of(number))
-  own.record(dived(rigged(own, ties_at_par[number], level: number)))
+  own.record(dived(rig_in_copy(own, ties_at_par[number], level: number)))
   knobs = ties_at_par[number].map(knob => own.layout.knobs[knob])
   bare = own.edited(Layout { ..own.layout, knobs, ties: knobs.size }) else panic("it has changed")
   expect read_link(write_link(bare) else panic("it lost its par"))?.par() == levels[number].par

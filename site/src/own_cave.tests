@@ -1,42 +1,23 @@
 import random
 import ./geometry { is_within }
-import ./helpers { point }
-import ./layout { blank, copy_of, paint, painted }
-import ./levels { levels, routes }
-import ./steer { steer }
-
-pub fn first_bend() -> OwnCave { OwnCave("First Bend", copy_of(0)) }
-
-// Follows the route that makes par in one of the eight. Knobs are counted from 0.
-pub fn rigged(own: OwnCave, knobs: [Int], level: Int = 0) -> Rig {
-  var rig = own.empty_rig()
-  for (x, y) in routes[level] { expect steer(edit rig, point(x * 10, y * 10)) }
-  expect steer(edit rig, own.cave.chamber)
-  for knob in knobs { rig.tie(knob) }
-  rig
-}
-
-pub fn dived(rig: Rig) -> Dive {
-  var dive = Dive(rig)
-  dive.skip()
-  dive
-}
-
-pub fn plan_over_the_bend(knobs: [Int]) -> Plan {
-  Plan { route: rigged(first_bend(), []).route, ties: knobs }
+import ./layout { blank }
+import ./levels { levels }
+import ./rule_helpers {
+  copy_of, dived, first_bend, paint, painted, plan_over_the_bend, point, rig_along, rig_in_copy,
+  scraping, won_with,
 }
 
 test "par is the fewest ties that have got her out" {
   var own = first_bend()
   steps: List<(List<Int>, Int?)> = [([], none), ([0, 2], 2), ([], 2), ([2], 1), ([2, 4], 1)]
   for (knobs, par) in steps {
-    own.record(dived(rigged(own, knobs)))
+    own.record(dived(rig_in_copy(own, knobs)))
     expect own.par() == par and own.dive_to_share().map(it => ties_of(it)) == par
   }
 }
 
 test "a dive that's under way, or was in the cave before an edit, doesn't count" {
-  rig = rigged(first_bend(), [2])
+  rig = rig_in_copy(first_bend(), [2])
   var own = first_bend()
   own.record(Dive(rig))
   expect own.par() is none
@@ -53,15 +34,15 @@ test "a dive that's under way, or was in the cave before an edit, doesn't count"
 test "a received cave keeps its par, and is shared on with the better dive" {
   var own = OwnCave.received("Sent", copy_of(0), plan_over_the_bend([0, 2])) else panic("refused")
   expect own.par() == 2 and own.best is none
-  own.record(dived(rigged(own, [2, 4])))
+  own.record(dived(rig_in_copy(own, [2, 4])))
   expect own.dive_to_share()?.laying.rig.ties == [0, 2]
-  own.record(dived(rigged(own, [2])))
+  own.record(dived(rig_in_copy(own, [2])))
   expect own.par() == 2 and own.dive_to_share()?.laying.rig.ties == [2]
 }
 
 test "whichever knob is removed, a tie stays on its own knob or the plan goes" {
   (own, removed) = (first_bend(), each(0..5))
-  rig = rigged(own, [3, 2])
+  rig = rig_in_copy(own, [3, 2])
   knobs = own.layout.knobs.filter(it => it != own.layout.knobs[removed])
   edited = OwnCave("Edited", Layout { ..own.layout, knobs })
   after = edited.carry_over(own, rig)
@@ -75,7 +56,7 @@ test "whichever knob is removed, a tie stays on its own knob or the plan goes" {
 
 test "a plan outlasts just the edits that leave it within the rules" {
   own = first_bend()
-  (layout, plan) = (own.layout, own.plan_of(rigged(own, [2])))
+  (layout, plan) = (own.layout, own.plan_of(rig_in_copy(own, [2])))
   (edited, stays) = each(
     (Layout { ..layout, ties: 1 }, true),
     (Layout { ..layout, ties: 0 }, false),
@@ -87,12 +68,6 @@ test "a plan outlasts just the edits that leave it within the rules" {
   )
   after = OwnCave("Edited", edited).rig(plan)
   expect (after.route.size, after.ties.size) == if stays { (plan.route.size, 1) } else { (1, 0) }
-}
-
-pub fn won_with(knobs: [Int]) -> OwnCave {
-  var own = first_bend()
-  own.record(dived(rigged(own, knobs)))
-  own
 }
 
 fn changed(own: OwnCave, layout: Layout) -> OwnCave {
@@ -127,15 +102,13 @@ test "removing a knob that the best dive tied loses the par, even if that tie wa
   after = changed(own, Layout { ..own.layout, knobs })
   expect after.par() == if removed is 2 | 3 { none } else { some(2) }
   if after.best is some(best) {
-    expect after.plan_of(best.laying.rig) == own.plan_of(rigged(own, [3, 2]))
+    expect after.plan_of(best.laying.rig) == own.plan_of(rig_in_copy(own, [3, 2]))
   }
 }
 
 test "paint that cuts the best dive off from its knob loses the par, though its route is clear" {
   var own = OwnCave("Hall", Layout { ..blank, knobs: [point(1440, 560)] })
-  var rig = own.empty_rig()
-  for place in [point(1440, 920), blank.chamber] { expect steer(edit rig, place) }
-  rig.tie(0)
+  rig = rig_along(own.cave, [(144, 92)], starting_ties: blank.ties, knobs: [0])
   own.record(dived(rig))
   after = changed(own, painted(own.layout, [paint(:slot, 1, [(1440, 790)])]))
   expect after.fault is none and after.rig(OwnPlan { route: rig.route, knobs: [] }).is_complete()
@@ -145,8 +118,7 @@ test "paint that cuts the best dive off from its knob loses the par, though its 
 test "a par goes if its dive would snag, though its plan still keeps every rule" {
   spur = [(1440, 400), (1440, 840)]
   var own = OwnCave("Spur", painted(blank, [paint(:rock, 1, spur)]))
-  var rig = own.empty_rig()
-  for place in [point(1440, 990), blank.chamber] { expect steer(edit rig, place) }
+  rig = rig_along(own.cave, [(144, 99)], starting_ties: blank.ties)
   own.record(dived(rig))
   after = changed(own, painted(own.layout, [paint(:slot, 1, spur)]))
   expect after.fault is none and after.carry_over(own, rig).route == rig.route
@@ -157,24 +129,7 @@ test "paint that leaves the map as it was isn't an edit" {
   expect won_with([2]).edited(painted(copy_of(0), [paint(:rock, 1, [(2600, 200)])])) is none
 }
 
-// Follows a level's route with a hand that strays into the walls, so that it slides along them. It
-// may get stuck before the chamber. Any knobs that it passes are tied, while there are ties.
-pub fn scraping(own: OwnCave, level: Int, seed: Int) -> Rig {
-  var rng = random.new(seed), rig = own.empty_rig()
-  for (x, y) in routes[level] {
-    _ = steer(edit rig, point(x * 10 + rng.below(601) - 300, y * 10 + rng.below(601) - 300))
-    _ = steer(edit rig, point(x * 10, y * 10))
-  }
-
-  _ = steer(edit rig, own.cave.chamber)
-  for _ in own.cave.knobs {
-    rig.tie(rng.below(own.cave.knobs.size)) catch _ {}
-  }
-
-  rig
-}
-
-pub fn watered(layout: Layout, seed: Int) -> Layout {
+fn watered(layout: Layout, seed: Int) -> Layout {
   var rng = random.new(seed)
   (x, y) = (rng.below(2880), rng.below(1620))
   path = List.filled_by(1 + rng.below(2), _ => (x + rng.below(400), y + rng.below(800) - 400))

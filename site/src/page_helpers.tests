@@ -3,7 +3,7 @@
 import json
 import test_tabs { BrowserTab, TestColor, css, open_tab, wait }
 import ./carve { Ground }
-import ./helpers { point }
+import ./rule_helpers { point }
 
 // Opening the page
 

@@ -3,8 +3,8 @@
 import ./carve { carve }
 import ./cave { Cave }
 import ./geometry { Point, Segment }
-import ./helpers { is_held_by, trap_hall }
 import ./levels { levels }
+import ./rule_helpers { is_held_by, trap_hall }
 import ./survey { generous_survey }
 
 // Where a taut line can bend or end: at a peg, which has a corner of rock, or where it's made fast.

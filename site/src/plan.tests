@@ -1,8 +1,8 @@
-import ./helpers { block, hall_with, point, rig_round_the_slot, trap_hall }
+import ./rule_helpers { block, hall_with, point, rig_round_the_slot, trap_hall }
 import ./steer { steer }
 
 fn tied_rig() -> Rig {
-  var rig = rig_round_the_slot()
+  var rig = rig_round_the_slot([])
   for knob in [2, 0] { rig.tie(knob) }
   rig
 }

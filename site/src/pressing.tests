@@ -1,15 +1,15 @@
 // What one press on the map or a knob does, by mouse or finger.
 import random
 import test_tabs { BrowserTab, css, wait }
-import ./helpers { point }
-import ./layout { Layout, copy_of }
+import ./layout { Layout }
 import ./link { write_link }
-import ./own_cave { OwnCave, dived, rigged }
+import ./own_cave { OwnCave }
 import ./page_helpers {
   all_stored, dive_after, draw, edit_a_won_copy, expect_no_par, expect_par, expect_the_win,
   finished, ground_at, open_elsewhere, open_game, over_the_bend, par, press, press_at, put_knob,
   share, shows_route_at, slide, start, status, tally, use_tool,
 }
+import ./rule_helpers { copy_of, dived, point, rig_in_copy }
 import ./vector { Vector }
 
 with test_tabs
@@ -204,7 +204,7 @@ fn link_to_a_crowd() -> Text {
   crowd = [point(1421, 256), point(1390, 380), point(1460, 260), point(1370, 260)]
   var own = OwnCave("Crowd", Layout { ..copy_of(0), knobs: copy_of(0).knobs + crowd })
   expect own.cave.knobs[5].at == own.cave.knobs[2].at
-  own.record(dived(rigged(own, [2])))
+  own.record(dived(rig_in_copy(own, [2])))
   "/#{write_link(own) else panic("it has been won")}"
 }
 

@@ -1,10 +1,10 @@
 import ./cave { Knob }
-import ./helpers { block, hall_with, point, rig_round_the_slot }
 import ./rock { Outline }
+import ./rule_helpers { block, hall_with, point, rig_round_the_slot }
 import ./steer { strokes_between }
 
 test "ties run out, and an untied one can be used again" {
-  var rig = rig_round_the_slot()
+  var rig = rig_round_the_slot([])
   rig.tie(0)
   rig.tie(0)
   rig.tie(1)
@@ -17,13 +17,13 @@ test "ties run out, and an untied one can be used again" {
 }
 
 test "a knob that's far from the route, or isn't there, can't be tied" {
-  var rig = rig_round_the_slot()
+  var rig = rig_round_the_slot([])
   expect rig.tie(3) fails TieRefusal.too_far
   expect rig.tie(4) fails TieRefusal.too_far
 }
 
 test "cutting the route gives back the ties beyond the cut" {
-  var rig = rig_round_the_slot()
+  var rig = rig_round_the_slot([])
   rig.tie(1)
   rig.tie(2)
   rig.cut_after(rig.route.find_where(it => it.x > 700) else panic("the route goes that far"))
@@ -32,7 +32,7 @@ test "cutting the route gives back the ties beyond the cut" {
 }
 
 test "a route doesn't go on past the chamber" {
-  var rig = rig_round_the_slot()
+  var rig = rig_round_the_slot([])
   expect rig.is_complete() and not rig.extend(point(1800, 480))
 }
 

@@ -1,9 +1,10 @@
 // That the status and the title can be read, whatever the window's size.
 import test_tabs { BoundingBox, BrowserTab, css }
-import ./levels { levels, routes }
+import ./levels { levels }
 import ./page_helpers {
   draw, fill_with_paint, finished, map, open_game, paint, press, screens, start, status,
 }
+import ./rule_helpers { routes }
 
 with test_tabs
 

@@ -1,5 +1,5 @@
-import ./helpers { point, rig_round_the_slot, trap_hall }
 import ./rig { most_strokes }
+import ./rule_helpers { point, rig_round_the_slot, trap_hall }
 
 fn new_rig() -> Rig { Rig(Frozen.of(trap_hall), 0) }
 
@@ -31,7 +31,7 @@ test "scribbling ends when the air runs out" {
 }
 
 test "wherever a route is cut, it can be led away from the post, or back to it" {
-  var rig = rig_round_the_slot()
+  var rig = rig_round_the_slot([])
   kept = each(0..rig.route.size - 1)
   rig.cut_after(kept)
   if each(false, true) {
@@ -47,7 +47,7 @@ test "wherever a route is cut, it can be led away from the post, or back to it" 
 }
 
 test "a slow, shaky drag away from the post doesn't snap back to it" {
-  var rig = rig_round_the_slot()
+  var rig = rig_round_the_slot([])
   rig.cut_after(rig.route.size - 2)
   for step in 0..100 {
     expect steer(edit rig, point(1740 - step * 2 + step % 2 * 5, 530))

@@ -3,7 +3,7 @@
 // little kinder than the game, since it lets her hand slide both ways and her arm go anywhere.
 import ./cave { Cave }
 import ./geometry { Point, Segment }
-import ./helpers { block, hall_with, straight_line }
+import ./rule_helpers { block, hall_with, straight_line }
 
 // The grid covers the map, with a point every 4 cm.
 const spacing = 4

@@ -1,7 +1,7 @@
 import random
 import ./geometry { Segment, distance }
-import ./helpers { block, point, room, way_among }
 import ./rock { Rock }
+import ./rule_helpers { block, point, room, way_among }
 
 // The pillars line up, so that the line often runs exactly through pegs.
 const hall = Rock([

@@ -1,7 +1,7 @@
-import ./helpers { rig_round_the_slot }
+import ./rule_helpers { rig_round_the_slot }
 
 test "she feels nothing that she hasn't had in reach, and so no line ahead of her hand" {
-  var dive = Dive(rig_round_the_slot())
+  var dive = Dive(rig_round_the_slot([]))
   expect touches(dive).is_empty()
   while dive.phase != :over {
     dive.advance(0.1)

@@ -1,5 +1,5 @@
 import ./grope { grope }
-import ./helpers { block, hall_with, point, straight_line }
+import ./rule_helpers { block, hall_with, point, straight_line }
 
 const open_hall = hall_with([], [])
 
