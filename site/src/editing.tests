@@ -2,8 +2,8 @@ import test_tabs { BrowserTab, css, wait }
 import ./page_helpers {
   across_the_blank, color_at, delete_row, dive_after, draw, edit_a_won_copy, expect_no_par,
   expect_par, expect_the_win, fill_with_paint, finished, ground_at, is_yellow, listed, lose_the_par,
-  move_to, not_begun, not_won, open_game, open_row, over_the_bend, paint, par, pixel_of, press,
-  screens, shows_route_at, slide, start, status, tally, use_tool, won_copy_of_first_bend,
+  move_to, not_begun, not_won, open_game, open_row, over_the_bend, par, pixel_of, press, screens,
+  shows_route_at, slide, start, status, tally, use_brush, use_tool, won_copy_of_first_bend,
 }
 
 with test_tabs
@@ -69,10 +69,10 @@ test "only an edit that spoils the best dive loses the par, and one Undo brings 
 test "paint that changes nothing isn't a step, and Undo in a drag takes back just that drag" {
   set_time_limit(120s)
   tab = edit_a_won_copy()
-  paint(tab, "Rock", 1, [(260, 20)])
+  use_brush(tab, "Rock", 1, [(260, 20)])
   expect tab.is_disabled("Undo")
   expect_the_win(tab)
-  paint(tab, "Water", 2, [(260, 20)])
+  use_brush(tab, "Water", 2, [(260, 20)])
   move_to(tab, 20, 20)
   tab.pointer_down()
   tab.press("ctrl+z")
@@ -197,10 +197,10 @@ test "paint stops at its limit, and the page says so" {
   start(tab, "Blank cave")
   expect status(tab) == "Drag to paint water. There's paint left for 3,000 of 3,000 dabs."
   fill_with_paint(tab)
-  paint(tab, "Water", 2, [(40, 20), (80, 20), (120, 20)])
+  use_brush(tab, "Water", 2, [(40, 20), (80, 20), (120, 20)])
   expect ground_at(tab, 80, 20) == :water and ground_at(tab, 110, 20) == :rock
   expect status(tab).starts_with("A cave holds 3,000 dabs of paint, and this one is full.")
-  paint(tab, "Water", 2, [(200, 20)])
+  use_brush(tab, "Water", 2, [(200, 20)])
   expect ground_at(tab, 200, 20) == :rock
   tab.click("Undo")
   expect status(tab) == "Drag to paint water. There's paint left for 2 of 3,000 dabs."
@@ -283,7 +283,7 @@ test "a cave that's all rock, with an end off the map, can still be opened and m
   set_time_limit(120s)
   tab = open_game()
   start(tab, "Copy this cave")
-  paint(
+  use_brush(
     tab,
     "Rock",
     3,
@@ -294,7 +294,7 @@ test "a cave that's all rock, with an end off the map, can still be opened and m
   tab.reload()
   wait(200ms)
   expect ground_at(tab, 142, 40) == :rock and tab.is_disabled("Try it")
-  paint(tab, "Water", 3, [(32, 122), (252, 122)])
+  use_brush(tab, "Water", 3, [(32, 122), (252, 122)])
   expect status(tab) == "The chamber needs room for a diver, in open water."
   use_tool(tab, "Chamber")
   draw(tab, [(100, 30), (250, 122)])

@@ -54,7 +54,7 @@ pub fn ground_at(tab: BrowserTab, x: Int, y: Int) -> Ground {
   if color.b > color.r + 40 { :water } else if color.r > color.b + 20 { :slot } else { :rock }
 }
 
-// Open water has very little red in it, until the pale band of the route is painted over it.
+// Open water has very little red in it, until the pale band of the route lies over it.
 pub fn shows_route_at(tab: BrowserTab, x: Int, y: Int) -> Bool {
   wait(200ms)
   color_at(tab, x, y).r > 45
@@ -201,7 +201,7 @@ pub fn edit_a_won_copy() -> BrowserTab {
 
 pub fn use_tool(tab: BrowserTab, label: Str) { tab.click(css(".tool", text: label)) }
 
-pub fn paint(tab: BrowserTab, ground: Str, meters: Int, path: [(Int, Int)]) {
+pub fn use_brush(tab: BrowserTab, ground: Str, meters: Int, path: [(Int, Int)]) {
   use_tool(tab, ground)
   tab.click("{meters} m")
   draw(tab, path)

@@ -1,24 +1,24 @@
 // Keeps the canvas showing the game.
 import browser
 import math { pi }
-import ./brush { Pen, aim }
 import ./camera { Camera }
 import ./cave { Cave }
 import ./dive { Dive }
 import ./diving
 import ./editing
 import ./game
-import ./paint_cave { paint_bedrock, paint_cave }
-import ./paint_dark { paint_dark }
-import ./paint_diver { in_lamplight, paint_diver }
-import ./paint_gesture { paint_gesture }
-import ./paint_line { paint_line, paint_snag, paint_swim_in }
-import ./paint_plan { paint_plan, paint_route }
+import ./render_cave { render_bedrock, render_cave }
+import ./render_dark { render_dark }
+import ./render_diver { in_lamplight, render_diver }
+import ./render_gesture { render_gesture }
+import ./render_line { render_line, render_snag, render_swim_in }
+import ./render_plan { render_plan, render_route }
 import ./vector { Vector }
+import ./pen as brush { Pen, aim }
 
 const closest_zoom = 2.2
 
-// The cave is slow to paint, so it's painted once, onto a canvas that's kept out of sight.
+// The cave is slow to render, so that's done once, onto a canvas that's kept out of sight.
 data Backdrop { canvas: HTMLCanvasElement, cave: Frozen<Cave>, camera: Camera }
 
 var backdrop: Backdrop? = none
@@ -26,11 +26,11 @@ var backdrop: Backdrop? = none
 // The view of the whole map, at the canvas's present size.
 pub live overview = @backdrop?.camera else Camera { width: 16.0, height: 9.0 }
 
-pub fn keep_painted(canvas: HTMLCanvasElement) {
+pub fn keep_rendered(canvas: HTMLCanvasElement) {
   pen = canvas.get_context("2d") else return
   var now = 0.0
   loop {
-    paint(pen, fit(canvas), now / 1000.0)
+    render(pen, fit(canvas), now / 1000.0)
     now = await Window.next_frame()
   }
 }
@@ -48,25 +48,25 @@ fn fit(canvas: HTMLCanvasElement) -> Camera {
   Camera { width: F64(width), height: F64(height) }
 }
 
-fn paint(pen: Pen, whole_map: Camera, seconds: F64) {
+fn render(pen: Pen, whole_map: Camera, seconds: F64) {
   darkness = diving.dive.map(dive => dive.darkness()) else 0.0
   camera = diving.dive.map(dive => closing_in(whole_map, dive.pose.body, darkness)) else whole_map
   aim(pen, camera)
   if darkness < 1.0 {
-    paint_backdrop(pen, whole_map)
+    render_backdrop(pen, whole_map)
     if diving.dive is some(dive) {
-      paint_lit_dive(pen, dive, seconds)
+      render_lit_dive(pen, dive, seconds)
     } else if game.is_editing {
-      paint_route(pen, game.rig)
-      if editing.gesture is some(gesture) { paint_gesture(pen, gesture, editing.width) }
+      render_route(pen, game.rig)
+      if editing.gesture is some(gesture) { render_gesture(pen, gesture, editing.width) }
     } else {
-      paint_rigging(pen, seconds)
+      render_rigging(pen, seconds)
     }
   }
 
   if darkness > 0.0 and diving.dive is some(dive) {
     pen.global_alpha = darkness
-    paint_dark(pen, dive, seconds)
+    render_dark(pen, dive, seconds)
     pen.global_alpha = 1.0
   }
 }
@@ -80,25 +80,25 @@ fn closing_in(camera: Camera, diver: Vector, darkness: F64) -> Camera {
   Camera { ..camera, focus: camera.focus.toward(diver, darkness), zoom: 1.0 / width }
 }
 
-fn paint_rigging(pen: Pen, seconds: F64) {
-  if diving.snag is some(snag) { paint_snag(pen, snag) }
-  paint_plan(pen, game.rig, seconds)
+fn render_rigging(pen: Pen, seconds: F64) {
+  if diving.snag is some(snag) { render_snag(pen, snag) }
+  render_plan(pen, game.rig, seconds)
 }
 
-fn paint_lit_dive(pen: Pen, dive: Dive, seconds: F64) {
+fn render_lit_dive(pen: Pen, dive: Dive, seconds: F64) {
   if dive.phase is :swimming_in | :silting {
-    paint_swim_in(pen, dive, seconds)
+    render_swim_in(pen, dive, seconds)
   } else if dive.is_out() {
-    paint_line(pen, dive.laying)
-    paint_diver(pen, dive.pose, in_lamplight, seconds * 0.3)
+    render_line(pen, dive.laying)
+    render_diver(pen, dive.pose, in_lamplight, seconds * 0.3)
   } else {
-    paint_snag(pen, dive)
+    render_snag(pen, dive)
   }
 }
 
 // The backdrop is in the pixels of the view of the whole map, so this undoes that view's transform.
-fn paint_backdrop(pen: Pen, whole_map: Camera) {
-  paint_bedrock(pen)
+fn render_backdrop(pen: Pen, whole_map: Camera) {
+  render_bedrock(pen)
   pen.save()
   pen.translate(whole_map.focus.x, whole_map.focus.y)
   pen.scale(1.0 / whole_map.scale(), 1.0 / whole_map.scale())
@@ -117,7 +117,7 @@ fn backdrop_for(pen: Pen, camera: Camera) -> HTMLCanvasElement {
   canvas.height = pen.canvas.height
   if canvas.get_context("2d") is some(hidden_pen) {
     aim(hidden_pen, camera)
-    paint_cave(hidden_pen, game.rig.cave)
+    render_cave(hidden_pen, game.rig.cave)
   }
 
   @backdrop = Backdrop { canvas, cave: game.rig.cave, camera }

@@ -2,8 +2,8 @@ import test_tabs { css }
 import ./link { bad_links, link_over_the_bend }
 import ./page_helpers {
   across_the_blank, all_stored, dive_after, draw, finished, ground_at, is_done, listed, not_begun,
-  open_elsewhere, open_game, open_row, over_the_bend, paint, par, press, share, shows_route_at,
-  start, status, tally, try_a_copy, visit, won_copy_of_first_bend,
+  open_elsewhere, open_game, open_row, over_the_bend, par, press, share, shows_route_at, start,
+  status, tally, try_a_copy, use_brush, visit, won_copy_of_first_bend,
 }
 
 with test_tabs
@@ -53,7 +53,7 @@ test "a link still opens the cave as it was, after that has been repainted" {
   tab = won_copy_of_first_bend()
   link = share(tab)
   press(tab, ["Edit"])
-  paint(tab, "Water", 3, [(32, 122), (252, 118)])
+  use_brush(tab, "Water", 3, [(32, 122), (252, 118)])
   press(tab, ["Try it", "Clear"])
   draw(tab, [(32, 122), (252, 118)])
   dive_after(tab, [])

@@ -43,7 +43,7 @@ pub view Stage() {
       on.pointermove={move_drag(event.id, place_of(event))}
       on.pointerup={lift(event.id)}
       on.pointercancel={lift(event.id)}
-      on.mount={await scene.keep_painted(element)}
+      on.mount={await scene.keep_rendered(element)}
     ></canvas>
     <Pin at={game.rig.cave.entrance}><span class="place">"Entrance"</span></Pin>
     <ChamberLabel/>

@@ -2,7 +2,7 @@
 import test_tabs { BoundingBox, BrowserTab, css }
 import ./levels { levels }
 import ./page_helpers {
-  draw, fill_with_paint, finished, map, open_game, paint, press, screens, start, status,
+  draw, fill_with_paint, finished, map, open_game, press, screens, start, status, use_brush,
 }
 import ./rule_helpers { routes }
 
@@ -52,7 +52,7 @@ fn set_up(scene: Scene) -> BrowserTab {
       fill_with_paint(tab)
       tab.type("Name", "W".repeat(30))
       tab.type("Ties", "6 ties")
-      paint(tab, "Water", 2, [(40, 20), (80, 20), (120, 20)])
+      use_brush(tab, "Water", 2, [(40, 20), (80, 20), (120, 20)])
       expect status(tab).starts_with("A cave holds 3,000 dabs")
     }
   }

@@ -5,8 +5,8 @@ import ./levels { levels }
 import ./page_helpers {
   across_the_blank, dive_after, draw, edit_a_won_copy, expect_no_par, expect_par, expect_the_win,
   finished, ground_at, listed, lose_the_par, not_begun, not_won, open_elsewhere, open_game,
-  open_row, over_the_bend, paint, par, press, put_knob, share, shows_route_at, start, status, tally,
-  try_a_copy, use_tool, visit, won,
+  open_row, over_the_bend, par, press, put_knob, share, shows_route_at, start, status, tally,
+  try_a_copy, use_brush, use_tool, visit, won,
 }
 
 with test_tabs
@@ -16,7 +16,7 @@ fn remove(tab: BrowserTab, knob: Int) {
   press(tab, ["Remove Knob {knob}"])
 }
 
-fn paint_a_side_passage(tab: BrowserTab) { paint(tab, "Water", 2, [(252, 100), (252, 40)]) }
+fn paint_a_side_passage(tab: BrowserTab) { use_brush(tab, "Water", 2, [(252, 100), (252, 40)]) }
 
 test "a spare knob, a decoy and fewer ties keep the par, and the link has them all" {
   set_time_limit(120s)
@@ -68,7 +68,7 @@ test "each edit that spoils the best dive loses the par, and one Undo gives it b
     match change {
       "knob" => remove(tab, 3)
       "ties" => tab.type("Ties", "0 ties")
-      "rock" => paint(tab, "Rock", 1, [(166, 59)])
+      "rock" => use_brush(tab, "Rock", 1, [(166, 59)])
       "unfit" => put_knob(tab, 140, 132)
       else => {
         use_tool(tab, change)
@@ -122,7 +122,7 @@ test "the plan on show stays when only the best dive is spoiled" {
 test "a win with fewer ties lowers a kept par, and Undo goes back to the earlier one" {
   set_time_limit(120s)
   tab = edit_a_won_copy()
-  paint(tab, "Water", 3, [(32, 122), (252, 118)])
+  use_brush(tab, "Water", 3, [(32, 122), (252, 118)])
   expect_par(tab, 1)
   press(tab, ["Try it", "Clear"])
   draw(tab, [(32, 122), (252, 118)])
@@ -138,13 +138,13 @@ test "paint that makes the best dive snag loses the par, so there's no link that
   set_time_limit(120s)
   (tab, spur) = (open_game(), [(144, 40), (144, 84)])
   start(tab, "Blank cave")
-  paint(tab, "Rock", 1, spur)
+  use_brush(tab, "Rock", 1, spur)
   press(tab, ["Try it"])
   draw(tab, [(44, 81), (144, 99), (244, 81)])
   dive_after(tab, [])
   expect_par(tab, 0)
   press(tab, ["Edit"])
-  paint(tab, "Slot", 1, spur)
+  use_brush(tab, "Slot", 1, spur)
   expect_no_par(tab)
   press(tab, ["Try it"])
   expect status(tab) == finished
@@ -221,10 +221,10 @@ test "the same touch-up in a tab that's out of date doesn't replace a better win
   (stale, tab) = (edit_a_won_copy(), open_game())
   open_row(tab, 1)
   press(tab, ["Edit"])
-  paint(tab, "Water", 3, [(32, 122), (252, 118)])
+  use_brush(tab, "Water", 3, [(32, 122), (252, 118)])
   press(tab, ["Try it"])
   dive_after(tab, [3])
-  paint(stale, "Water", 3, [(32, 122), (252, 118)])
+  use_brush(stale, "Water", 3, [(32, 122), (252, 118)])
   expect listed(tab) == ["First Bend Made by you · Par 0 Done"]
 }
 
@@ -241,7 +241,7 @@ test "water far from where the route brushes a wall keeps the par and the plan" 
   dive_after(tab, [5])
   expect_par(tab, 1)
   press(tab, ["Edit"])
-  paint(tab, "Water", 2, [(270, 20)])
+  use_brush(tab, "Water", 2, [(270, 20)])
   for is_reloaded in [false, true] {
     if is_reloaded { tab.reload() }
     expect_par(tab, 1)
@@ -264,10 +264,10 @@ test "a side passage beside the route keeps the par and the plan, and rock acros
   draw(tab, [(32, 122), (96, 76), (142, 42), (190, 76), (252, 118)])
   dive_after(tab, [3])
   press(tab, ["Edit"])
-  paint(tab, "Water", 2, [(240, 100), (240, 40)])
+  use_brush(tab, "Water", 2, [(240, 100), (240, 40)])
   expect_the_win(tab)
   expect par(open_elsewhere(share(tab))) == "Par 1"
-  paint(tab, "Rock", 1, [(166, 59)])
+  use_brush(tab, "Rock", 1, [(166, 59)])
   expect_no_par(tab)
   expect tally(tab) == "2 ties left, 0 placed" and not shows_route_at(tab, 119, 59)
   press(tab, ["Undo"])
@@ -283,14 +283,14 @@ test "rock that only grazes the route keeps the par and the plan, and rock 20 cm
   draw(tab, across_the_blank)
   dive_after(tab, [])
   press(tab, ["Edit"])
-  paint(tab, "Rock", 1, [(144, 71)])
+  use_brush(tab, "Rock", 1, [(144, 71)])
   expect_par(tab, 0)
   expect par(open_elsewhere(share(tab))) == "Par 0"
   press(tab, ["Try it"])
   expect status(tab) == finished
 
   press(tab, ["Edit", "Undo"])
-  paint(tab, "Rock", 1, [(144, 73)])
+  use_brush(tab, "Rock", 1, [(144, 73)])
   expect_no_par(tab)
   press(tab, ["Try it"])
   expect status(tab) == not_begun

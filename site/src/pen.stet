@@ -52,15 +52,15 @@ pub fn trace_circle(pen: Pen, center: Vector, radius: F64) {
   pen.arc(center.x, center.y, radius, 0, tau)
 }
 
-pub fn stroke(pen: Pen, color: Str, width: F64) {
+pub fn ink(pen: Pen, color: Str, width: F64) {
   pen.stroke_style = color
   pen.line_width = width
   pen.stroke()
 }
 
-pub fn stroke_dashed(pen: Pen, color: Str, width: F64, dash: F64, gap: F64) {
+pub fn ink_dashed(pen: Pen, color: Str, width: F64, dash: F64, gap: F64) {
   pen.set_line_dash([dash, gap])
-  stroke(pen, color, width)
+  ink(pen, color, width)
   pen.set_line_dash(List<F64>())
 }
 

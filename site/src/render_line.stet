@@ -1,41 +1,41 @@
-// Paints the line as it's laid, and as it's found afterward.
+// Renders the line as it's laid, and as it's found afterward.
 import browser
-import ./brush {
-  Pen, glow, stroke, stroke_dashed, trace_between, trace_circle, trace_outlines, trace_segments,
-}
 import ./dive { Dive }
 import ./laying { Laying }
-import ./paint_diver { in_lamplight, paint_diver, paint_lamp }
-import ./paint_plan { line_color, paint_tie }
+import ./render_diver { in_lamplight, render_diver, render_lamp }
+import ./render_plan { line_color, render_tie }
 import ./vector { Vector }
+import ./pen as brush {
+  Pen, glow, ink, ink_dashed, trace_between, trace_circle, trace_outlines, trace_segments,
+}
 
 const alarm_color = "#ff5d47"
 
 // The silt hangs back by this many stops, so that the line can be seen to pull taut.
 const silt_lag = 8
 
-pub fn paint_swim_in(pen: Pen, dive: Dive, seconds: F64) {
+pub fn render_swim_in(pen: Pen, dive: Dive, seconds: F64) {
   laying = dive.laying
   pen.save()
   trace_outlines(pen, dive.cave.shores)
   pen.clip()
-  paint_silt(pen, laying, seconds)
-  paint_lamp(pen, dive.pose)
+  render_silt(pen, laying, seconds)
+  render_lamp(pen, dive.pose)
   pen.restore()
 
   for stop in laying.stops[laying.done..] {
     if stop.knob is some(knob) {
       trace_circle(pen, Vector.at(knob), 28.0)
-      stroke_dashed(pen, line_color, 6.0, 8.0, 14.0)
+      ink_dashed(pen, line_color, 6.0, 8.0, 14.0)
     }
   }
 
-  paint_line(pen, laying)
-  paint_diver(pen, dive.pose, in_lamplight, seconds)
+  render_line(pen, laying)
+  render_diver(pen, dive.pose, in_lamplight, seconds)
 }
 
 // Each cloud swells and thickens as the diver leaves it behind.
-fn paint_silt(pen: Pen, laying: Laying, seconds: F64) {
+fn render_silt(pen: Pen, laying: Laying, seconds: F64) {
   for index in 0..max(laying.done - silt_lag, 0) by 6 {
     growth = min(F64(laying.done - silt_lag - index) / 45.0, 1.0)
     drift = Vector.heading(F64(index) * 2.4 + seconds * 0.5) * (60.0 * growth)
@@ -49,25 +49,25 @@ fn paint_silt(pen: Pen, laying: Laying, seconds: F64) {
   }
 }
 
-pub fn paint_line(pen: Pen, laying: Laying) {
+pub fn render_line(pen: Pen, laying: Laying) {
   trace_segments(pen, laying.line.legs)
-  stroke(pen, "rgb(0 0 0 / 0.55)", 15.0)
-  stroke(pen, line_color, 8.0)
-  for tie in laying.ties { paint_tie(pen, Vector.at(tie)) }
+  ink(pen, "rgb(0 0 0 / 0.55)", 15.0)
+  ink(pen, line_color, 8.0)
+  for tie in laying.ties { render_tie(pen, Vector.at(tie)) }
 }
 
 // Shows where the line of a failed dive lay, and where the diver lost it.
-pub fn paint_snag(pen: Pen, dive: Dive) {
+pub fn render_snag(pen: Pen, dive: Dive) {
   trace_segments(pen, dive.laying.line.legs)
-  stroke(pen, "rgb(0 0 0 / 0.4)", 13.0)
-  stroke(pen, "#ffb08a", 6.0)
+  ink(pen, "rgb(0 0 0 / 0.4)", 13.0)
+  ink(pen, "#ffb08a", 6.0)
 
   at = Vector.at(dive.hand())
   glow(pen, at, 150.0, "255 70 50", 0.6)
   for (color, width) in [("#1c0705", 24.0), (alarm_color, 13.0)] {
     for arm in [Vector { x: 26.0, y: 26.0 }, Vector { x: 26.0, y: -26.0 }] {
       trace_between(pen, at - arm, at + arm)
-      stroke(pen, color, width)
+      ink(pen, color, width)
     }
   }
 }

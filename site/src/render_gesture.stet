@@ -1,10 +1,10 @@
-// Paints what a drag in the editor will do once it ends.
+// Renders what a drag in the editor will do once it ends.
 import browser
-import ./brush { Pen, stroke, trace_circle, trace_points }
 import ./carve { Ground, Width }
 import ./cave { diver_radius }
 import ./editing { Gesture }
 import ./vector { Vector }
+import ./pen as brush { Pen, ink, trace_circle, trace_points }
 
 table color_of(ground: Ground) -> Str {
   :water => "rgb(24 130 158 / 0.85)"
@@ -12,14 +12,14 @@ table color_of(ground: Ground) -> Str {
   :rock  => "rgb(58 62 66 / 0.9)"
 }
 
-pub fn paint_gesture(pen: Pen, gesture: Gesture, width: Width) {
+pub fn render_gesture(pen: Pen, gesture: Gesture, width: Width) {
   var radius = F64(diver_radius)
   if gesture.tool is :brush(ground) {
     radius = 50.0 * F64(width)
     trace_points(pen, gesture.dabs + gesture.dabs[max(gesture.dabs.size - 1, 0)..])
-    stroke(pen, color_of(ground), 2.0 * radius)
+    ink(pen, color_of(ground), 2.0 * radius)
   }
 
   trace_circle(pen, Vector.at(gesture.at), radius)
-  stroke(pen, "#ffffff", 6.0)
+  ink(pen, "#ffffff", 6.0)
 }
