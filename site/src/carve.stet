@@ -9,17 +9,18 @@ import ./vector { Vector }
 pub const map_width = 2880.0
 pub const map_height = 1620.0
 
-// A brush stroke through some points, each given as x, y and radius in decimeters.
-pub type Stroke = List<(Int, Int, Int)>
+// A passage or a pillar in a sketch. It runs through discs, each given as x, y and radius in
+// decimeters.
+pub type Ribbon = List<(Int, Int, Int)>
 
 // The corners of an area, in decimeters.
 pub type Patch = List<(Int, Int)>
 
 // The first passage runs from the entrance to the chamber. Each knob moves to the nearest wall.
 pub data Sketch {
-  passages: List<Stroke>,
+  passages: List<Ribbon>,
   slots: List<Patch>,
-  pillars: List<Stroke> = [],
+  pillars: List<Ribbon> = [],
   knobs: List<(Int, Int)>,
 }
 
@@ -51,7 +52,7 @@ const rim = 12.0
 // could hop over a smaller pillar, so those are worn away.
 const smallest_pillar = 2000
 
-data Dab { center: Vector, radius: F64 }
+data Disc { center: Vector, radius: F64 }
 
 // How far each sample is from being rock, and how far it is inside a passage. Water that's outside
 // every passage is a slot.
@@ -148,7 +149,7 @@ fn Depths.passage_at(self, i: Int) -> F64 { min(@passages[i], @water[i]) }
 
 fn from_decimeters(x: Int, y: Int) -> Vector { Vector { x: F64(x), y: F64(y) } * 10.0 }
 
-fn center_of(dab: (Int, Int, Int)) -> Point { from_decimeters(dab.0, dab.1).rounded() }
+fn center_of(disc: (Int, Int, Int)) -> Point { from_decimeters(disc.0, disc.1).rounded() }
 
 fn position(index: Int) -> Vector {
   Vector { x: F64(index % columns), y: F64(index / columns) } * spacing
@@ -180,38 +181,38 @@ fn depth_in_border(border: List<Segment>, at: Vector) -> F64 {
   60.0 + if winding(border, at.rounded()) == 0 { -distance } else { distance }
 }
 
-fn depth_in_curve(curve: List<Dab>, at: Vector) -> F64 {
+fn depth_in_curve(curve: List<Disc>, at: Vector) -> F64 {
   var depth = -1000.0
   for i in 1..curve.size {
-    dab = blend(curve[i - 1], curve[i], at.share_along(curve[i - 1].center, curve[i].center))
-    depth = max(depth, dab.radius - (at - dab.center).length())
+    disc = blend(curve[i - 1], curve[i], at.share_along(curve[i - 1].center, curve[i].center))
+    depth = max(depth, disc.radius - (at - disc.center).length())
   }
 
   depth
 }
 
-fn curve_of(stroke: Stroke) -> List<Dab> {
-  dabs = stroke.map(((x, y, radius)) => Dab {
+fn curve_of(ribbon: Ribbon) -> List<Disc> {
+  discs = ribbon.map(((x, y, radius)) => Disc {
     center: from_decimeters(x, y),
     radius: F64(radius) * 10.0,
   })
 
-  rounded_off(rounded_off(dabs))
+  rounded_off(rounded_off(discs))
 }
 
 // Cuts each corner off a path, and keeps its ends.
-fn rounded_off(dabs: [Dab]) -> List<Dab> {
-  var path: List<Dab> = [dabs[0]]
-  for i in 1..dabs.size {
-    if i > 1 { path.push(blend(dabs[i - 1], dabs[i], 0.25)) }
-    if i < dabs.size - 1 { path.push(blend(dabs[i - 1], dabs[i], 0.75)) }
+fn rounded_off(discs: [Disc]) -> List<Disc> {
+  var path: List<Disc> = [discs[0]]
+  for i in 1..discs.size {
+    if i > 1 { path.push(blend(discs[i - 1], discs[i], 0.25)) }
+    if i < discs.size - 1 { path.push(blend(discs[i - 1], discs[i], 0.75)) }
   }
 
-  path + [dabs[dabs.size - 1]]
+  path + [discs[discs.size - 1]]
 }
 
-fn blend(a: Dab, b: Dab, share: F64) -> Dab {
-  Dab { center: a.center.toward(b.center, share), radius: mix(a.radius, b.radius, share) }
+fn blend(a: Disc, b: Disc, share: F64) -> Disc {
+  Disc { center: a.center.toward(b.center, share), radius: mix(a.radius, b.radius, share) }
 }
 
 fn mix(a: F64, b: F64, share: F64) -> F64 { a + (b - a) * share }

@@ -21,7 +21,7 @@ live is_unfit = game.entry?.own.fault is not none
 
 pub view Controls() {
   <footer>
-    <Ties/>
+    <Tally/>
     <p role="status" class.warning={game.notice is not none or @is_unfit}>
       <span>{@message}</span>
     </p>
@@ -66,7 +66,7 @@ view MainButton() {
   </button>
 }
 
-view Ties() {
+view Tally() {
   <div class="ties">
     <div>
       <span class="loops" aria-hidden="true">
@@ -79,7 +79,7 @@ view Ties() {
       </span>
     </div>
     <span class="tally">
-      "{game.rig.ties_left.with_noun("tie", "ties")} left, {game.rig.ties.size} placed"
+      "{game.rig.ties_left.with_noun("tie", "ties")} left, {game.rig.tied_knobs.size} placed"
     </span>
   </div>
 }

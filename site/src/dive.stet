@@ -50,7 +50,7 @@ pub type Dive {
   claim @laying.rig.is_complete() and identical(@cave, @laying.rig.cave)
   // It's judged on that plan's whole line, and gets out only by a way along that very line.
   claim if @outcome is not none {
-    @laying.is_over() and is_as_planned(@laying.line, @laying.ties, @laying.rig)
+    @laying.is_over() and is_as_planned(@laying.line, @laying.tie_points, @laying.rig)
   }
   claim if @outcome is some(:out(way)) { leads_out(@cave, @laying.line, way.holds) }
 
@@ -191,7 +191,7 @@ pub fn Dive.meters_of_line(self) -> F64 {
   @laying.line.legs.sum(leg => distance(leg.from, leg.to)) / 100.0
 }
 
-pub fn Dive.is_at_tie(self) -> Bool { @laying.ties.any(tie => is_within(tie, @hand(), 170)) }
+pub fn Dive.is_at_tie(self) -> Bool { @laying.tie_points.any(tie => is_within(tie, @hand(), 170)) }
 
 pub fn Dive.is_reaching_into_slot(self) -> Bool {
   lips = edges_of_all(@cave.ledges)

@@ -5,7 +5,7 @@ import ./carve { Ground, Paint, Width, map_height, map_width }
 import ./game
 import ./geometry { Point, is_within }
 import ./kept_caves
-import ./layout { Layout, Name, Ties, most_knobs }
+import ./layout { Layout, Name, TieCount, most_knobs }
 import ./own_cave { OwnCave }
 import ./rig { Rig }
 
@@ -94,7 +94,7 @@ pub fn remove_knob(hint: Point) {
   reshape(Layout { ..game.layout(), knobs: game.layout().knobs.filter(it => it != hint) })
 }
 
-pub fn set_ties(ties: Ties) {
+pub fn set_ties(ties: TieCount) {
   game.tell(none)
   reshape(Layout { ..game.layout(), ties })
 }

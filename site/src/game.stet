@@ -62,16 +62,16 @@ pub live par: Int? = match @opened {
 }
 
 // The fewest ties with which the player has got out of their own cave.
-pub live best: Int? = @entry?.own.best?.laying.ties.size
+pub live best: Int? = @entry?.own.best?.laying.tie_points.size
 
 pub live is_rigging = diving.dive is none and not @is_editing
-pub live can_clear = @is_rigging and (@rig.route.size > 1 or not @rig.ties.is_empty())
+pub live can_clear = @is_rigging and (@rig.route.size > 1 or not @rig.tied_knobs.is_empty())
 pub live can_undo = @is_rigging and @history.can_undo()
 
 // The plan is for the cave that's open, and a dive is of the plan that the tally shows. So a dive
 // is logged under its own cave's name.
 tested claim match @opened {
-  :level(number) => @rig.starting_ties == levels[number].ties
+  :level(number) => @rig.starting_ties == levels[number].starting_ties
     and @rig.cave.entrance == levels[number].sketch.entrance()
   :own(mine) => @rig.starting_ties == mine.own.layout.ties and @rig.cave == mine.own.cave
 }
@@ -125,7 +125,7 @@ fn end_drag() {
 
 // A plan is stored only when it changes, since another tab may have stored a later one.
 fn remember(before: Rig) {
-  if (before.route, before.ties) == (@rig.route, @rig.ties) { return }
+  if (before.route, before.tied_knobs) == (@rig.route, @rig.tied_knobs) { return }
   @history.record(before)
   keep_plan()
 }
@@ -182,7 +182,7 @@ pub fn clear() {
 
 pub fn toggle_tie(knob: Int) {
   before = begin_step()
-  if @rig.ties.has(knob) {
+  if @rig.tied_knobs.has(knob) {
     @rig.untie(knob)
   } else {
     @rig.tie(knob) catch refusal { @notice = :cannot_tie(refusal) }
@@ -277,7 +277,7 @@ pub fn delete(id: Str) {
 // What a copy of the open cave starts from.
 pub fn layout() -> Layout {
   match @opened {
-    :level(number) => Layout.from(levels[number].sketch, levels[number].ties)
+    :level(number) => Layout.from(levels[number].sketch, levels[number].starting_ties)
     :own(mine) => mine.own.layout
   }
 }

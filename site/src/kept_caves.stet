@@ -85,7 +85,7 @@ pub fn keep_record(entry: Entry) {
 // Takes up the stored record, if it's better than this tab's and does get out.
 pub fn with_stored_record(take entry: Entry) -> Entry {
   plan = stored_record(entry.id, entry.own.layout) else return entry
-  if entry.own.best is some(best) and best.laying.ties.size <= plan.ties.size { return entry }
+  if entry.own.best is some(best) and best.laying.tie_points.size <= plan.ties.size { return entry }
   var updated = entry
   if updated.own.win_by(plan) is some(dive) { updated.own.record(dive) }
   updated

@@ -11,5 +11,5 @@ fn key_of(level: Level) -> Text { "plan/{level.name}" }
 pub fn keep(level: Level, rig: Rig) { kept.set(key_of(level), write_plan(rig)) }
 
 pub fn open(level: Level) -> Rig {
-  read_plan(kept.get(key_of(level)) else "", Frozen.of(carve(level.sketch)), level.ties)
+  read_plan(kept.get(key_of(level)) else "", Frozen.of(carve(level.sketch)), level.starting_ties)
 }

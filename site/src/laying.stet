@@ -2,7 +2,7 @@
 import ./geometry { Point, Segment, winding }
 import ./line { Line }
 import ./rig { Rig }
-import ./stops { Stop, carry_out, knobs_at, route_winding, stops_of, tied_knobs, winding_by }
+import ./stops { Stop, carry_out, knobs_at, route_winding, stops_of, tie_points_of, winding_by }
 import ./tighten { tighten }
 
 // The diver has been to the first `done` of the stops.
@@ -11,7 +11,7 @@ pub type Laying {
   pub readonly stops: List<Stop>,
   pub readonly done: Int,
   pub readonly line: Line,
-  pub readonly ties: List<Point>,
+  pub readonly tie_points: List<Point>,
 }
   claim every method { identical(@rig, old @rig) }
   // The line has followed her to each of those, and is tied at their knobs.
@@ -21,24 +21,24 @@ pub type Laying {
   claim every point: Point {
     winding(@line.slack, point) == winding_by(@stops[..@done], point)
   }
-  claim @ties == knobs_at(@stops[..@done]) and is_tied_at(@line, @ties)
+  claim @tie_points == knobs_at(@stops[..@done]) and is_tied_at(@line, @tie_points)
 
 // The line lies in the rig's cave, from the entrance to the route's end, and passes every corner of
 // rock on the side that the route does. It has a tie at each chosen knob, and no others.
-pub spec fn is_as_planned(line: Line, ties: [Point], rig: Rig) -> Bool {
+pub spec fn is_as_planned(line: Line, tie_points: [Point], rig: Rig) -> Bool {
   identical(line.rock, rig.cave.rock)
     and (line.start, line.end) == (rig.cave.entrance, rig.end())
     and (every wall in rig.cave.rock.walls {
       winding(line.legs, wall.from) == route_winding(rig.route, wall.from)
     })
-    and ties.size == rig.ties.size
-    and is_permutation(ties, tied_knobs(rig))
-    and is_tied_at(line, ties)
+    and tie_points.size == rig.tied_knobs.size
+    and is_permutation(tie_points, tie_points_of(rig))
+    and is_tied_at(line, tie_points)
 }
 
 // The part of the line that can't move meets every tie, and stops at the latest.
-spec fn is_tied_at(line: Line, ties: [Point]) -> Bool {
-  line.joint(line.tied_legs) == (ties.last() else line.start) and every tie in ties {
+spec fn is_tied_at(line: Line, tie_points: [Point]) -> Bool {
+  line.joint(line.tied_legs) == (tie_points.last() else line.start) and every tie in tie_points {
     any i in 0..=line.tied_legs { line.joint(i) == tie }
   }
 }
@@ -46,7 +46,13 @@ spec fn is_tied_at(line: Line, ties: [Point]) -> Bool {
 pub fn Laying.new(rig: Rig) -> Laying {
   claim identical(result.rig, rig)
 
-  Laying { rig, stops: stops_of(rig), done: 1, line: Line(rig.cave.rock, rig.route[0]), ties: [] }
+  Laying {
+    rig,
+    stops: stops_of(rig),
+    done: 1,
+    line: Line(rig.cave.rock, rig.route[0]),
+    tie_points: [],
+  }
 }
 
 pub fn Laying.is_over(self) -> Bool { @done == @stops.size }
@@ -63,14 +69,14 @@ pub fn Laying.swim_on(edit self) {
   if stop.knob is some(knob) {
     run_to(edit @line, knob)
     @line.tie_off()
-    @ties.push(knob)
+    @tie_points.push(knob)
     run_to(edit @line, stop.at)
   }
 }
 
 pub fn Laying.finish(edit self) {
   // The finished line is the one that the player planned.
-  claim @is_over() and is_as_planned(@line, @ties, @rig)
+  claim @is_over() and is_as_planned(@line, @tie_points, @rig)
 
   while not @is_over() { @swim_on() }
 }

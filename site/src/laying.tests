@@ -16,8 +16,8 @@ test "a tie opposite the slot holds the line out of it" {
 
 test "ties are made in the order that they're swum past, not the order that they were chosen" {
   laying = laid(rig_round_the_slot([1, 2]))
-  expect laying.ties == [point(600, 980), point(1400, 980)]
-  expect laying.line.legs.map(leg => leg.to) == laying.ties + [point(1800, 500)]
+  expect laying.tie_points == [point(600, 980), point(1400, 980)]
+  expect laying.line.legs.map(leg => leg.to) == laying.tie_points + [point(1800, 500)]
 }
 
 test "the line is paid out along the route, and a detour goes straight out and back" {

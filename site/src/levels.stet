@@ -9,7 +9,7 @@ pub data Sign { at: Point, text: Text, is_of_knob: Bool = false }
 pub data Level {
   name: Text,
   advice: Text,
-  ties: Size,
+  starting_ties: Size,
   par: Size,
   sketch: Sketch,
   signs: List<Sign> = [],
@@ -29,7 +29,7 @@ pub const levels: List<Level> = [
 const first_bend = Level {
   name: "First Bend",
   advice: "A taut line cuts corners, and this corner is a slot.",
-  ties: 2,
+  starting_ties: 2,
   par: 1,
   sketch: Sketch {
     passages: [
@@ -51,7 +51,7 @@ const first_bend = Level {
 const meander = Level {
   name: "The Meander",
   advice: "Solid rock holds a line as well as a tie does. Not every bend needs one.",
-  ties: 3,
+  starting_ties: 3,
   par: 2,
   sketch: Sketch {
     passages: [
@@ -75,7 +75,7 @@ const meander = Level {
 const colonnade = Level {
   name: "The Colonnade",
   advice: "The line stays on the side of a pillar that you swam. Let the pillars do some work.",
-  ties: 1,
+  starting_ties: 1,
   par: 1,
   sketch: Sketch {
     passages: [
@@ -97,7 +97,7 @@ const colonnade = Level {
 const two_ways = Level {
   name: "Two Ways",
   advice: "The short way isn't always the cheap way.",
-  ties: 3,
+  starting_ties: 3,
   par: 2,
   sketch: Sketch {
     passages: [
@@ -128,7 +128,7 @@ const two_ways = Level {
 const hairpins = Level {
   name: "The Hairpins",
   advice: "A slot needn't be wide to stop you. It only has to lie across the line.",
-  ties: 4,
+  starting_ties: 4,
   par: 3,
   sketch: Sketch {
     passages: [
@@ -154,7 +154,7 @@ const hairpins = Level {
 const bedding_plane = Level {
   name: "The Bedding Plane",
   advice: "Here the roof is low everywhere but the channel. A pillar deep in a slot is no friend.",
-  ties: 4,
+  starting_ties: 4,
   par: 3,
   sketch: Sketch {
     passages: [
@@ -192,7 +192,7 @@ const bedding_plane = Level {
 const ammonite = Level {
   name: "The Ammonite",
   advice: "Every turn pulls the same way. Make each tie last as long as you can.",
-  ties: 5,
+  starting_ties: 5,
   par: 4,
   sketch: Sketch {
     passages: [
@@ -216,7 +216,7 @@ const ammonite = Level {
 const last_sump = Level {
   name: "The Last Sump",
   advice: "There are many ways in. Find the one that will let you out.",
-  ties: 3,
+  starting_ties: 3,
   par: 2,
   sketch: Sketch {
     passages: [

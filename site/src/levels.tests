@@ -67,7 +67,7 @@ test "each cave can be done in par with room to spare, and by that route in no f
   level = levels[number]
   rig = rig_along(carve(level.sketch), routes[number])
   strict = strict_survey(rig.cave)
-  expect level.par <= level.ties
+  expect level.par <= level.starting_ties
   expect solutions(rig, level.par).any(tied => strict.can_follow(laid(tied).line.legs))
   for fewer in 0..level.par { expect solutions(rig, fewer).is_empty() }
 }
@@ -82,7 +82,7 @@ test "the advice holds: the Colonnade needs its pillars, and the short one of Tw
     (two_ways, [(58, 54), (84, 28), (116, 60), (150, 28), (184, 62), (218, 32)].list()),
   )
   rig = rig_along(carve(level.sketch), route)
-  for ties in 0..=level.ties { expect solutions(rig, ties).is_empty() }
+  for ties in 0..=level.starting_ties { expect solutions(rig, ties).is_empty() }
 }
 
 test "a scribbled route's line is taut, meets every tie, and weaves as the diver did" {

@@ -24,7 +24,7 @@ pub fn write_link(own: OwnCave) -> Text? {
     layout: own.layout,
     east: List.filled_by(route.size - 1, i => i8(route[i + 1].x - route[i].x)),
     south: List.filled_by(route.size - 1, i => i8(route[i + 1].y - route[i].y)),
-    ties: rig.ties,
+    ties: rig.tied_knobs,
   }))
 }
 
@@ -35,7 +35,7 @@ pub fn read_link(text: Str) -> OwnCave? {
       and own.best is none
       and own.sent is some(dive)
       and is_win_in(dive, own.cave, own.layout.ties)
-      and own.par() == dive.laying.ties.size
+      and own.par() == dive.laying.tie_points.size
   }
 
   shared = try bytes.try_decode<Shared>(try unsealed(text))

@@ -128,7 +128,7 @@ test "a dive that any paint has shifted is the one in the link, which opens with
   var shifted = 0
   for seed in 0..150 {
     var own = first_bend(), rig = scraping(own, 0, seed)
-    for knob in copy rig.ties { rig.untie(knob) }
+    for knob in copy rig.tied_knobs { rig.untie(knob) }
     rig.tie(2) catch _ { continue }
     if not rig.is_complete() { continue }
     own.record(dived(rig))

@@ -27,7 +27,7 @@ pub fn Logbook.record(edit self, cave: Str, dive: Dive) {
   // Nothing is written unless the planned line reached the chamber, and led back out.
   claim identical(self, old self)
     or (line.end == rig.cave.chamber
-      and is_as_planned(line, dive.laying.ties, rig)
+      and is_as_planned(line, dive.laying.tie_points, rig)
       and dive.outcome is some(:out(way))
       and leads_out(dive.cave, line, way.holds)
       and identical(dive.cave, rig.cave))
@@ -42,7 +42,7 @@ pub fn Logbook.record(edit self, cave: Str, dive: Dive) {
   }
 
   if not dive.is_out() { return }
-  ties = dive.laying.ties.size
+  ties = dive.laying.tie_points.size
   @fewest_ties[cave] = min(ties, @fewest_ties.get(cave) else ties)
 }
 

@@ -30,9 +30,9 @@ pub type OwnCave {
 
 // Rig's claims say that its plan keeps the rules, and Dive's that it got out along that plan's
 // line.
-pub spec fn is_win_in(dive: Dive, cave: Frozen<Cave>, ties: Int) -> Bool {
+pub spec fn is_win_in(dive: Dive, cave: Frozen<Cave>, starting_ties: Int) -> Bool {
   identical(dive.cave, cave)
-    and dive.laying.rig.starting_ties == ties
+    and dive.laying.rig.starting_ties == starting_ties
     and dive.outcome is some(:out(_))
 }
 
@@ -138,9 +138,9 @@ spec fn is_left_clear(before: OwnCave, after: OwnCave, rig: Rig) -> Bool {
   cave = after.cave
   (cave.entrance, cave.chamber) == (before.cave.entrance, before.cave.chamber)
     and is_fit(cave)
-    and rig.ties.size <= after.layout.ties
+    and rig.tied_knobs.size <= after.layout.ties
     and (every i in 1..rig.route.size { cave.fits(rig.route[i - 1], rig.route[i]) })
-    and every knob in rig.ties {
+    and every knob in rig.tied_knobs {
       before.layout.knobs.get(knob) is some(hint)
         and after.layout.knobs.find(hint) is some(number)
         and passes(cave, rig.route, number)
@@ -154,9 +154,10 @@ spec fn is_same_plan(before: OwnCave, rig: Rig, after: OwnCave, carried: Rig) ->
   (after.cave.entrance, after.cave.chamber) == (before.cave.entrance, before.cave.chamber)
     and is_near(carried.route, rig.route)
     and (carried.route == rig.route or not is_left_clear(before, after, rig))
-    and carried.ties.size == rig.ties.size
-    and every i, knob in carried.ties {
-      after.layout.knobs.get(knob) is some(hint) and before.layout.knobs.get(rig.ties[i]) == hint
+    and carried.tied_knobs.size == rig.tied_knobs.size
+    and every i, knob in carried.tied_knobs {
+      after.layout.knobs.get(knob) is some(hint)
+        and before.layout.knobs.get(rig.tied_knobs[i]) == hint
     }
 }
 
@@ -184,7 +185,7 @@ pub fn OwnCave.record(edit self, dive: Dive) {
 pub fn OwnCave.par(self) -> Int? {
   claim (result is none) == (@sent is none and @best is none)
   claim if (if @sent is none { @best } else { @sent }) is some(dive) {
-    result == dive.laying.ties.size
+    result == dive.laying.tie_points.size
   }
 
   if @sent is some(sent) { return ties_of(sent) }
@@ -204,7 +205,7 @@ pub fn OwnCave.dive_to_share(self) -> Frozen<Dive>? {
   @best
 }
 
-fn ties_of(dive: Dive) -> Int { dive.laying.rig.ties.size }
+fn ties_of(dive: Dive) -> Int { dive.laying.rig.tied_knobs.size }
 
 // A plan that can outlast an edit. Removing a knob changes the others' numbers, so this knows each
 // tied knob by where it was put.
@@ -212,7 +213,7 @@ pub data OwnPlan { route: List<Point>, knobs: List<Point> }
 pub OwnPlan is Json { is_saved = true }
 
 pub fn OwnCave.plan_of(self, rig: Rig) -> OwnPlan {
-  OwnPlan { route: rig.route, knobs: rig.ties.map(knob => @layout.knobs[knob]) }
+  OwnPlan { route: rig.route, knobs: rig.tied_knobs.map(knob => @layout.knobs[knob]) }
 }
 
 pub fn OwnCave.empty_rig(self) -> Rig { Rig(@cave, @layout.ties) }
@@ -223,13 +224,13 @@ pub fn OwnCave.rig(self, plan: OwnPlan) -> Rig {
   claim identical(result.cave, @cave) and result.starting_ties == @layout.ties
   claim if plan.knobs.all(knob => @layout.knobs.has(knob))
       and suits(plan.route, numbers, @cave, @layout.ties) {
-    result.route == plan.route and result.ties == numbers
+    result.route == plan.route and result.tied_knobs == numbers
   } else {
-    result.route == [@cave.entrance] and result.ties.is_empty()
+    result.route == [@cave.entrance] and result.tied_knobs.is_empty()
   }
 
   // A tie never passes to another knob.
-  claim every i, knob in result.ties { @layout.knobs[knob] == plan.knobs[i] }
+  claim every i, knob in result.tied_knobs { @layout.knobs[knob] == plan.knobs[i] }
 
   var ties = List<Int>()
   for done, knob in plan.knobs {
@@ -243,9 +244,11 @@ pub fn OwnCave.rig(self, plan: OwnPlan) -> Rig {
 
 // Brings a plan over from the cave that this one was before an edit.
 pub fn OwnCave.carry_over(self, before: OwnCave, rig: Rig) -> Rig {
-  claim (result.route == [@cave.entrance] and result.ties.is_empty())
-    or (is_near(result.route, rig.route) and result.ties.size == rig.ties.size)
-  claim every i, knob in result.ties { @layout.knobs[knob] == before.layout.knobs[rig.ties[i]] }
+  claim (result.route == [@cave.entrance] and result.tied_knobs.is_empty())
+    or (is_near(result.route, rig.route) and result.tied_knobs.size == rig.tied_knobs.size)
+  claim every i, knob in result.tied_knobs {
+    @layout.knobs[knob] == before.layout.knobs[rig.tied_knobs[i]]
+  }
 
   // Only a change to the walls can shift a route.
   claim if @cave.barriers == before.cave.barriers {
@@ -262,17 +265,17 @@ pub fn OwnCave.carry_over(self, before: OwnCave, rig: Rig) -> Rig {
 
   // No two knobs were put in one place, so the ties are still on different knobs when renumbered.
   spec numbers = plan.knobs.map(knob => @layout.knobs.find(knob) else -1)
-  prove every i, knob in rig.ties {
+  prove every i, knob in rig.tied_knobs {
     0 <= knob < before.layout.knobs.size and plan.knobs[i] == before.layout.knobs[knob]
   }
 
-  prove every i in 0..rig.ties.size {
-    every j in 0..i { rig.ties[i] != rig.ties[j] }
+  prove every i in 0..rig.tied_knobs.size {
+    every j in 0..i { rig.tied_knobs[i] != rig.tied_knobs[j] }
   } by {
-    ties_differ(rig.ties)
+    ties_differ(rig.tied_knobs)
   }
 
-  prove every i in 0..rig.ties.size {
+  prove every i in 0..rig.tied_knobs.size {
     every j in 0..i { plan.knobs[i] != plan.knobs[j] }
   }
 

@@ -35,9 +35,9 @@ test "a received cave keeps its par, and is shared on with the better dive" {
   var own = OwnCave.received("Sent", copy_of(0), plan_over_the_bend([0, 2])) else panic("refused")
   expect own.par() == 2 and own.best is none
   own.record(dived(rig_in_copy(own, [2, 4])))
-  expect own.dive_to_share()?.laying.rig.ties == [0, 2]
+  expect own.dive_to_share()?.laying.rig.tied_knobs == [0, 2]
   own.record(dived(rig_in_copy(own, [2])))
-  expect own.par() == 2 and own.dive_to_share()?.laying.rig.ties == [2]
+  expect own.par() == 2 and own.dive_to_share()?.laying.rig.tied_knobs == [2]
 }
 
 test "whichever knob is removed, a tie stays on its own knob or the plan goes" {
@@ -50,7 +50,8 @@ test "whichever knob is removed, a tie stays on its own knob or the plan goes" {
     expect after == edited.empty_rig()
   } else {
     expect after.route == rig.route
-    expect after.ties.map(it => edited.cave.knobs[it]) == rig.ties.map(it => own.cave.knobs[it])
+    expect after.tied_knobs.map(it => edited.cave.knobs[it])
+      == rig.tied_knobs.map(it => own.cave.knobs[it])
   }
 }
 
@@ -67,7 +68,8 @@ test "a plan outlasts just the edits that leave it within the rules" {
     (painted(layout, [paint(:slot, 1, [(960, 760)])]), false),
   )
   after = OwnCave("Edited", edited).rig(plan)
-  expect (after.route.size, after.ties.size) == if stays { (plan.route.size, 1) } else { (1, 0) }
+  expect (after.route.size, after.tied_knobs.size)
+    == if stays { (plan.route.size, 1) } else { (1, 0) }
 }
 
 fn changed(own: OwnCave, layout: Layout) -> OwnCave {
@@ -139,7 +141,7 @@ fn watered(layout: Layout, seed: Int) -> Layout {
 // Water may move a knob out of reach, so this gives up those ties.
 fn within_reach(rig: Rig, after: Cave) -> Rig {
   var kept = rig
-  for knob in rig.ties {
+  for knob in rig.tied_knobs {
     perch = after.knobs[knob].perch
     if not rig.route.any(it => is_within(it, perch, 260) and after.fits(it, perch)) {
       kept.untie(knob)
@@ -159,7 +161,7 @@ test "water, near or far, leaves a plan its ties, and shifts its route only to s
     for hand in 0..10 {
       rig = within_reach(scraping(own, level, 10 * seed + hand), after.cave)
       carried = after.carry_over(own, rig)
-      expect carried.route.size == rig.route.size and carried.ties == rig.ties
+      expect carried.route.size == rig.route.size and carried.tied_knobs == rig.tied_knobs
       expect carried.is_complete() == rig.is_complete()
       for i, at in carried.route { expect is_within(at, rig.route[i], 10) }
       is_clear = every i in 1..rig.route.size { after.cave.fits(rig.route[i - 1], rig.route[i]) }

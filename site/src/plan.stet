@@ -5,10 +5,11 @@ import ./cave { Cave }
 import ./geometry { Point }
 import ./rig { Rig, is_route, passes }
 
+// `ties` is the name that a rig's `tied_knobs` are stored under.
 pub data Plan { route: List<Point>, ties: List<Int> }
 pub Plan is Json { is_saved = true }
 
-pub fn Plan.of(rig: Rig) -> Plan { Plan { route: rig.route, ties: rig.ties } }
+pub fn Plan.of(rig: Rig) -> Plan { Plan { route: rig.route, ties: rig.tied_knobs } }
 
 pub fn write_plan(rig: Rig) -> Text { json.encode(Plan.of(rig)) }
 
@@ -17,8 +18,8 @@ pub fn read_plan(text: Str, cave: Frozen<Cave>, starting_ties: Size) -> Rig {
   claim identical(result.cave, cave) and result.starting_ties == starting_ties
 
   // It's used whole, or not at all.
-  claim json.try_decode<Plan>(text) == Plan { route: result.route, ties: result.ties }
-    or (result.route == [cave.entrance] and result.ties.is_empty())
+  claim json.try_decode<Plan>(text) == Plan { route: result.route, ties: result.tied_knobs }
+    or (result.route == [cave.entrance] and result.tied_knobs.is_empty())
 
   json.try_decode<Plan>(text)?.rigged_in(cave, starting_ties) else Rig(cave, starting_ties)
 }
@@ -32,7 +33,7 @@ pub fn Plan.rigged_in(self, cave: Frozen<Cave>, starting_ties: Size) -> Rig? {
   claim (result is not none) == suits(@route, @ties, cave, starting_ties)
   claim if result is some(rig) {
     rig.route == @route
-      and rig.ties == @ties
+      and rig.tied_knobs == @ties
       and identical(rig.cave, cave)
       and rig.starting_ties == starting_ties
   }
@@ -46,9 +47,9 @@ pub fn Plan.rigged_in(self, cave: Frozen<Cave>, starting_ties: Size) -> Rig? {
   }
 
   for done, knob in @ties {
-    invariant rig.ties == @ties[..done]
+    invariant rig.tied_knobs == @ties[..done]
 
-    if rig.ties.has(knob) { return none }
+    if rig.tied_knobs.has(knob) { return none }
     rig.tie(knob) catch _ { return none }
   }
 

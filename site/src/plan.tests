@@ -7,9 +7,9 @@ fn tied_rig() -> Rig {
   rig
 }
 
-fn is_refused(text: Str, cave: Cave = trap_hall, ties: Size = 2) -> Bool {
-  rig = read_plan(text, Frozen.of(cave), ties)
-  rig.route == [cave.entrance] and rig.ties_left == ties
+fn is_refused(text: Str, cave: Cave = trap_hall, starting_ties: Size = 2) -> Bool {
+  rig = read_plan(text, Frozen.of(cave), starting_ties)
+  rig.route == [cave.entrance] and rig.ties_left == starting_ties
 }
 
 test "a plan comes back as it was, wherever its route stops" {
@@ -44,7 +44,7 @@ test "a plan outlasts a reshaping only if it still keeps every rule" {
   expect is_refused(text, cave: hall_with([], [block(1300, 810, 1320, 830)], knobs: knobs))
   expect is_refused(text, cave: hall_with([], [], knobs: knobs[..2]))
   expect is_refused(text, cave: hall_with([], [], knobs: knobs.reversed()))
-  expect is_refused(text, ties: 1)
+  expect is_refused(text, starting_ties: 1)
 
   // The route would start off the entrance, or go on past the chamber.
   route = tied_rig().route

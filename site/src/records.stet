@@ -19,7 +19,7 @@ tested claim if diving.dive is some(dive)
     game.best
   }
 
-  best is some(ties) and ties <= dive.laying.ties.size
+  best is some(ties) and ties <= dive.laying.tie_points.size
 }
 
 pub fn standing_in(level: Level) -> Standing { @saved.value.standing(level.name, level.par) }

@@ -31,7 +31,7 @@ pub fn render_dark(pen: Pen, dive: Dive, seconds: F64) {
   )
   felt = touches(dive)
   for touch in felt { render_touch(pen, touch) }
-  for tie in dive.laying.ties { render_tie_if_felt(pen, Vector.at(tie), felt) }
+  for tie in dive.laying.tie_points { render_tie_if_felt(pen, Vector.at(tie), felt) }
   render_hand(pen, dive.pose.hand, seconds)
 }
 

@@ -53,7 +53,7 @@ pub fn render_line(pen: Pen, laying: Laying) {
   trace_segments(pen, laying.line.legs)
   ink(pen, "rgb(0 0 0 / 0.55)", 15.0)
   ink(pen, line_color, 8.0)
-  for tie in laying.ties { render_tie(pen, Vector.at(tie)) }
+  for tie in laying.tie_points { render_tie(pen, Vector.at(tie)) }
 }
 
 // Shows where the line of a failed dive lay, and where the diver lost it.

@@ -16,7 +16,7 @@ pub fn render_route(pen: Pen, rig: Rig) {
   trace_points(pen, rig.route)
   ink(pen, "rgb(220 250 255 / 0.2)", F64(2 * diver_radius))
   ink_dashed(pen, "#f2fdff", 9.0, 0.1, 24.0)
-  for knob in rig.ties { render_detour(pen, rig, knob) }
+  for knob in rig.tied_knobs { render_detour(pen, rig, knob) }
 }
 
 fn render_detour(pen: Pen, rig: Rig, knob: Int) {

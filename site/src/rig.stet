@@ -15,26 +15,26 @@ pub const longest_stroke = 26
 
 pub type TieRefusal = none_left | too_far
 
-// `ties` has the numbers of the knobs that are tied.
+// `tied_knobs` gives each knob by its number in the cave.
 pub type Rig {
   pub readonly cave: Frozen<Cave>,
   pub readonly route: List<Point>,
   pub readonly starting_ties: Size,
-  pub readonly ties: List<Int>,
+  pub readonly tied_knobs: List<Int>,
   pub readonly ties_left: Size,
 }
   // Ties placed and ties left always total the starting number.
-  claim @ties.size + @ties_left == @starting_ties
+  claim @tied_knobs.size + @ties_left == @starting_ties
   // Nothing changes that number, or the cave.
   claim every method {
     @starting_ties == old @starting_ties and identical(@cave, old @cave)
   }
   // No tie is wasted on a knob that has one already.
-  claim every knob: Int { @ties.count(tie => tie == knob) <= 1 }
+  claim every knob: Int { @tied_knobs.count(tie => tie == knob) <= 1 }
   // She can swim the route.
   claim is_route(@cave, @route)
   // She can get to every knob that's tied, however the route is redrawn.
-  claim every knob in @ties { passes(@cave, @route, knob) }
+  claim every knob in @tied_knobs { passes(@cave, @route, knob) }
 
 // A route starts at the entrance, and the diver fits all along it. Her air lasts for all of it, and
 // it doesn't go on past the chamber.
@@ -59,10 +59,10 @@ pub spec fn is_turning(cave: Cave, point: Point, knob: Int) -> Bool {
 
 pub fn Rig.new(take cave: Frozen<Cave>, starting_ties: Size) -> Rig {
   claim result.starting_ties == starting_ties
-    and result.ties.is_empty()
+    and result.tied_knobs.is_empty()
     and identical(result.cave, cave)
 
-  Rig { route: [cave.entrance], cave, starting_ties, ties: [], ties_left: starting_ties }
+  Rig { route: [cave.entrance], cave, starting_ties, tied_knobs: [], ties_left: starting_ties }
 }
 
 pub fn Rig.end(self) -> Point { @route[@route.size - 1] }
@@ -87,34 +87,37 @@ pub fn Rig.cut_after(edit self, index: Int) {
   require 0 <= index < @route.size
   claim @starting_ties == old @starting_ties and @route == (old @route)[..index + 1]
   claim every knob: Int {
-    @ties.has(knob) == (old @ties.has(knob) and passes(@cave, @route, knob))
+    @tied_knobs.has(knob) == (old @tied_knobs.has(knob) and passes(@cave, @route, knob))
   }
 
   @route.truncate(index + 1)
-  @ties = @ties.filter(knob => turning_on(@cave, @route, knob) is not none)
-  @ties_left = @starting_ties - @ties.size
+  @tied_knobs = @tied_knobs.filter(knob => turning_on(@cave, @route, knob) is not none)
+  @ties_left = @starting_ties - @tied_knobs.size
 }
 
 pub fn Rig.tie(edit self, knob: Int) {
   claim @starting_ties == old @starting_ties and @route == old @route
-  claim if succeeds { @ties.has(knob) } else { identical(self, old self) }
-  claim every other in old @ties { @ties.has(other) }
-  claim every other in @ties { other == knob or old @ties.has(other) }
-  claim succeeds == (old @ties.has(knob) or (old @ties_left > 0 and passes(@cave, @route, knob)))
+  claim if succeeds { @tied_knobs.has(knob) } else { identical(self, old self) }
+  claim every other in old @tied_knobs { @tied_knobs.has(other) }
+  claim every other in @tied_knobs { other == knob or old @tied_knobs.has(other) }
+  claim succeeds
+    == (old @tied_knobs.has(knob) or (old @ties_left > 0 and passes(@cave, @route, knob)))
 
-  if @ties.has(knob) { return }
+  if @tied_knobs.has(knob) { return }
   if @turning_for(knob) is none { fail TieRefusal.too_far }
   if @ties_left == 0 { fail TieRefusal.none_left }
-  @ties.push(knob)
+  @tied_knobs.push(knob)
   @ties_left -= 1
 }
 
 pub fn Rig.untie(edit self, knob: Int) {
   claim @starting_ties == old @starting_ties and @route == old @route
-  claim every other: Int { @ties.has(other) == (other != knob and old @ties.has(other)) }
+  claim every other: Int {
+    @tied_knobs.has(other) == (other != knob and old @tied_knobs.has(other))
+  }
 
-  index = @ties.find(knob) else return
-  _ = @ties.remove(index)
+  index = @tied_knobs.find(knob) else return
+  _ = @tied_knobs.remove(index)
   @ties_left += 1
 }
 

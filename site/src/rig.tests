@@ -13,7 +13,7 @@ test "ties run out, and an untied one can be used again" {
   rig.untie(0)
   rig.untie(0)
   rig.tie(2)
-  expect (rig.ties, rig.ties_left) == ([1, 2], 0)
+  expect (rig.tied_knobs, rig.ties_left) == ([1, 2], 0)
 }
 
 test "a knob that's far from the route, or isn't there, can't be tied" {
@@ -27,7 +27,7 @@ test "cutting the route gives back the ties beyond the cut" {
   rig.tie(1)
   rig.tie(2)
   rig.cut_after(rig.route.find_where(it => it.x > 700) else panic("the route goes that far"))
-  expect (rig.ties, rig.ties_left) == ([2], 1)
+  expect (rig.tied_knobs, rig.ties_left) == ([2], 1)
   expect not rig.is_complete()
 }
 

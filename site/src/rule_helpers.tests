@@ -46,7 +46,9 @@ pub const trap_hall = hall_with([block(800, 0, 1200, 700)], [], knobs: [
 
 // Caves that a player could make
 
-pub fn copy_of(number: Int) -> Layout { Layout.from(levels[number].sketch, levels[number].ties) }
+pub fn copy_of(number: Int) -> Layout {
+  Layout.from(levels[number].sketch, levels[number].starting_ties)
+}
 
 pub fn paint(ground: Ground, width: Width, path: [(Int, Int)]) -> Paint {
   Paint { ground, width, path: path.map(((x, y)) => point(x, y)) }
@@ -221,9 +223,9 @@ pub fn expect_a_sound_line(rig: Rig) {
   swum =
     List.filled_by(rig.route.size - 1, i => Segment { from: rig.route[i], to: rig.route[i + 1] })
   expect way_among(corners, legs) == way_among(corners, swum)
-  for knob in rig.ties { expect legs.any(leg => leg.to == cave.knobs[knob].at) }
+  for knob in rig.tied_knobs { expect legs.any(leg => leg.to == cave.knobs[knob].at) }
   for i in 1..legs.size {
-    if laying.ties.has(legs[i].from) { continue }
+    if laying.tie_points.has(legs[i].from) { continue }
     peg = cave.rock.pegs.first_where(it => it.at == legs[i].from)
       else panic("it bends in open water")
     expect is_held_by(peg.corner, legs[i - 1].from, peg.at, legs[i].to)

@@ -12,7 +12,7 @@ live is_wanted = storage.slot("sound", true)
 var audio: AudioContext? = none
 
 live phase: Phase? = diving.dive?.phase
-live ties_made = diving.dive?.laying.ties.size else 0
+live ties_made = diving.dive?.laying.tie_points.size else 0
 live is_feeling_a_tie = diving.dive is some(dive) and dive.phase == :groping and dive.is_at_tie()
 
 fn play(sound: Sound) {

@@ -55,14 +55,16 @@ pub view Stage() {
     if diving.dive is some(dive) and dive.phase is :groping | :stopped {
       <p class="to-go"><b>{words.meters(dive.meters_from_entrance())}</b>" to daylight"</p>
     }
-    if diving.dive is some(dive) and dive.phase == :over { <Result ties={dive.laying.ties.size}/> }
+    if diving.dive is some(dive) and dive.phase == :over {
+      <Result ties={dive.laying.tie_points.size}/>
+    }
     for number, knob in game.rig.cave.knobs key number {
       <Pin at={knob.at}>
         <KnobButton
           number={number}
           aria-label="Knob {number + 1}"
           hidden={not game.is_rigging}
-          aria-pressed={game.rig.ties.has(number)}
+          aria-pressed={game.rig.tied_knobs.has(number)}
           on.press={game.toggle_tie(value)}
         />
       </Pin>

@@ -16,10 +16,12 @@ pub spec fn carry_out(stops: [Stop], rig: Rig) -> Bool {
     and stops[0] == Stop { at: rig.route[0] }
     and stops[stops.size - 1].at == rig.end()
     and (every point: Point { winding_by(stops, point) == route_winding(rig.route, point) })
-    and is_permutation(knobs_at(stops), tied_knobs(rig))
+    and is_permutation(knobs_at(stops), tie_points_of(rig))
 }
 
-pub spec fn tied_knobs(rig: Rig) -> [Point] { rig.ties.map(knob => rig.cave.knobs[knob].at) }
+pub spec fn tie_points_of(rig: Rig) -> [Point] {
+  rig.tied_knobs.map(knob => rig.cave.knobs[knob].at)
+}
 
 pub spec fn route_winding(route: [Point], point: Point) -> Int {
   last = route.size - 1
@@ -63,7 +65,7 @@ spec fn has_swum(stops: [Stop], route: [Point]) -> Bool {
 }
 
 fn visits_of(rig: Rig) -> List<Visit> {
-  claim is_permutation(result.map(visit => visit.at), tied_knobs(rig))
+  claim is_permutation(result.map(visit => visit.at), tie_points_of(rig))
   claim every visit in result {
     0 <= visit.turning < rig.route.size
       and is_turning(rig.cave, rig.route[visit.turning], visit.knob)
@@ -75,8 +77,8 @@ fn visits_of(rig: Rig) -> List<Visit> {
   }
 
   var visits = List<Visit>()
-  for done, knob in rig.ties {
-    invariant visits.map(visit => visit.at) == tied_knobs(rig)[..done]
+  for done, knob in rig.tied_knobs {
+    invariant visits.map(visit => visit.at) == tie_points_of(rig)[..done]
 
     turning = rig.turning_for(knob) else panic("the route passes every tied knob")
     visits.push(Visit { turning, knob, at: rig.cave.knobs[knob].at })

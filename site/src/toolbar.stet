@@ -6,7 +6,7 @@ import ./double_press
 import ./editing { Tool }
 import ./game
 import ./kept_caves { Entry }
-import ./layout { Ties, most_ties }
+import ./layout { TieCount, most_ties }
 import ./sharing { ShareButton }
 import ./words
 
