@@ -1,6 +1,7 @@
 // The dive that's under way, and what came of the last one.
 import ./dive { Dive }
 import ./game
+import ./kept_levels
 import ./rig { Rig }
 
 // A dive that got out stays here until the player moves on.
@@ -10,6 +11,15 @@ pub var dive: Dive? = none
 pub var snag: Dive? = none
 
 pub live is_under_way = @dive is some(current) and current.phase != :over
+
+// Whenever she's back at the entrance, the dive is in the logbook, or in her own cave's record. So
+// no way of leaving can lose it.
+tested claim if @dive is some(dive)
+    and dive.outcome is some(:out(way))
+    and dive.holds_done == way.holds.size - 1 {
+  best = if game.level is some(level) { kept_levels.fewest_ties_in(level) } else { game.best }
+  best is some(ties) and ties <= dive.laying.tie_points.size
+}
 
 pub fn start(rig: Rig) {
   @dive = Dive(rig)

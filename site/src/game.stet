@@ -6,11 +6,10 @@ import ./diving
 import ./editing { Refusal }
 import ./geometry { Point, distance_squared, is_within }
 import ./kept_caves { Bookmark, Entry }
-import ./kept_plans
+import ./kept_levels
 import ./layout { Layout, Name }
 import ./levels { Level, levels }
 import ./own_cave { OwnCave }
-import ./records
 import ./rig { Rig, TieRefusal }
 import ./steer { steer }
 import ./vector { Vector }
@@ -132,7 +131,7 @@ fn remember(before: Rig) {
 
 fn keep_plan() {
   match @opened {
-    :level(number) => kept_plans.keep(levels[number], @rig)
+    :level(number) => kept_levels.keep_plan(levels[number], @rig)
     :own(mine) => kept_caves.keep_plan(mine, @rig)
   }
 }
@@ -270,7 +269,7 @@ pub fn reshape(take own: OwnCave, take plan: Rig) {
 pub fn tell(problem: Notice?) { @notice = problem }
 
 pub fn delete(id: Str) {
-  if @entry?.id == id { enter(records.first_not_done()) }
+  if @entry?.id == id { enter(kept_levels.first_not_done()) }
   kept_caves.delete(id)
 }
 
@@ -284,7 +283,7 @@ pub fn layout() -> Layout {
 
 pub fn record(dive: Dive) {
   match @opened {
-    :level(number) => records.record(levels[number], dive)
+    :level(number) => kept_levels.keep_win(levels[number], dive)
     :own(mine) => {
       var won = kept_caves.with_stored_record(mine)
       won.own.record(dive)
@@ -308,12 +307,12 @@ fn where_to_begin() -> Opened {
     return :own(mine)
   }
 
-  :level(records.first_not_done())
+  :level(kept_levels.first_not_done())
 }
 
 fn kept_plan_for(cave: Opened) -> Rig {
   match cave {
-    :level(number) => kept_plans.open(levels[number])
+    :level(number) => kept_levels.open_plan(levels[number])
     :own(mine) => kept_caves.open_plan(mine)
   }
 }

@@ -1,8 +1,8 @@
 // The row of caves to choose from.
 import ./game
+import ./kept_levels
 import ./levels { levels }
 import ./logbook { Standing }
-import ./records
 
 table described(standing: Standing) -> Str {
   :not_done => ""
@@ -13,7 +13,7 @@ table described(standing: Standing) -> Str {
 pub view Picker() {
   <nav class="caves" aria-label="Caves">
     for number, level in levels key number {
-      standing = records.standing_in(level)
+      standing = kept_levels.standing_in(level)
       <button
         class="plain standing-{standing.name}"
         data-tip="{level.name}{described(standing)}"

@@ -2,18 +2,18 @@
 import icons { Icon }
 import ./double_press
 import ./game
+import ./kept_levels
 import ./levels { levels }
 import ./my_caves
-import ./records
 import ./words
 
 pub view Result(ties: Int) {
   live is_last = game.level_number == levels.size - 1
-  live are_all_done = records.done_count == levels.size
+  live are_all_done = kept_levels.done_count == levels.size
 
   fn go_on_from(number: Int, event: PointerEvent) {
     double_press.note_click(event)
-    game.enter(if @is_last { records.first_not_done() } else { number + 1 })
+    game.enter(if @is_last { kept_levels.first_not_done() } else { number + 1 })
   }
 
   <section class="result" aria-label="Result">
@@ -21,7 +21,7 @@ pub view Result(ties: Int) {
       <h3>"The line led out"</h3>
       if game.par is some(par) { <p>{words.against_par(ties, par)}</p> }
       if @are_all_done and game.entry is none {
-        <p>"You're out of all {levels.size} caves, {records.at_par_count} of them at par."</p>
+        <p>"You're out of all {levels.size} caves, {kept_levels.at_par_count} of them at par."</p>
       }
     </div>
     if game.level_number is some(number) {
