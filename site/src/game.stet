@@ -222,15 +222,11 @@ pub fn enter_own(id: Str) -> Bool {
 
 pub fn make(cave_name: Name, cave_layout: Layout) {
   made = Entry { id: page.uuid(), own: OwnCave(cave_name, cave_layout) }
-  kept_caves.add(made)
-  move_to(:own(made))
+  move_to(:own(kept_caves.add(made)))
   set_editing(true)
 }
 
-pub fn receive(sent: Entry) {
-  kept_caves.add(sent)
-  move_to(:own(kept_caves.with_stored_record(sent)))
-}
+pub fn receive(sent: Entry) { move_to(:own(kept_caves.add(sent))) }
 
 pub fn set_editing(is_wanted: Bool) {
   _ = begin_step()
@@ -255,15 +251,9 @@ pub fn rename(cave_name: Name) {
 // Puts another version of the open cave in its place. The plan's steps of Undo were in the old one.
 pub fn reshape(take own: OwnCave, take plan: Rig) {
   edited = Entry { id: @entry?.id else return, own }
-  kept_caves.keep_layout(edited)
-
-  // Another tab may have stored this very layout, and got out of it with fewer ties.
-  reshaped = kept_caves.with_stored_record(edited)
-  kept_caves.keep_record(reshaped)
+  @opened = :own(kept_caves.keep_edit(edited, plan))
   @history.clear()
-  @opened = :own(reshaped)
   @rig = plan
-  keep_plan()
 }
 
 pub fn tell(problem: Notice?) { @notice = problem }
@@ -284,12 +274,7 @@ pub fn layout() -> Layout {
 pub fn record(dive: Dive) {
   match @opened {
     :level(number) => kept_levels.keep_win(levels[number], dive)
-    :own(mine) => {
-      var won = kept_caves.with_stored_record(mine)
-      won.own.record(dive)
-      kept_caves.keep_record(won)
-      @opened = :own(won)
-    }
+    :own(mine) => @opened = :own(kept_caves.keep_win(mine, dive))
   }
 }
 

@@ -24,7 +24,7 @@ pub fn set(key: Str, text: Text?) {
   if Storage.set(:local, key, text) { _ = @unstored.swap_remove(key) } else { hold(key, text) }
 }
 
-// Keeps a text in this tab alone, until it's tried again.
+// Keeps a text in this tab alone, until `store_held` stores it.
 pub fn hold(key: Str, text: Text?) {
   @unstored[key] = Unstored { text, in_place_of: Storage.get(:local, key) }
 }
@@ -34,7 +34,7 @@ pub fn get(key: Str) -> Text? {
   if @unstored.get(key) is some(held) and held.in_place_of == text { held.text } else { text }
 }
 
-pub fn try_again(key: Str) {
+pub fn store_held(key: Str) {
   if @unstored.has(key) { set(key, get(key)) }
 }
 

@@ -1,5 +1,6 @@
 // Keeps the player's own caves in the browser. An entry's cave, plan and record each have a key, so
 // that rigging in one tab can't undo an edit in another, and a damaged plan doesn't cost the cave.
+// Whatever returns an entry has first caught it up with any better record that another tab stored.
 import codec
 import json { Json }
 import sha256
@@ -8,6 +9,7 @@ import ./layout { Layout, Name }
 import ./own_cave { OwnCave, OwnPlan }
 import ./plan { Plan }
 import ./rig { Rig }
+import ./dive { Dive }
 
 pub data Entry { id: Text, own: OwnCave }
 
@@ -31,25 +33,19 @@ type Part = cave | plan | record
 
 fn key_of(id: Str, part: Part) -> Text { "{prefix}{part.name}/{id}" }
 
-// An entry that's there already keeps its plan, its record and its place in the list.
-pub fn add(entry: Entry) {
-  change_cave(entry, stored => stored = StoredCave {
-    ..stored_form(entry.own),
-    added: stored.added,
-  })
-}
+// The newest comes first.
+pub fn rows() -> List<Row> {
+  var found = List<Row>()
+  for key in kept.keys() {
+    id = key.strip_prefix(key_of("", :cave)) else continue
+    stored = stored_cave(id) else continue
+    best: Int? = stored_record(id, stored.layout)?.ties.size
+    par = if stored.sent is some(sent) { some(Int(sent.ties.size)) } else { best }
+    is_received = stored.sent is not none
+    found.push(Row { id, name: stored.name, is_received, par, best, added: stored.added })
+  }
 
-pub fn keep_name(entry: Entry) { change_cave(entry, stored => stored.name = entry.own.name) }
-
-// The old layout's record goes with it, so that no later edit can come upon it.
-pub fn keep_layout(entry: Entry) {
-  is_new = stored_cave(entry.id)?.layout != entry.own.layout
-  change_cave(entry, stored => stored.layout = entry.own.layout)
-  if is_new { keep(entry.id, :record, none) }
-}
-
-pub fn delete(id: Str) {
-  for part in Part.all { kept.set(key_of(id, part), none) }
+  found.sorted_by(row => (-row.added.ms(), row.id[..]))
 }
 
 pub fn open(id: Str) -> Entry? {
@@ -68,20 +64,6 @@ pub fn open_plan(entry: Entry) -> Rig {
   entry.own.rig(plan else return entry.own.empty_rig())
 }
 
-// A cave that another tab has deleted stays deleted.
-pub fn keep_plan(entry: Entry, rig: Rig) {
-  if stored_cave(entry.id) is none { return }
-  keep(entry.id, :plan, json.encode(entry.own.plan_of(rig)))
-}
-
-// A dive is stored only if the stored cave is still the one that it got out of.
-pub fn keep_record(entry: Entry) {
-  (layout, best) = (entry.own.layout, entry.own.best else return)
-  if stored_cave(entry.id)?.layout != layout { return }
-  plan = Plan.of(best.laying.rig)
-  keep(entry.id, :record, json.encode(StoredRecord { plan, seal: seal(layout, plan) }))
-}
-
 // Takes up the stored record, if it's better than this tab's and does get out.
 pub fn with_stored_record(take entry: Entry) -> Entry {
   plan = stored_record(entry.id, entry.own.layout) else return entry
@@ -95,19 +77,51 @@ pub fn is_unstored(entry: Entry) -> Bool {
   Part.all.any(it => kept.is_unstored(key_of(entry.id, it)))
 }
 
-// The newest comes first.
-pub fn rows() -> List<Row> {
-  var found = List<Row>()
-  for key in kept.keys() {
-    id = key.strip_prefix(key_of("", :cave)) else continue
-    stored = stored_cave(id) else continue
-    best: Int? = stored_record(id, stored.layout)?.ties.size
-    par = if stored.sent is some(sent) { some(Int(sent.ties.size)) } else { best }
-    is_received = stored.sent is not none
-    found.push(Row { id, name: stored.name, is_received, par, best, added: stored.added })
+// An entry that's there already keeps its plan, its record and its place in the list.
+pub fn add(take entry: Entry) -> Entry {
+  change_cave(entry, stored => stored = StoredCave {
+    ..stored_form(entry.own),
+    added: stored.added,
+  })
+
+  with_stored_record(entry)
+}
+
+pub fn keep_name(entry: Entry) { change_cave(entry, stored => stored.name = entry.own.name) }
+
+// A cave that another tab has deleted stays deleted.
+pub fn keep_plan(entry: Entry, rig: Rig) {
+  if stored_cave(entry.id) is none { return }
+  keep_part(entry.id, :plan, json.encode(entry.own.plan_of(rig)))
+}
+
+// Stores the layout, record and plan that an edit or its Undo has left.
+pub fn keep_edit(take edited: Entry, rig: Rig) -> Entry {
+  is_new = stored_cave(edited.id)?.layout != edited.own.layout
+  change_cave(edited, stored => stored.layout = edited.own.layout)
+  var entry = edited
+  if is_new {
+    // The old layout's record goes with it, so that no later edit can come upon it.
+    keep_part(entry.id, :record, none)
+  } else {
+    // Another tab has stored this very layout, and may have got out of it with fewer ties.
+    entry = with_stored_record(entry)
   }
 
-  found.sorted_by(row => (-row.added.ms(), row.id[..]))
+  keep_record(entry)
+  keep_plan(entry, rig)
+  entry
+}
+
+pub fn keep_win(take entry: Entry, dive: Dive) -> Entry {
+  var won = with_stored_record(entry)
+  won.own.record(dive)
+  keep_record(won)
+  won
+}
+
+pub fn delete(id: Str) {
+  for part in Part.all { kept.set(key_of(id, part), none) }
 }
 
 pub fn bookmark() -> Bookmark? {
@@ -123,21 +137,25 @@ pub fn set_bookmark(bookmark: Bookmark?) {
 fn change_cave(entry: Entry, change: fn(edit StoredCave)) {
   var stored = stored_cave(entry.id) else stored_form(entry.own)
   change(edit stored)
-  keep(entry.id, :cave, json.encode(stored))
+  keep_part(entry.id, :cave, json.encode(stored))
 }
 
-// If the browser has room again, any change stores all of the entry.
-fn keep(id: Str, changed: Part, text: Text?) {
-  for part in Part.all {
-    if part == :record and kept.is_unstored(key_of(id, :cave)) {
-      // The browser is left holding an older cave, which mustn't lose its own record.
-      if part == changed { kept.hold(key_of(id, part), text) }
-    } else if part == changed {
-      kept.set(key_of(id, part), text)
-    } else {
-      kept.try_again(key_of(id, part))
-    }
-  }
+// A dive is stored only if the stored cave is still the one that it got out of.
+fn keep_record(entry: Entry) {
+  (layout, best) = (entry.own.layout, entry.own.best else return)
+  if stored_cave(entry.id)?.layout != layout { return }
+  plan = Plan.of(best.laying.rig)
+  keep_part(entry.id, :record, json.encode(StoredRecord { plan, seal: seal(layout, plan) }))
+}
+
+// Any change tries to store all that's held of the entry, since the browser may have room again.
+fn keep_part(id: Str, part: Part, text: Text?) {
+  kept.hold(key_of(id, part), text)
+  kept.store_held(key_of(id, :cave))
+  kept.store_held(key_of(id, :plan))
+
+  // If the browser is left with an older cave, that cave mustn't lose its own record.
+  if not kept.is_unstored(key_of(id, :cave)) { kept.store_held(key_of(id, :record)) }
 }
 
 fn stored_form(own: OwnCave) -> StoredCave {
