@@ -1,6 +1,7 @@
 // The changes that a player can make to their own cave.
 import unicode
 import extra/undo
+import ./carry_over { carry_over }
 import ./carve { Ground, Paint, Width, map_height, map_width }
 import ./game
 import ./geometry { Point, is_within }
@@ -8,6 +9,7 @@ import ./kept_caves
 import ./layout { Layout, Name, TieCount, most_knobs }
 import ./own_cave { OwnCave }
 import ./rig { Rig }
+import ./touch_up { edited }
 
 pub type Tool = brush(Ground) | knob | entrance | chamber
 
@@ -110,9 +112,9 @@ pub fn rename(typed: Str) {
 
 fn reshape(layout: Layout) {
   before = kept_caves.with_stored_record(game.entry else return).own
-  after = before.edited(layout) else return
+  after = edited(before, layout) else return
   @history.record(Step { own: before, rig: game.rig })
-  game.reshape(after, after.carry_over(before, game.rig))
+  game.reshape(after, carry_over(before, after, game.rig))
 }
 
 pub fn take_back() {

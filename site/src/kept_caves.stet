@@ -4,12 +4,13 @@
 import codec
 import json { Json }
 import sha256
+import ./dive { Dive }
 import ./kept
 import ./layout { Layout, Name }
-import ./own_cave { OwnCave, OwnPlan }
+import ./own_cave { OwnCave }
+import ./own_plan { OwnPlan, empty_rig, plan_of, rig_from }
 import ./plan { Plan }
 import ./rig { Rig }
-import ./dive { Dive }
 
 pub data Entry { id: Text, own: OwnCave }
 
@@ -61,7 +62,7 @@ pub fn open(id: Str) -> Entry? {
 
 pub fn open_plan(entry: Entry) -> Rig {
   plan = json.try_decode<OwnPlan>(kept.get(key_of(entry.id, :plan)) else "")
-  entry.own.rig(plan else return entry.own.empty_rig())
+  rig_from(entry.own, plan else return empty_rig(entry.own))
 }
 
 // Takes up the stored record, if it's better than this tab's and does get out.
@@ -92,7 +93,7 @@ pub fn keep_name(entry: Entry) { change_cave(entry, stored => stored.name = entr
 // A cave that another tab has deleted stays deleted.
 pub fn keep_plan(entry: Entry, rig: Rig) {
   if stored_cave(entry.id) is none { return }
-  keep_part(entry.id, :plan, json.encode(entry.own.plan_of(rig)))
+  keep_part(entry.id, :plan, json.encode(plan_of(entry.own, rig)))
 }
 
 // Stores the layout, record and plan that an edit or its Undo has left.

@@ -6,6 +6,7 @@ import ./rule_helpers {
   scraping,
 }
 import ./steer { strokes_between }
+import ./touch_up { edited }
 
 // What a link holds, with none of its limits.
 data ForgedPaint { ground: Ground, width: Int, path: List<Point> }
@@ -110,7 +111,7 @@ test "after any run of random paint, a par that's kept has a link that opens wit
   var own = OwnCave(levels[number].name, copy_of(number)), kept = 0, lost = 0
   own.record(dived(rig_in_copy(own, ties_at_par[number], level: number)))
   for seed in 0..40 {
-    after = own.edited(daubed(own.layout, 100 * number + seed, 1)) else continue
+    after = edited(own, daubed(own.layout, 100 * number + seed, 1)) else continue
     if write_link(after) is some(link) {
       opened = read_link(link) else panic("it was refused")
       expect opened.cave == after.cave and opened.par() == levels[number].par
@@ -132,7 +133,7 @@ test "a dive that any paint has shifted is the one in the link, which opens with
     rig.tie(2) catch _ { continue }
     if not rig.is_complete() { continue }
     own.record(dived(rig))
-    after = own.edited(daubed(own.layout, seed, 1)) else continue
+    after = edited(own, daubed(own.layout, seed, 1)) else continue
     route = (after.best else continue).laying.rig.route
     opened = read_link(write_link(after) else panic("it has a par")) else panic("it was refused")
     expect opened.par() == 1 and opened.sent?.laying.rig.route == route
@@ -148,7 +149,7 @@ test "each of the eight keeps its par without its spare knobs and ties" {
   var own = OwnCave(levels[number].name, copy_of(number))
   own.record(dived(rig_in_copy(own, ties_at_par[number], level: number)))
   knobs = ties_at_par[number].map(knob => own.layout.knobs[knob])
-  bare = own.edited(Layout { ..own.layout, knobs, ties: knobs.size }) else panic("it has changed")
+  bare = edited(own, Layout { ..own.layout, knobs, ties: knobs.size }) else panic("it has changed")
   expect read_link(write_link(bare) else panic("it lost its par"))?.par() == levels[number].par
 }
 
@@ -262,7 +263,7 @@ test "the heaviest dive outlasts a touch-up" {
   sent = read_link(heaviest_link(false)) else panic("it was refused")
   var own = OwnCave(sent.name, sent.layout)
   own.record(sent.sent else panic("it came with a dive"))
-  expect own.edited(Layout { ..own.layout, ties: 0 })?.par() == 0
+  expect edited(own, Layout { ..own.layout, ties: 0 })?.par() == 0
 }
 
 // Links are out of reach once they're sent, so neither their format nor the carving may drift.

@@ -10,6 +10,7 @@ import ./layout { Layout, most_knobs }
 import ./levels { levels }
 import ./line { Line }
 import ./own_cave { OwnCave }
+import ./own_plan { empty_rig }
 import ./plan { Plan }
 import ./rig { Rig }
 import ./rock { Outline }
@@ -69,12 +70,6 @@ pub fn daubed(layout: Layout, seed: Int, count: Int) -> Layout {
 }
 
 pub fn first_bend() -> OwnCave { OwnCave("First Bend", copy_of(0)) }
-
-pub fn won_with(knobs: [Int]) -> OwnCave {
-  var own = first_bend()
-  own.record(dived(rig_in_copy(own, knobs)))
-  own
-}
 
 // Plans
 
@@ -149,7 +144,7 @@ pub fn scribble(cave: Cave, seed: Int) -> Rig {
 // Follows a level's route with a hand that strays into the walls, so that it slides along them. It
 // may get stuck before the chamber. Any knobs that it passes are tied, while there are ties.
 pub fn scraping(own: OwnCave, level: Int, seed: Int) -> Rig {
-  var rng = random.new(seed), rig = own.empty_rig()
+  var rng = random.new(seed), rig = empty_rig(own)
   for (x, y) in routes[level] {
     _ = steer(edit rig, point(x * 10 + rng.below(601) - 300, y * 10 + rng.below(601) - 300))
     _ = steer(edit rig, point(x * 10, y * 10))
