@@ -8,6 +8,7 @@ import ./game
 import ./help { HelpButton }
 import ./keys
 import ./my_caves { DoneMark, MyCavesButton }
+import ./opened
 import ./picker { Picker }
 import ./sound { SoundButton }
 import ./stage { Stage }
@@ -27,19 +28,19 @@ view Page() {
       <hgroup>
         <h1>"The Line Leads Out"</h1>
         <div class="name">
-          if game.is_editing and game.entry is some(entry) {
+          if game.is_editing and opened.entry is some(entry) {
             <NameField entry={entry}/>
           } else {
-            <h2>{game.name}</h2>
+            <h2>{opened.name}</h2>
           }
-          <DoneMark best={game.best} par={game.par}/>
+          <DoneMark best={opened.best} par={opened.par}/>
         </div>
       </hgroup>
-      if game.level is some(level) { <p class="advice">{level.advice}</p> }
-      if not game.is_editing and game.entry is some(entry) { <OwnBar entry={entry}/> }
+      if opened.level is some(level) { <p class="advice">{level.advice}</p> }
+      if not game.is_editing and opened.entry is some(entry) { <OwnBar entry={entry}/> }
       <Picker/>
       <div class="tools"><MyCavesButton/><SoundButton/><HelpButton/></div>
-      if game.is_editing and game.entry is some(entry) { <Toolbar entry={entry}/> }
+      if game.is_editing and opened.entry is some(entry) { <Toolbar entry={entry}/> }
     </header>
     <div class="frame"><Stage/></div>
     <Controls/>

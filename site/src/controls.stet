@@ -3,26 +3,26 @@ import icons { Icon }
 import ./diving
 import ./editing
 import ./game
+import ./notice
+import ./opened
 import ./sharing { ShareButton }
 import ./words
 
 // A link can be opened at any time, even in a dive.
-live message = if game.notice == :bad_link {
+live message = if notice.latest == :bad_link {
   words.about(:bad_link)
 } else if diving.dive is some(dive) {
   words.while_diving(dive)
-} else if game.is_editing and game.entry is some(entry) {
-  words.while_editing(entry.own, game.notice, editing.tool)
+} else if game.is_editing and opened.entry is some(entry) {
+  words.while_editing(entry.own, notice.latest, editing.tool)
 } else {
-  words.while_rigging(game.rig, game.notice, diving.snag)
+  words.while_rigging(game.rig, notice.latest, diving.snag)
 }
-
-live is_unfit = game.entry?.own.fault is not none
 
 pub view Controls() {
   <footer>
     <Tally/>
-    <p role="status" class.warning={game.notice is not none or @is_unfit}>
+    <p role="status" class.warning={notice.latest is not none or opened.is_unfit}>
       <span>{@message}</span>
     </p>
     <div class="buttons">
@@ -51,7 +51,7 @@ view MainButton() {
   <button
     class="main"
     class.primary={diving.dive is none}
-    disabled={if game.is_editing { @is_unfit } else { not game.rig.is_complete() }}
+    disabled={if game.is_editing { opened.is_unfit } else { not game.rig.is_complete() }}
     on.click={if event.click_count < 2 { game.go_on() }}
   >
     if game.is_editing {
@@ -75,7 +75,7 @@ view Tally() {
         }
       </span>
       <span class="par" tabindex="0" data-tip="The fewest ties that are known to work">
-        {words.about_par(game.par)}
+        {words.about_par(opened.par)}
       </span>
     </div>
     <span class="tally">

@@ -1,7 +1,7 @@
 // The dive that's under way, and what came of the last one.
 import ./dive { Dive }
-import ./game
 import ./kept_levels
+import ./opened
 import ./rig { Rig }
 
 // A dive that got out stays here until the player moves on.
@@ -17,7 +17,7 @@ pub live is_under_way = @dive is some(current) and current.phase != :over
 tested claim if @dive is some(dive)
     and dive.outcome is some(:out(way))
     and dive.holds_done == way.holds.size - 1 {
-  best = if game.level is some(level) { kept_levels.fewest_ties_in(level) } else { game.best }
+  best = if opened.level is some(level) { kept_levels.fewest_ties_in(level) } else { opened.best }
   best is some(ties) and ties <= dive.laying.tie_points.size
 }
 
@@ -52,6 +52,6 @@ fn move_on(step: fn(edit Dive)) {
   had_surfaced = @dive?.has_surfaced() == true
   if edit @dive is some(moving) { step(edit moving) }
   current = @dive else return
-  if current.has_surfaced() and not had_surfaced { game.record(current) }
+  if current.has_surfaced() and not had_surfaced { opened.keep_win(current) }
   if current.phase == :over and not current.is_out() { @snag = @dive.take() }
 }

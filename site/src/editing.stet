@@ -7,13 +7,13 @@ import ./game
 import ./geometry { Point, is_within }
 import ./kept_caves
 import ./layout { Layout, Name, TieCount, most_knobs }
+import ./notice
+import ./opened
 import ./own_cave { OwnCave }
 import ./rig { Rig }
 import ./touch_up { edited }
 
 pub type Tool = brush(Ground) | knob | entrance | chamber
-
-pub type Refusal = bad_name | too_many_knobs | knob_is_there | out_of_paint
 
 // A drag lays a dab each time that it has gone this many centimeters.
 const dab_spacing = 40
@@ -30,10 +30,10 @@ pub var gesture: Gesture? = none
 var history = undo.History<Step>.new(max_steps: 200)
 
 pub live can_undo = @history.can_undo()
-pub live dabs_left = game.entry?.own.layout.dabs_left() else 0
+pub live dabs_left = opened.entry?.own.layout.dabs_left() else 0
 
 pub fn choose(chosen: Tool) {
-  game.tell(none)
+  notice.clear()
   @tool = chosen
 }
 
@@ -41,7 +41,7 @@ pub fn set_width(chosen: Width) { @width = chosen }
 
 pub fn begin_drag(pointer: Int, at: Point) {
   if @gesture is some(other) and other.pointer != pointer { return }
-  game.tell(none)
+  notice.clear()
   @gesture = Gesture { pointer, tool: @tool, at }
   move_drag(pointer, at)
 }
@@ -56,7 +56,7 @@ fn lay_dab(spacing: Int) {
   if edit @gesture is some(current) and current.tool is :brush(_) {
     if current.dabs.last() is some(last) and is_within(last, current.at, spacing) { return }
     if current.dabs.size < left { return current.dabs.push(current.at) }
-    game.tell(:cannot_edit(:out_of_paint))
+    notice.show(:cannot_edit(:out_of_paint))
   }
 }
 
@@ -64,7 +64,7 @@ pub fn lift(pointer: Int) {
   if @gesture?.pointer != pointer { return }
   lay_dab(0)
   ended = @gesture.take() else return
-  (layout, at) = (game.layout(), on_the_map(ended.at))
+  (layout, at) = (opened.layout(), on_the_map(ended.at))
   match ended.tool {
     :brush(ground) => if not ended.dabs.is_empty() {
       paint = Paint { ground, width: @width, path: ended.dabs }
@@ -85,48 +85,48 @@ fn on_the_map(at: Point) -> Point {
 }
 
 fn add_knob(at: Point) {
-  layout = game.layout()
-  if layout.knobs.size == most_knobs { return game.tell(:cannot_edit(:too_many_knobs)) }
-  if layout.knobs.has(at) { return game.tell(:cannot_edit(:knob_is_there)) }
+  layout = opened.layout()
+  if layout.knobs.size == most_knobs { return notice.show(:cannot_edit(:too_many_knobs)) }
+  if layout.knobs.has(at) { return notice.show(:cannot_edit(:knob_is_there)) }
   reshape(Layout { ..layout, knobs: layout.knobs + [at] })
 }
 
 pub fn remove_knob(hint: Point) {
-  game.tell(none)
-  reshape(Layout { ..game.layout(), knobs: game.layout().knobs.filter(it => it != hint) })
+  notice.clear()
+  reshape(Layout { ..opened.layout(), knobs: opened.layout().knobs.filter(it => it != hint) })
 }
 
 pub fn set_ties(ties: TieCount) {
-  game.tell(none)
-  reshape(Layout { ..game.layout(), ties })
+  notice.clear()
+  reshape(Layout { ..opened.layout(), ties })
 }
 
 pub fn rename(typed: Str) {
-  game.tell(none)
-  name = Name.of(unicode.trim(typed)) else return game.tell(:cannot_edit(:bad_name))
-  entry = game.entry else return
+  notice.clear()
+  name = Name.of(unicode.trim(typed)) else return notice.show(:cannot_edit(:bad_name))
+  entry = opened.entry else return
   if name == entry.own.name { return }
   @history.record(Step { own: entry.own, rig: game.rig })
-  game.rename(name)
+  opened.keep_name(name)
 }
 
 fn reshape(layout: Layout) {
-  before = kept_caves.with_stored_record(game.entry else return).own
+  before = kept_caves.with_stored_record(opened.entry else return).own
   after = edited(before, layout) else return
   @history.record(Step { own: before, rig: game.rig })
   game.reshape(after, carry_over(before, after, game.rig))
 }
 
 pub fn take_back() {
-  game.tell(none)
+  notice.clear()
   if @gesture.take() is not none { return }
-  own = game.entry?.own else return
+  own = opened.entry?.own else return
   var step = Step { own, rig: game.rig }
   if not @history.undo(edit step) { return }
 
   // To undo a new name keeps the plan and the par, which may have been won since.
   if step.own.layout == own.layout {
-    game.rename(step.own.name)
+    opened.keep_name(step.own.name)
   } else {
     game.reshape(step.own, step.rig)
   }

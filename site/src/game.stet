@@ -3,14 +3,16 @@ import page
 import extra/undo
 import ./dive { Dive }
 import ./diving
-import ./editing { Refusal }
+import ./editing
 import ./geometry { Point, distance_squared, is_within }
 import ./kept_caves { Bookmark, Entry }
 import ./kept_levels
 import ./layout { Layout, Name }
-import ./levels { Level, levels }
+import ./levels { levels }
+import ./notice
+import ./opened { Opened }
 import ./own_cave { OwnCave }
-import ./rig { Rig, TieRefusal }
+import ./rig { Rig }
 import ./steer { steer }
 import ./vector { Vector }
 
@@ -21,47 +23,17 @@ const end_grab_distance = 130
 // How far an arrow key takes the route, in centimeters.
 const key_step = 60.0
 
-// Why the last thing that the player tried didn't work.
-pub type Notice =
-  | too_tight
-  | route_is_done
-  | cannot_tie(TieRefusal)
-  | cannot_edit(Refusal)
-  | bad_link
-
 // A drag on the map. It's undone as one step, so it remembers the rig from when it began.
 // `grabbed` is the point of the route that was pressed, until the route has been cut there.
 data Drag { pointer: Int, before: Rig, pressed_at: Point, grabbed: Int? }
 
-// The cave that's open is one of the eight, or one of the player's own.
-type Opened = level(Int) | own(Entry)
-
-var opened = where_to_begin()
-pub var rig = kept_plan_for(@opened)
+pub var rig = opened.kept_plan()
 
 pub var is_editing =
-  is_unfit(@opened) or (can_edit(@opened) and kept_caves.bookmark()?.is_editing == true)
+  opened.is_unfit or (opened.can_be_edited and kept_caves.bookmark()?.is_editing == true)
 
-pub var notice: Notice? = none
 var history = undo.History<Rig>.new(max_steps: 200)
 var drag: Drag? = none
-
-pub live level_number: Int? = if @opened is :level(number) { number } else { none }
-pub live level: Level? = @level_number.map(number => levels[number])
-pub live entry: Entry? = if @opened is :own(own) { own } else { none }
-
-pub live name: Text = match @opened {
-  :level(number) => levels[number].name
-  :own(mine) => mine.own.name
-}
-
-pub live par: Int? = match @opened {
-  :level(number) => levels[number].par
-  :own(mine) => mine.own.par()
-}
-
-// The fewest ties with which the player has got out of their own cave.
-pub live best: Int? = @entry?.own.best?.laying.tie_points.size
 
 pub live is_rigging = diving.dive is none and not @is_editing
 pub live can_clear = @is_rigging and (@rig.route.size > 1 or not @rig.tied_knobs.is_empty())
@@ -69,7 +41,7 @@ pub live can_undo = @is_rigging and @history.can_undo()
 
 // The plan is for the cave that's open, and a dive is of the plan that the tally shows. So a dive
 // is logged under its own cave's name.
-tested claim match @opened {
+tested claim match opened.cave {
   :level(number) => @rig.starting_ties == levels[number].starting_ties
     and @rig.cave.entrance == levels[number].sketch.entrance()
   :own(mine) => @rig.starting_ties == mine.own.layout.ties and @rig.cave == mine.own.cave
@@ -79,9 +51,9 @@ tested claim if diving.dive is some(dive) { dive.laying.rig == @rig }
 
 // An unfit cave is never rigged or dived, and a received one is never edited.
 tested claim if @is_editing {
-  can_edit(@opened) and diving.dive is none
+  opened.can_be_edited and diving.dive is none
 } else {
-  not is_unfit(@opened)
+  not opened.is_unfit
 }
 
 // A drag from a point on the route redraws it from there, and a press anywhere else leads it on.
@@ -91,7 +63,7 @@ pub fn begin_drag(pointer: Int, at: Point) {
   before = begin_step()
   grabbed = grabbed_point(before, at)
   @drag = Drag { pointer, before, pressed_at: at, grabbed }
-  if @rig.is_complete() { @notice = :route_is_done } else if grabbed is none { lead_to(at) }
+  if @rig.is_complete() { notice.show(:route_is_done) } else if grabbed is none { lead_to(at) }
 }
 
 pub fn move_drag(pointer: Int, at: Point) {
@@ -115,7 +87,7 @@ pub fn lift(pointer: Int) {
 pub fn cancel_drag() {
   canceled = @drag.take() else return
   @rig = canceled.before
-  @notice = none
+  notice.clear()
 }
 
 fn end_drag() {
@@ -126,14 +98,7 @@ fn end_drag() {
 fn remember(before: Rig) {
   if (before.route, before.tied_knobs) == (@rig.route, @rig.tied_knobs) { return }
   @history.record(before)
-  keep_plan()
-}
-
-fn keep_plan() {
-  match @opened {
-    :level(number) => kept_levels.keep_plan(levels[number], @rig)
-    :own(mine) => kept_caves.keep_plan(mine, @rig)
-  }
+  opened.keep_plan(@rig)
 }
 
 fn grabbed_point(plan: Rig, at: Point) -> Int? {
@@ -146,20 +111,20 @@ fn grabbed_point(plan: Rig, at: Point) -> Int? {
 }
 
 fn lead_to(target: Point) {
-  @notice = if steer(edit @rig, target) { none } else { :too_tight }
+  if steer(edit @rig, target) { notice.clear() } else { notice.show(:too_tight) }
 }
 
 // Readies the game for a change that's one step of Undo, and returns what to remember.
 fn begin_step() -> Rig {
   end_drag()
-  @notice = none
+  notice.clear()
   @rig
 }
 
 pub fn nudge(direction: Vector) {
   before = begin_step()
   if @rig.is_complete() {
-    @notice = :route_is_done
+    notice.show(:route_is_done)
     return
   }
 
@@ -184,7 +149,7 @@ pub fn toggle_tie(knob: Int) {
   if @rig.tied_knobs.has(knob) {
     @rig.untie(knob)
   } else {
-    @rig.tie(knob) catch refusal { @notice = :cannot_tie(refusal) }
+    @rig.tie(knob) catch refusal { notice.show(:cannot_tie(refusal)) }
   }
 
   remember(before)
@@ -192,7 +157,7 @@ pub fn toggle_tie(knob: Int) {
 
 pub fn take_back() {
   _ = begin_step()
-  if @history.undo(edit @rig) { keep_plan() }
+  if @history.undo(edit @rig) { opened.keep_plan(@rig) }
 }
 
 // Tries a cave, starts a dive, skips to the end of one, or goes back to rigging after one.
@@ -211,12 +176,12 @@ pub fn go_on() {
 
 // Choosing the cave that's already open keeps the dive and Undo, in case it was a slip.
 pub fn enter(number: Int) {
-  if @level_number != number { move_to(:level(number)) }
+  if opened.level_number != number { move_to(:level(number)) }
 }
 
 // Returns false if the entry can't be read.
 pub fn enter_own(id: Str) -> Bool {
-  if @entry?.id != id { move_to(:own(kept_caves.open(id) else return false)) }
+  if opened.entry?.id != id { move_to(:own(kept_caves.open(id) else return false)) }
   true
 }
 
@@ -232,72 +197,31 @@ pub fn set_editing(is_wanted: Bool) {
   _ = begin_step()
   diving.forget()
   editing.cancel_drag()
-  @is_editing = is_unfit(@opened) or (is_wanted and can_edit(@opened))
+  @is_editing = opened.is_unfit or (is_wanted and opened.can_be_edited)
   is_editing_now = @is_editing
-  kept_caves.set_bookmark(@entry.map(mine => Bookmark { id: mine.id, is_editing: is_editing_now }))
-}
-
-fn can_edit(cave: Opened) -> Bool { cave is :own(mine) and mine.own.sent is none }
-
-fn is_unfit(cave: Opened) -> Bool { cave is :own(mine) and mine.own.fault is not none }
-
-pub fn rename(cave_name: Name) {
-  if edit @opened is :own(mine) {
-    mine.own.rename(cave_name)
-    kept_caves.keep_name(mine)
-  }
+  kept_caves.set_bookmark(opened.entry.map(mine => Bookmark {
+    id: mine.id,
+    is_editing: is_editing_now,
+  }))
 }
 
 // Puts another version of the open cave in its place. The plan's steps of Undo were in the old one.
 pub fn reshape(take own: OwnCave, take plan: Rig) {
-  edited = Entry { id: @entry?.id else return, own }
-  @opened = :own(kept_caves.keep_edit(edited, plan))
+  opened.keep_edit(own, plan)
   @history.clear()
   @rig = plan
 }
 
-pub fn tell(problem: Notice?) { @notice = problem }
-
 pub fn delete(id: Str) {
-  if @entry?.id == id { enter(kept_levels.first_not_done()) }
+  if opened.entry?.id == id { enter(kept_levels.first_not_done()) }
   kept_caves.delete(id)
-}
-
-// What a copy of the open cave starts from.
-pub fn layout() -> Layout {
-  match @opened {
-    :level(number) => Layout.from(levels[number].sketch, levels[number].starting_ties)
-    :own(mine) => mine.own.layout
-  }
-}
-
-pub fn record(dive: Dive) {
-  match @opened {
-    :level(number) => kept_levels.keep_win(levels[number], dive)
-    :own(mine) => @opened = :own(kept_caves.keep_win(mine, dive))
-  }
 }
 
 fn move_to(take cave: Opened) {
   _ = begin_step()
   editing.forget()
   @history.clear()
-  @rig = kept_plan_for(cave)
-  @opened = cave
+  opened.set(cave)
+  @rig = opened.kept_plan()
   set_editing(false)
-}
-
-fn where_to_begin() -> Opened {
-  if kept_caves.bookmark() is some(mark) and kept_caves.open(mark.id) is some(mine) {
-    return :own(mine)
-  }
-
-  :level(kept_levels.first_not_done())
-}
-
-fn kept_plan_for(cave: Opened) -> Rig {
-  match cave {
-    :level(number) => kept_levels.open_plan(levels[number])
-    :own(mine) => kept_caves.open_plan(mine)
-  }
 }

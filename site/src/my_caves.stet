@@ -6,6 +6,7 @@ import ./double_press
 import ./game
 import ./kept_caves { Row }
 import ./layout { blank }
+import ./opened
 import ./words
 
 var is_open = false
@@ -13,7 +14,7 @@ var is_open = false
 pub fn show() { @is_open = true }
 
 pub view MyCavesButton() {
-  <button class="ghost my-caves" aria-current={game.entry is not none} on.click={show()}>
+  <button class="ghost my-caves" aria-current={opened.entry is not none} on.click={show()}>
     <Icon name={icons.pickaxe}/><span>"My caves"</span>
   </button>
   if @is_open { <MyCaves on.close={@is_open = false}/> }
@@ -26,7 +27,7 @@ view MyCaves(on.close) {
 
   // A dive can end, or a link be opened, while the list is open.
   task follow_the_game {
-    restart on game.best, game.entry?.id
+    restart on opened.best, opened.entry?.id
 
     @rows = kept_caves.rows()
   }
@@ -60,7 +61,7 @@ view MyCaves(on.close) {
     <div class="row">
       <button
         on.click={
-          game.make(game.name, game.layout())
+          game.make(opened.name, opened.layout())
           on.close()
         }
       >
@@ -86,7 +87,7 @@ view MyCaves(on.close) {
     <ul class="list entries" tabindex="-1">
       for row in @rows {
         <li>
-          <button class="plain open" aria-current={game.entry?.id == row.id} on.click={open(row)}>
+          <button class="plain open" aria-current={opened.entry?.id == row.id} on.click={open(row)}>
             <b>{row.name}</b>
             <small>
               "{if row.is_received { "From a link" } else { "Made by you" }} · {words.about_par(row.par)}"

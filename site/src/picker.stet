@@ -3,6 +3,7 @@ import ./game
 import ./kept_levels
 import ./levels { levels }
 import ./logbook { Standing }
+import ./opened
 
 table described(standing: Standing) -> Str {
   :not_done => ""
@@ -18,7 +19,7 @@ pub view Picker() {
         class="plain standing-{standing.name}"
         data-tip="{level.name}{described(standing)}"
         aria-label="{level.name}{described(standing)}"
-        aria-current={number == game.level_number}
+        aria-current={number == opened.level_number}
         on.click={game.enter(number)}
       >
         "{number + 1}"

@@ -5,10 +5,11 @@ import ./game
 import ./kept_levels
 import ./levels { levels }
 import ./my_caves
+import ./opened
 import ./words
 
 pub view Result(ties: Int) {
-  live is_last = game.level_number == levels.size - 1
+  live is_last = opened.level_number == levels.size - 1
   live are_all_done = kept_levels.done_count == levels.size
 
   fn go_on_from(number: Int, event: PointerEvent) {
@@ -19,12 +20,12 @@ pub view Result(ties: Int) {
   <section class="result" aria-label="Result">
     <div>
       <h3>"The line led out"</h3>
-      if game.par is some(par) { <p>{words.against_par(ties, par)}</p> }
-      if @are_all_done and game.entry is none {
+      if opened.par is some(par) { <p>{words.against_par(ties, par)}</p> }
+      if @are_all_done and opened.entry is none {
         <p>"You're out of all {levels.size} caves, {kept_levels.at_par_count} of them at par."</p>
       }
     </div>
-    if game.level_number is some(number) {
+    if opened.level_number is some(number) {
       if not (@is_last and @are_all_done) {
         <button class="primary" on.click={go_on_from(number, event)}>
           "Next cave"<Icon name={icons.arrow_right}/>

@@ -7,6 +7,8 @@ import ./double_press
 import ./game
 import ./kept_caves { Entry }
 import ./link { id_of_link, read_link, write_link }
+import ./notice
+import ./opened
 
 // A link is taken off the address, so that a reload doesn't open it again.
 task open_links {
@@ -17,7 +19,7 @@ task open_links {
   if read_link(text) is some(own) {
     game.receive(Entry { id: id_of_link(text), own })
   } else {
-    game.tell(:bad_link)
+    notice.show(:bad_link)
   }
 
   router.replace("/")
@@ -27,11 +29,11 @@ pub view ShareButton(...button) {
   var link: Text? = none
 
   fn share() {
-    text = write_link(game.entry?.own else return) else return
+    text = write_link(opened.entry?.own else return) else return
     @link = "{window.location.origin}{window.location.pathname}#{text}"
   }
 
-  <button ... disabled={game.par is none} on.click={share()}>
+  <button ... disabled={opened.par is none} on.click={share()}>
     <Icon name={icons.share_2}/><span>"Share"</span>
   </button>
   if @link is some(address) { <ShareDialog address={address} on.close={@link = none}/> }

@@ -9,6 +9,7 @@ import ./editing
 import ./game
 import ./geometry { Point }
 import ./label { label_for_chamber }
+import ./opened
 import ./own_cave { OwnCave }
 import ./result { Result }
 import ./scene
@@ -33,7 +34,7 @@ pub view Stage() {
   >
     <canvas
       role="img"
-      aria-label="Map of {game.name}"
+      aria-label="Map of {opened.name}"
       on.pointerdown={
         take_typed_name()
         @pressed_knob = none
@@ -47,7 +48,7 @@ pub view Stage() {
     ></canvas>
     <Pin at={game.rig.cave.entrance}><span class="place">"Entrance"</span></Pin>
     <ChamberLabel/>
-    for i, sign in game.level?.signs else [] key i {
+    for i, sign in opened.level?.signs else [] key i {
       <Pin at={sign.at}>
         <span class="place sign" class.over-knob={sign.is_of_knob}>{sign.text}</span>
       </Pin>
@@ -69,7 +70,7 @@ pub view Stage() {
         />
       </Pin>
     }
-    if game.is_editing and game.entry is some(entry) { <EditingMarks own={entry.own}/> }
+    if game.is_editing and opened.entry is some(entry) { <EditingMarks own={entry.own}/> }
   </div>
 }
 

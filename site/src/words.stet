@@ -2,9 +2,9 @@
 import ./dive { Dive }
 import ./editing { Tool }
 import ./fitness { Flaw }
-import ./game { Notice }
 import ./kept_caves { Entry }
 import ./layout { most_dabs, most_knobs }
+import ./notice { Notice }
 import ./own_cave { OwnCave }
 import ./rig { Rig }
 
