@@ -5,6 +5,7 @@ import ./editing
 import ./game
 import ./notice
 import ./opened
+import ./rigging
 import ./sharing { ShareButton }
 import ./words
 
@@ -16,7 +17,7 @@ live message = if notice.latest == :bad_link {
 } else if game.is_editing and opened.entry is some(entry) {
   words.while_editing(entry.own, notice.latest, editing.tool)
 } else {
-  words.while_rigging(game.rig, notice.latest, diving.snag)
+  words.while_rigging(rigging.rig, notice.latest, diving.snag)
 }
 
 pub view Controls() {
@@ -29,14 +30,14 @@ pub view Controls() {
       <button
         class="ghost"
         disabled={not game.can_undo and not (game.is_editing and editing.can_undo)}
-        on.click={if game.is_editing { editing.take_back() } else { game.take_back() }}
+        on.click={if game.is_editing { editing.take_back() } else { rigging.undo_step() }}
       >
         <Icon name={icons.undo_2}/><span>"Undo"</span>
       </button>
       if game.is_editing {
         <ShareButton class="ghost"/>
       } else {
-        <button class="ghost" disabled={not game.can_clear} on.click={game.clear()}>
+        <button class="ghost" disabled={not game.can_clear} on.click={rigging.clear()}>
           <Icon name={icons.eraser}/><span>"Clear"</span>
         </button>
       }
@@ -51,7 +52,7 @@ view MainButton() {
   <button
     class="main"
     class.primary={diving.dive is none}
-    disabled={if game.is_editing { opened.is_unfit } else { not game.rig.is_complete() }}
+    disabled={if game.is_editing { opened.is_unfit } else { not rigging.rig.is_complete() }}
     on.click={if event.click_count < 2 { game.go_on() }}
   >
     if game.is_editing {
@@ -70,8 +71,8 @@ view Tally() {
   <div class="ties">
     <div>
       <span class="loops" aria-hidden="true">
-        for number in 0..game.rig.starting_ties {
-          <span class.spent={number >= game.rig.ties_left}></span>
+        for number in 0..rigging.rig.starting_ties {
+          <span class.spent={number >= rigging.rig.ties_left}></span>
         }
       </span>
       <span class="par" tabindex="0" data-tip="The fewest ties that are known to work">
@@ -79,7 +80,7 @@ view Tally() {
       </span>
     </div>
     <span class="tally">
-      "{game.rig.ties_left.with_noun("tie", "ties")} left, {game.rig.tied_knobs.size} placed"
+      "{rigging.rig.ties_left.with_noun("tie", "ties")} left, {rigging.rig.tied_knobs.size} placed"
     </span>
   </div>
 }

@@ -3,7 +3,6 @@ import unicode
 import extra/undo
 import ./carry_over { carry_over }
 import ./carve { Ground, Paint, Width, map_height, map_width }
-import ./game
 import ./geometry { Point, is_within }
 import ./kept_caves
 import ./layout { Layout, Name, TieCount, most_knobs }
@@ -11,6 +10,7 @@ import ./notice
 import ./opened
 import ./own_cave { OwnCave }
 import ./rig { Rig }
+import ./rigging
 import ./touch_up { edited }
 
 pub type Tool = brush(Ground) | knob | entrance | chamber
@@ -106,29 +106,29 @@ pub fn rename(typed: Str) {
   name = Name.of(unicode.trim(typed)) else return notice.show(:cannot_edit(:bad_name))
   entry = opened.entry else return
   if name == entry.own.name { return }
-  @history.record(Step { own: entry.own, rig: game.rig })
+  @history.record(Step { own: entry.own, rig: rigging.rig })
   opened.keep_name(name)
 }
 
 fn reshape(layout: Layout) {
   before = kept_caves.with_stored_record(opened.entry else return).own
   after = edited(before, layout) else return
-  @history.record(Step { own: before, rig: game.rig })
-  game.reshape(after, carry_over(before, after, game.rig))
+  @history.record(Step { own: before, rig: rigging.rig })
+  put_in_place(after, carry_over(before, after, rigging.rig))
 }
 
 pub fn take_back() {
   notice.clear()
   if @gesture.take() is not none { return }
   own = opened.entry?.own else return
-  var step = Step { own, rig: game.rig }
+  var step = Step { own, rig: rigging.rig }
   if not @history.undo(edit step) { return }
 
   // To undo a new name keeps the plan and the par, which may have been won since.
   if step.own.layout == own.layout {
     opened.keep_name(step.own.name)
   } else {
-    game.reshape(step.own, step.rig)
+    put_in_place(step.own, step.rig)
   }
 }
 
@@ -136,4 +136,9 @@ pub fn forget() {
   @gesture = none
   @history.clear()
   @tool = :brush(:water)
+}
+
+fn put_in_place(take own: OwnCave, take plan: Rig) {
+  opened.keep_edit(own, plan)
+  rigging.start_from(plan)
 }

@@ -2,6 +2,7 @@
 import widgets/shortcuts { Command }
 import ./editing
 import ./game
+import ./rigging
 import ./scene
 import ./vector { Vector }
 
@@ -27,9 +28,11 @@ pub fn run(move: Move) {
     :down => nudge(0.0, 1.0)
     :left => nudge(-1.0, 0.0)
     :right => nudge(1.0, 0.0)
-    :back_up => game.back_up()
-    :undo => game.take_back()
+    :back_up => rigging.back_up()
+    :undo => rigging.undo_step()
   }
 }
 
-fn nudge(x: F64, y: F64) { game.nudge(scene.overview.direction_on_map(Vector { x, y })) }
+fn nudge(x: F64, y: F64) {
+  rigging.nudge(scene.overview.direction_on_map(Vector { x, y }))
+}

@@ -13,6 +13,7 @@ import ./render_diver { in_lamplight, render_diver }
 import ./render_gesture { render_gesture }
 import ./render_line { render_line, render_snag, render_swim_in }
 import ./render_plan { render_plan, render_route }
+import ./rigging
 import ./vector { Vector }
 import ./pen as brush { Pen, aim }
 
@@ -57,7 +58,7 @@ fn render(pen: Pen, whole_map: Camera, seconds: F64) {
     if diving.dive is some(dive) {
       render_lit_dive(pen, dive, seconds)
     } else if game.is_editing {
-      render_route(pen, game.rig)
+      render_route(pen, rigging.rig)
       if editing.gesture is some(gesture) { render_gesture(pen, gesture, editing.width) }
     } else {
       render_rigging(pen, seconds)
@@ -82,7 +83,7 @@ fn closing_in(camera: Camera, diver: Vector, darkness: F64) -> Camera {
 
 fn render_rigging(pen: Pen, seconds: F64) {
   if diving.snag is some(snag) { render_snag(pen, snag) }
-  render_plan(pen, game.rig, seconds)
+  render_plan(pen, rigging.rig, seconds)
 }
 
 fn render_lit_dive(pen: Pen, dive: Dive, seconds: F64) {
@@ -108,7 +109,7 @@ fn render_backdrop(pen: Pen, whole_map: Camera) {
 }
 
 fn backdrop_for(pen: Pen, camera: Camera) -> HTMLCanvasElement {
-  if @backdrop is some(kept) and kept.camera == camera and kept.cave == game.rig.cave {
+  if @backdrop is some(kept) and kept.camera == camera and kept.cave == rigging.rig.cave {
     return kept.canvas
   }
 
@@ -117,9 +118,9 @@ fn backdrop_for(pen: Pen, camera: Camera) -> HTMLCanvasElement {
   canvas.height = pen.canvas.height
   if canvas.get_context("2d") is some(hidden_pen) {
     aim(hidden_pen, camera)
-    render_cave(hidden_pen, game.rig.cave)
+    render_cave(hidden_pen, rigging.rig.cave)
   }
 
-  @backdrop = Backdrop { canvas, cave: game.rig.cave, camera }
+  @backdrop = Backdrop { canvas, cave: rigging.rig.cave, camera }
   canvas
 }

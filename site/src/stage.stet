@@ -12,6 +12,7 @@ import ./label { label_for_chamber }
 import ./opened
 import ./own_cave { OwnCave }
 import ./result { Result }
+import ./rigging
 import ./scene
 import ./toolbar { take_typed_name }
 import ./vector { Vector }
@@ -23,7 +24,7 @@ var pressed_knob: Int? = none
 
 // Rings can overlap, so the one that lights up is the one that a press would get.
 var pointer_at = Point { x: 0, y: 0 }
-live nearest_knob = game.rig.cave.nearest_knob(@pointer_at)
+live nearest_knob = rigging.rig.cave.nearest_knob(@pointer_at)
 
 pub view Stage() {
   <div
@@ -46,7 +47,7 @@ pub view Stage() {
       on.pointercancel={lift(event.id)}
       on.mount={await scene.keep_rendered(element)}
     ></canvas>
-    <Pin at={game.rig.cave.entrance}><span class="place">"Entrance"</span></Pin>
+    <Pin at={rigging.rig.cave.entrance}><span class="place">"Entrance"</span></Pin>
     <ChamberLabel/>
     for i, sign in opened.level?.signs else [] key i {
       <Pin at={sign.at}>
@@ -59,14 +60,14 @@ pub view Stage() {
     if diving.dive is some(dive) and dive.phase == :over {
       <Result ties={dive.laying.tie_points.size}/>
     }
-    for number, knob in game.rig.cave.knobs key number {
+    for number, knob in rigging.rig.cave.knobs key number {
       <Pin at={knob.at}>
         <KnobButton
           number={number}
           aria-label="Knob {number + 1}"
           hidden={not game.is_rigging}
-          aria-pressed={game.rig.tied_knobs.has(number)}
-          on.press={game.toggle_tie(value)}
+          aria-pressed={rigging.rig.tied_knobs.has(number)}
+          on.press={rigging.toggle_tie(value)}
         />
       </Pin>
     }
@@ -77,9 +78,9 @@ pub view Stage() {
 // The label keeps its size in pixels, so how much of the map it covers depends on the screen.
 view ChamberLabel() {
   var half = Vector {}
-  live cave = game.rig.cave
+  live cave = rigging.rig.cave
   live label = label_for_chamber(@cave, @half)
-  live has_line = game.rig.route.size > 1 or diving.snag is not none
+  live has_line = rigging.rig.route.size > 1 or diving.snag is not none
 
   task measure {
     await page.watch_rect(".stage", found => {
@@ -98,19 +99,23 @@ view ChamberLabel() {
 }
 
 fn begin_drag(pointer: Int, at: Point) {
-  if game.is_editing { editing.begin_drag(pointer, at) } else { game.begin_drag(pointer, at) }
+  if game.is_editing {
+    editing.begin_drag(pointer, at)
+  } else if game.is_rigging {
+    rigging.begin_drag(pointer, at)
+  }
 }
 
 fn move_drag(pointer: Int, at: Point) {
-  if game.is_editing { editing.move_drag(pointer, at) } else { game.move_drag(pointer, at) }
+  if game.is_editing { editing.move_drag(pointer, at) } else { rigging.move_drag(pointer, at) }
 }
 
 fn lift(pointer: Int) {
-  if game.is_editing { editing.lift(pointer) } else { game.lift(pointer) }
+  if game.is_editing { editing.lift(pointer) } else { rigging.lift(pointer) }
 }
 
 fn cancel_drag() {
-  if game.is_editing { editing.cancel_drag() } else { game.cancel_drag() }
+  if game.is_editing { editing.cancel_drag() } else { rigging.cancel_drag() }
 }
 
 // Only the knob tool puts buttons over the knobs, so that a brush can paint right up to them.
@@ -141,7 +146,7 @@ view KnobButton(number: Int, on.press: Int, ...button) {
     take_typed_name()
     if not is_press(event) { return drop_press() }
     @pressed_at = pixel_under(event)
-    @pressed_knob = game.rig.cave.nearest_knob(place_of(event))
+    @pressed_knob = rigging.rig.cave.nearest_knob(place_of(event))
   }
 
   fn drop_press() {
@@ -151,16 +156,16 @@ view KnobButton(number: Int, on.press: Int, ...button) {
 
   fn follow(event: PointerEvent) {
     if @pressed_at is some(start) and (pixel_under(event) - start).length() > event.width / 2.0 {
-      game.begin_drag(event.id, place_at(start))
+      if game.is_rigging { rigging.begin_drag(event.id, place_at(start)) }
       drop_press()
     }
 
-    game.move_drag(event.id, place_of(event))
+    rigging.move_drag(event.id, place_of(event))
   }
 
   fn let_go(event: PointerEvent) {
     @pressed_at = none
-    game.lift(event.id)
+    rigging.lift(event.id)
   }
 
   fn click(event: PointerEvent) {
