@@ -7,6 +7,7 @@ import ./controls { Controls }
 import ./game
 import ./help { HelpButton }
 import ./keys
+import ./levels { levels }
 import ./my_caves { DoneMark, MyCavesButton }
 import ./opened
 import ./picker { Picker }
@@ -16,10 +17,11 @@ import ./toolbar { NameField, OwnBar, Toolbar }
 
 view Page() {
   var listener = shortcuts.Listener()
+  live is_editing = game.mode is :editing(_)
 
   <main
     class="dark game"
-    class.editing={game.is_editing}
+    class.editing={@is_editing}
     on.keydown={if @listener.press(event, keys.active) is some(id) { keys.run(id) }}
   >
     <header>
@@ -28,7 +30,7 @@ view Page() {
       <hgroup>
         <h1>"The Line Leads Out"</h1>
         <div class="name">
-          if game.is_editing and opened.entry is some(entry) {
+          if game.mode is :editing(entry) {
             <NameField entry={entry}/>
           } else {
             <h2>{opened.name}</h2>
@@ -36,15 +38,21 @@ view Page() {
           <DoneMark best={opened.best} par={opened.par}/>
         </div>
       </hgroup>
-      if opened.level is some(level) { <p class="advice">{level.advice}</p> }
-      if not game.is_editing and opened.entry is some(entry) { <OwnBar entry={entry}/> }
+      if not @is_editing { <Advice/> }
       <Picker/>
       <div class="tools"><MyCavesButton/><SoundButton/><HelpButton/></div>
-      if game.is_editing and opened.entry is some(entry) { <Toolbar entry={entry}/> }
+      if game.mode is :editing(entry) { <Toolbar entry={entry}/> }
     </header>
     <div class="frame"><Stage/></div>
     <Controls/>
     <dialog.ConfirmDialog/>
     <tooltips.Tooltips/>
   </main>
+}
+
+view Advice() {
+  match opened.cave {
+    :level(number) => <p class="advice">{levels[number].advice}</p>
+    :own(entry) => <OwnBar entry={entry}/>
+  }
 }

@@ -2,7 +2,7 @@
 import icons { Icon }
 import ./diving
 import ./editing
-import ./game
+import ./game { Mode }
 import ./notice
 import ./opened
 import ./rigging
@@ -14,7 +14,7 @@ live message = if notice.latest == :bad_link {
   words.about(:bad_link)
 } else if diving.dive is some(dive) {
   words.while_diving(dive)
-} else if game.is_editing and opened.entry is some(entry) {
+} else if game.mode is :editing(entry) {
   words.while_editing(entry.own, notice.latest, editing.tool)
 } else {
   words.while_rigging(rigging.rig, notice.latest, diving.snag)
@@ -27,17 +27,17 @@ pub view Controls() {
       <span>{@message}</span>
     </p>
     <div class="buttons">
-      <button
-        class="ghost"
-        disabled={not game.can_undo and not (game.is_editing and editing.can_undo)}
-        on.click={if game.is_editing { editing.take_back() } else { rigging.undo_step() }}
-      >
+      <button class="ghost" disabled={not game.can_undo} on.click={game.undo()}>
         <Icon name={icons.undo_2}/><span>"Undo"</span>
       </button>
-      if game.is_editing {
+      if game.mode is :editing(_) {
         <ShareButton class="ghost"/>
       } else {
-        <button class="ghost" disabled={not game.can_clear} on.click={rigging.clear()}>
+        <button
+          class="ghost"
+          disabled={not (game.is_rigging and rigging.can_clear)}
+          on.click={rigging.clear()}
+        >
           <Icon name={icons.eraser}/><span>"Clear"</span>
         </button>
       }
@@ -52,19 +52,18 @@ view MainButton() {
   <button
     class="main"
     class.primary={diving.dive is none}
-    disabled={if game.is_editing { opened.is_unfit } else { not rigging.rig.is_complete() }}
+    disabled={not game.can_go_on}
     on.click={if event.click_count < 2 { game.go_on() }}
   >
-    if game.is_editing {
-      "Try it"
-    } else if game.is_rigging {
-      "Dive"
-    } else if diving.is_under_way {
-      "Skip"
-    } else {
-      "Rig it again"
-    }
+    {main_label(game.mode)}
   </button>
+}
+
+table main_label(mode: Mode) -> Str {
+  :editing(_) => "Try it"
+  :rigging    => "Dive"
+  :diving     => "Skip"
+  :surfaced   => "Rig it again"
 }
 
 view Tally() {

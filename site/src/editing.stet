@@ -1,4 +1,4 @@
-// The changes that a player can make to their own cave.
+// The changes that a player can make to their own cave, with their Undo.
 import unicode
 import extra/undo
 import ./carry_over { carry_over }
@@ -30,7 +30,7 @@ pub var gesture: Gesture? = none
 var history = undo.History<Step>.new(max_steps: 200)
 
 pub live can_undo = @history.can_undo()
-pub live dabs_left = opened.entry?.own.layout.dabs_left() else 0
+live dabs_left = opened.entry?.own.layout.dabs_left() else 0
 
 pub fn choose(chosen: Tool) {
   notice.clear()
@@ -39,14 +39,14 @@ pub fn choose(chosen: Tool) {
 
 pub fn set_width(chosen: Width) { @width = chosen }
 
-pub fn begin_drag(pointer: Int, at: Point) {
+pub fn begin_gesture(pointer: Int, at: Point) {
   if @gesture is some(other) and other.pointer != pointer { return }
   notice.clear()
   @gesture = Gesture { pointer, tool: @tool, at }
-  move_drag(pointer, at)
+  move_gesture(pointer, at)
 }
 
-pub fn move_drag(pointer: Int, at: Point) {
+pub fn move_gesture(pointer: Int, at: Point) {
   if edit @gesture is some(current) and current.pointer == pointer { current.at = at }
   if @gesture?.pointer == pointer { lay_dab(dab_spacing) }
 }
@@ -60,7 +60,7 @@ fn lay_dab(spacing: Int) {
   }
 }
 
-pub fn lift(pointer: Int) {
+pub fn end_gesture(pointer: Int) {
   if @gesture?.pointer != pointer { return }
   lay_dab(0)
   ended = @gesture.take() else return
@@ -76,7 +76,7 @@ pub fn lift(pointer: Int) {
   }
 }
 
-pub fn cancel_drag() { @gesture = none }
+pub fn drop_gesture() { @gesture = none }
 
 // A drag can end outside the map, where nothing could be seen.
 fn on_the_map(at: Point) -> Point {
@@ -117,7 +117,7 @@ fn reshape(layout: Layout) {
   put_in_place(after, carry_over(before, after, rigging.rig))
 }
 
-pub fn take_back() {
+pub fn undo_edit() {
   notice.clear()
   if @gesture.take() is not none { return }
   own = opened.entry?.own else return

@@ -1,22 +1,46 @@
-// What the page knows, and the things that a player can do to it.
+// Takes the player from cave to cave, and between editing, rigging and diving. A control that does
+// a different job in each of those comes here to have it chosen.
 import page
 import ./diving
 import ./editing
-import ./kept_caves { Bookmark, Entry }
+import ./geometry { Point }
+import ./kept_caves { Entry }
 import ./kept_levels
 import ./layout { Layout, Name }
 import ./levels { levels }
 import ./notice
 import ./opened { Opened }
+import ./own_cave { OwnCave }
 import ./rigging
-import ./own_cave
 
-pub var is_editing =
-  opened.is_unfit or (opened.can_be_edited and kept_caves.bookmark()?.is_editing == true)
+// After a dive that got out, she's `surfaced` until the player moves on.
+pub type Mode = editing(Entry) | rigging | diving | surfaced
 
-pub live is_rigging = diving.dive is none and not @is_editing
-pub live can_clear = @is_rigging and rigging.can_clear
-pub live can_undo = @is_rigging and rigging.can_undo
+// What a pointer does on the map. A press is `mistaken` if it turns out not to be meant for it.
+pub type Motion = down(Point) | moved(Point) | lifted | mistaken
+
+var is_editing = should_edit(kept_caves.bookmark()?.is_editing == true)
+
+pub live mode: Mode = match opened.cave {
+  :own(mine) if @is_editing => :editing(mine)
+  _ if diving.dive is none => :rigging
+  _ if diving.is_under_way => :diving
+  else => :surfaced
+}
+
+pub live is_rigging = @mode is :rigging
+
+pub live can_undo = match @mode {
+  :editing(_) => editing.can_undo
+  :rigging => rigging.can_undo
+  :diving | :surfaced => false
+}
+
+pub live can_go_on = match @mode {
+  :editing(_) => not opened.is_unfit
+  :rigging => rigging.rig.is_complete()
+  :diving | :surfaced => true
+}
 
 // The plan is for the cave that's open, and a dive is of the plan that the tally shows. So a dive
 // is logged under its own cave's name.
@@ -36,19 +60,51 @@ tested claim if @is_editing {
   not opened.is_unfit
 }
 
-// Tries a cave, starts a dive, skips to the end of one, or goes back to rigging after one.
-pub fn go_on() {
-  settle()
-  if @is_editing {
-    set_editing(false)
-  } else if diving.is_under_way {
-    diving.skip()
-  } else if not @is_rigging {
-    diving.forget()
-  } else if rigging.rig.is_complete() {
-    diving.start(rigging.rig)
+pub fn point(pointer: Int, motion: Motion) {
+  match @mode {
+    :editing(_) => match motion {
+      :down(at) => editing.begin_gesture(pointer, at)
+      :moved(at) => editing.move_gesture(pointer, at)
+      :lifted => editing.end_gesture(pointer)
+      :mistaken => editing.drop_gesture()
+    }
+    :rigging => match motion {
+      :down(at) => rigging.begin_drag(pointer, at)
+      :moved(at) => rigging.move_drag(pointer, at)
+      :lifted => rigging.lift(pointer)
+      :mistaken => rigging.cancel_drag()
+    }
+    :diving | :surfaced => {}
   }
 }
+
+pub fn undo() {
+  match @mode {
+    :editing(_) => editing.undo_edit()
+    :rigging => rigging.undo_step()
+    :diving | :surfaced => {}
+  }
+}
+
+pub fn go_on() {
+  settle()
+  match @mode {
+    :editing(_) => set_editing(false)
+    :rigging => if @can_go_on { diving.start(rigging.rig) }
+    :diving => diving.skip()
+    :surfaced => diving.forget()
+  }
+}
+
+pub fn set_editing(is_wanted: Bool) {
+  settle()
+  diving.forget()
+  editing.drop_gesture()
+  @is_editing = should_edit(is_wanted)
+  kept_caves.set_bookmark(opened.entry, @is_editing)
+}
+
+fn should_edit(is_wanted: Bool) -> Bool { opened.is_unfit or (is_wanted and opened.can_be_edited) }
 
 // Choosing the cave that's already open keeps the dive and Undo, in case it was a slip.
 pub fn enter(number: Int) {
@@ -62,24 +118,12 @@ pub fn enter_own(id: Str) -> Bool {
 }
 
 pub fn make(cave_name: Name, cave_layout: Layout) {
-  made = Entry { id: page.uuid(), own: own_cave.OwnCave(cave_name, cave_layout) }
+  made = Entry { id: page.uuid(), own: OwnCave(cave_name, cave_layout) }
   move_to(:own(kept_caves.add(made)))
   set_editing(true)
 }
 
 pub fn receive(sent: Entry) { move_to(:own(kept_caves.add(sent))) }
-
-pub fn set_editing(is_wanted: Bool) {
-  settle()
-  diving.forget()
-  editing.cancel_drag()
-  @is_editing = opened.is_unfit or (is_wanted and opened.can_be_edited)
-  is_editing_now = @is_editing
-  kept_caves.set_bookmark(opened.entry.map(mine => Bookmark {
-    id: mine.id,
-    is_editing: is_editing_now,
-  }))
-}
 
 pub fn delete(id: Str) {
   if opened.entry?.id == id { enter(kept_levels.first_not_done()) }

@@ -130,9 +130,10 @@ pub fn bookmark() -> Bookmark? {
 }
 
 // If this can't be stored, a reload goes to one of the eight, and not to some earlier entry.
-pub fn set_bookmark(bookmark: Bookmark?) {
+pub fn set_bookmark(entry: Entry?, is_editing: Bool) {
   _ = Storage.set(:session, "bookmark", none)
-  if bookmark is some(place) { _ = Storage.set(:session, "bookmark", json.encode(place)) }
+  place = Bookmark { id: entry?.id else return, is_editing }
+  _ = Storage.set(:session, "bookmark", json.encode(place))
 }
 
 fn change_cave(entry: Entry, change: fn(edit StoredCave)) {

@@ -1,6 +1,5 @@
 // Playing by keyboard.
 import widgets/shortcuts { Command }
-import ./editing
 import ./game
 import ./rigging
 import ./scene
@@ -18,18 +17,18 @@ pub const commands: List<Command<Move>> = [
 ]
 
 // The editor leaves the other keys to its controls.
-pub live active: List<Command<Move>> = commands.filter(it => it.id == :undo or not game.is_editing)
+pub live active: List<Command<Move>> =
+  commands.filter(it => it.id == :undo or game.mode is not :editing(_))
 
 pub fn run(move: Move) {
-  if game.is_editing and move == :undo { return editing.take_back() }
-  if not game.is_rigging { return }
   match move {
+    :undo => game.undo()
+    _ if not game.is_rigging => {}
     :up => nudge(0.0, -1.0)
     :down => nudge(0.0, 1.0)
     :left => nudge(-1.0, 0.0)
     :right => nudge(1.0, 0.0)
     :back_up => rigging.back_up()
-    :undo => rigging.undo_step()
   }
 }
 

@@ -57,7 +57,7 @@ fn render(pen: Pen, whole_map: Camera, seconds: F64) {
     render_backdrop(pen, whole_map)
     if diving.dive is some(dive) {
       render_lit_dive(pen, dive, seconds)
-    } else if game.is_editing {
+    } else if game.mode is :editing(_) {
       render_route(pen, rigging.rig)
       if editing.gesture is some(gesture) { render_gesture(pen, gesture, editing.width) }
     } else {

@@ -39,12 +39,12 @@ pub view Stage() {
       on.pointerdown={
         take_typed_name()
         @pressed_knob = none
-        if is_press(event) { begin_drag(event.id, place_of(event)) }
+        if is_press(event) { game.point(event.id, :down(place_of(event))) }
       }
-      on.mousedown={if double_press.is_second(event) { cancel_drag() }}
-      on.pointermove={move_drag(event.id, place_of(event))}
-      on.pointerup={lift(event.id)}
-      on.pointercancel={lift(event.id)}
+      on.mousedown={if double_press.is_second(event) { game.point(event.id, :mistaken) }}
+      on.pointermove={game.point(event.id, :moved(place_of(event)))}
+      on.pointerup={game.point(event.id, :lifted)}
+      on.pointercancel={game.point(event.id, :lifted)}
       on.mount={await scene.keep_rendered(element)}
     ></canvas>
     <Pin at={rigging.rig.cave.entrance}><span class="place">"Entrance"</span></Pin>
@@ -71,7 +71,7 @@ pub view Stage() {
         />
       </Pin>
     }
-    if game.is_editing and opened.entry is some(entry) { <EditingMarks own={entry.own}/> }
+    if game.mode is :editing(entry) { <EditingMarks own={entry.own}/> }
   </div>
 }
 
@@ -96,26 +96,6 @@ view ChamberLabel() {
       "Chamber"
     </span>
   </Pin>
-}
-
-fn begin_drag(pointer: Int, at: Point) {
-  if game.is_editing {
-    editing.begin_drag(pointer, at)
-  } else if game.is_rigging {
-    rigging.begin_drag(pointer, at)
-  }
-}
-
-fn move_drag(pointer: Int, at: Point) {
-  if game.is_editing { editing.move_drag(pointer, at) } else { rigging.move_drag(pointer, at) }
-}
-
-fn lift(pointer: Int) {
-  if game.is_editing { editing.lift(pointer) } else { rigging.lift(pointer) }
-}
-
-fn cancel_drag() {
-  if game.is_editing { editing.cancel_drag() } else { rigging.cancel_drag() }
 }
 
 // Only the knob tool puts buttons over the knobs, so that a brush can paint right up to them.
