@@ -1,6 +1,7 @@
 // A double click or tap counts once if its first press removes what it hit, as Next cave does. Stet
 // sees to that for a click on another button, but the map acts before there's any click.
 import browser
+import ./pointer { pixel_under }
 import ./vector { Vector }
 
 // A second press comes within this many milliseconds of the first, and this many pixels.
@@ -34,8 +35,4 @@ pub fn is_second(event: PointerEvent) -> Bool {
   // The browser has begun counting again, so a later count of two is of some other double click.
   if event.click_count == 1 { @latest = none }
   false
-}
-
-pub fn pixel_under(event: PointerEvent) -> Vector {
-  Vector { x: event.client_x, y: event.client_y }
 }

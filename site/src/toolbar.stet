@@ -1,5 +1,4 @@
 // The controls for the player's own cave.
-import browser
 import icons { Icon }
 import ./carve { Ground, Width }
 import ./double_press
@@ -31,18 +30,13 @@ pub view OwnBar(entry: Entry) {
 
 pub view NameField(entry: Entry) {
   <input
+    id="cave-name"
     class="rename"
     aria-label="Name"
     key={entry.id}
     value={entry.own.name[..]}
     on.change={editing.rename(value)}
   />
-}
-
-// The field gives up what's typed when it loses the focus. A mouse takes that as it comes down, but
-// a finger only once a tap is over, and not at all for a drag.
-pub fn take_typed_name() {
-  if document.query_selector(".rename") is some(field) { field.blur() }
 }
 
 pub view Toolbar(entry: Entry) {
