@@ -1,4 +1,4 @@
-import ./carve { Ground, Width, carve }
+import ./carve { Ground, carve }
 import ./geometry { distance, winding }
 import ./levels { levels }
 import ./rock { edges_of_all }

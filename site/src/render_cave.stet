@@ -4,10 +4,8 @@ import math { tau }
 import random
 import ./carve { map_height, map_width }
 import ./cave { Cave, Knob }
+import ./pen { Pen, dot, fill, flood, glow, ink, trace_between, trace_circle, trace_outlines }
 import ./vector { Vector }
-import ./pen as brush {
-  Pen, dot, fill, flood, glow, ink, trace_between, trace_circle, trace_outlines,
-}
 
 // The pale edge of a slot is this wide. That's a little less than an arm reaches past the lip.
 const fringe = 60.0

@@ -2,11 +2,11 @@
 import browser
 import random
 import ./dive { Dive }
+import ./pen { Pen, dot, flood, glow, ink, trace_between, trace_circle }
 import ./render_diver { Suit, render_diver }
 import ./render_plan { render_tie }
 import ./touch { Surface, Touch, touches }
 import ./vector { Vector }
-import ./pen as brush { Pen, dot, flood, glow, ink, trace_between, trace_circle }
 
 // She knows where her own body is, if only dimly.
 const in_the_dark = Suit { body: "#2b3138", tank: "#454e57", trim: "#39414a" }

@@ -2,8 +2,8 @@
 import browser
 import math { tau }
 import ./dive { Pose }
+import ./pen { Pen, dot, fill, glow, ink, trace_between }
 import ./vector { Vector }
-import ./pen as brush { Pen, dot, fill, glow, ink, trace_between }
 
 pub data Suit { body: Str, tank: Str, trim: Str }
 

@@ -3,8 +3,8 @@ import browser
 import ./carve { Ground, Width }
 import ./cave { diver_radius }
 import ./editing { Gesture }
+import ./pen { Pen, ink, trace_circle, trace_points }
 import ./vector { Vector }
-import ./pen as brush { Pen, ink, trace_circle, trace_points }
 
 table color_of(ground: Ground) -> Str {
   :water => "rgb(24 130 158 / 0.85)"

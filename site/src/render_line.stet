@@ -2,12 +2,12 @@
 import browser
 import ./dive { Dive }
 import ./laying { Laying }
+import ./pen {
+  Pen, glow, ink, ink_dashed, trace_between, trace_circle, trace_outlines, trace_segments,
+}
 import ./render_diver { in_lamplight, render_diver, render_lamp }
 import ./render_plan { line_color, render_tie }
 import ./vector { Vector }
-import ./pen as brush {
-  Pen, glow, ink, ink_dashed, trace_between, trace_circle, trace_outlines, trace_segments,
-}
 
 const alarm_color = "#ff5d47"
 

@@ -1,9 +1,9 @@
 // Renders what the player has planned.
 import browser
 import ./cave { diver_radius }
+import ./pen { Pen, dot, glow, ink, ink_dashed, trace_circle, trace_points }
 import ./rig { Rig }
 import ./vector { Vector }
-import ./pen as brush { Pen, dot, glow, ink, ink_dashed, trace_circle, trace_points }
 
 pub const line_color = "#ffd34d"
 

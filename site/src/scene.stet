@@ -7,6 +7,7 @@ import ./dive { Dive }
 import ./diving
 import ./editing
 import ./game
+import ./pen { Pen, aim }
 import ./render_cave { render_bedrock, render_cave }
 import ./render_dark { render_dark }
 import ./render_diver { in_lamplight, render_diver }
@@ -15,7 +16,6 @@ import ./render_line { render_line, render_snag, render_swim_in }
 import ./render_plan { render_plan, render_route }
 import ./rigging
 import ./vector { Vector }
-import ./pen as brush { Pen, aim }
 
 const closest_zoom = 2.2
 

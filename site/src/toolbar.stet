@@ -1,11 +1,11 @@
 // The controls for the player's own cave.
 import icons { Icon }
-import ./carve { Ground, Width }
+import ./carve { Ground }
 import ./double_press
 import ./editing { Tool }
 import ./game
 import ./kept_caves { Entry }
-import ./layout { TieCount, most_ties }
+import ./layout { most_ties }
 import ./sharing { ShareButton }
 import ./words
 

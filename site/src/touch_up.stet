@@ -41,10 +41,13 @@ pub fn edited(before: OwnCave, take layout: Layout) -> OwnCave? {
   if after.fault is not none { return after }
   best = before.best else return after
 
-  // A route that's still clear isn't enough, since paint can take away what held its line.
   rig = carry_over(before, after, best.laying.rig)
+
+  // These show that the plan which is dived is the one that the last claim asks for.
   prove identical(rig.cave, after.cave)
   prove if rig.is_complete() { is_carried_from(before, best.laying.rig, after, rig) }
+
+  // A route that's still clear isn't enough, since paint can take away what held its line.
   again = win_with(rig) else return after
   after.record(again)
   after
